@@ -1,0 +1,48 @@
+import ./helpers { parse }
+
+test "events keep their order, and a freed slot is used again" {
+  trace = parse("a 7 100\na 9 0\nr 7 250\nf 7\na 7 0x10")
+  expect trace.events
+    == [:allocate(0, 100), :allocate(1, 0), :resize(0, 250), :free(0), :allocate(0, 16)]
+  expect trace.slot_count == 2 and trace.smallest_request == 0
+}
+
+test "a resize can give its block a new id" {
+  expect parse("a 0xFFffFFffFFffFFff 8\nr 18446744073709551615 9 0x20\nf 32").events
+    == [:allocate(0, 8), :resize(0, 9), :free(0)]
+  expect parse("a 1 8\nr 1 9 2\nf 1") fails BadLine { line: 3, problem: :not_live }
+}
+
+test "comments and blank lines count as lines, and not as events" {
+  trace = parse("# start\n\na 1 8 # first\n \t\n\ta  2\t8\r\nf 1\n# end")
+  expect trace.events.size == 3
+  expect [0, 1, 2].map(index => trace.line_of(index)) == [3, 5, 6]
+}
+
+table Mistake      | line: Str                  | problem: Problem {
+  unknown_verb     | "m 3 8"                    | :bad_shape
+  long_verb        | "alloc 3 8"                | :bad_shape
+  no_size          | "a 3"                      | :bad_shape
+  extra_word       | "a 3 8 9"                  | :bad_shape
+  sized_free       | "f 1 8"                    | :bad_shape
+  long_resize      | "r 1 8 3 4"                | :bad_shape
+  word_as_id       | "a x 8"                    | :bad_id
+  bare_prefix      | "a 0x 8"                   | :bad_id
+  huge_id          | "a 18446744073709551616 8" | :bad_id
+  negative_size    | "a 3 -8"                   | :bad_size
+  huge_size        | "a 3 0x100000000000001"    | :bad_size
+  second_allocate  | "a 1 8"                    | :already_live
+  resize_onto_live | "r 1 8 2"                  | :already_live
+  double_free      | "f 4"                      | :not_live
+  resize_of_freed  | "r 4 8"                    | :not_live
+}
+
+test "each mistake is refused with its line" {
+  mistake = each(Mistake.all)
+  _ = parse("a 1 8\na 2 8\n# a comment\na 4 8\nf 4\n{mistake.line}\n") catch bad {
+    expect bad == BadLine { line: 6, problem: mistake.problem }
+    return
+  }
+
+  expect false
+}
