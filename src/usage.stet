@@ -1,0 +1,68 @@
+// What each byte of a region is spent on.
+import ./layout { Layout }
+import ./region { Block }
+
+pub data Usage {
+  payload: Int = 0,  // what the program asked for
+  headers: Int = 0,
+  rounding: Int = 0,  // what brings a block up to the alignment, or to the least size
+  slivers: Int = 0,   // free bytes in pieces too small for any of the trace's requests
+  holes: Int = 0,     // the other free bytes
+}
+
+pub fn Usage.waste(self) -> Int { @headers + @rounding + @slivers + @holes }
+
+pub fn Usage.total(self) -> Int { @payload + @waste() }
+
+pub fn Usage.add(edit self, other: Usage) {
+  @payload += other.payload
+  @headers += other.headers
+  @rounding += other.rounding
+  @slivers += other.slivers
+  @holes += other.holes
+}
+
+pub fn Usage.subtract(edit self, other: Usage) {
+  @payload -= other.payload
+  @headers -= other.headers
+  @rounding -= other.rounding
+  @slivers -= other.slivers
+  @holes -= other.holes
+}
+
+// Sorts a block's bytes into the categories.
+pub data Meter { layout: Layout, smallest_request: Size }
+
+pub fn Meter.measure(self, block: Block) -> Usage {
+  // Every byte of the block is counted once.
+  claim result.payload + result.headers + result.rounding + result.slivers + result.holes
+    == block.size
+
+  payload = block.payload else {
+    is_usable = block.size >= @layout.block_size(@smallest_request)
+    return if is_usable { Usage { holes: block.size } } else { Usage { slivers: block.size } }
+  }
+
+  // A block is larger than it needs to be if the rest of its hole was too small to split off.
+  needed = @layout.block_size(payload)
+  Usage {
+    payload,
+    headers: @layout.header,
+    rounding: needed - payload - @layout.header,
+    slivers: block.size - needed,
+  }
+}
+
+test "a used block has a header, rounding and perhaps a sliver" {
+  meter = Meter { layout: Layout {}, smallest_request: 0 }
+  expect meter.measure(Block { start: 0, size: 64, payload: 30 })
+    == Usage { payload: 30, headers: 8, rounding: 10, slivers: 16 }
+  expect meter.measure(Block { start: 0, size: 32, payload: 0 })
+    == Usage { headers: 8, rounding: 24 }
+}
+
+test "a hole is a sliver if the smallest request wouldn't fit in it" {
+  meter = Meter { layout: Layout {}, smallest_request: 41 }
+  expect meter.measure(Block { start: 0, size: 48, payload: none }) == Usage { slivers: 48 }
+  expect meter.measure(Block { start: 0, size: 64, payload: none }) == Usage { holes: 64 }
+}
