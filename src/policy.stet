@@ -45,7 +45,7 @@ pub fn FreeList.remove(edit self, region: Region, start: Size, size: Size) {
 }
 
 // Returns the start of the hole that the policy picks for a block of `need` bytes, if any fits.
-pub fn FreeList.choose(edit self, region: Region, need: Size) -> Size? {
+pub fn FreeList.choose(edit self, region: Region, need: Int) -> Size? {
   search = if @by_address.largest() < need {
     @whole_walk(none)
   } else {

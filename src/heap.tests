@@ -1,0 +1,95 @@
+import random
+import ./layout { Layout }
+import ./model { Model }
+
+const layouts = [
+  Layout {},
+  Layout { header: 8, alignment: 8, min_block: 16 },
+  Layout { header: 13, alignment: 8, min_block: 50 },
+  Layout { header: 40, alignment: 64, min_block: 16 },
+]
+
+const plain_meter = Meter { layout: Layout {}, smallest_request: 0 }
+
+fn Heap.payload(self, start: Size, count: Size) -> edit [u8] {
+  @region.span(start + @meter.layout.header, count)
+}
+
+// Each payload is filled with its owner's number, so an overlap or a stray tag would show.
+fn check_against_model(policy: Policy, layout: Layout, limit: Limit, seed: Int) {
+  var rng = random.new(seed), live = Map<Int, (Size, Size)>()
+  smallest_request = rng.below(2) * 60
+  var heap = Heap.new(policy, Meter { layout, smallest_request }, limit)
+  var model = Model { policy, layout, limit }
+  for _ in 0..250 {
+    owner = rng.between(1, 30)
+    payload = smallest_request + rng.below(if rng.chance(0.1) { 1500 } else { 150 })
+    had = copy live.get(owner)
+    if had is some((start, _)) and rng.chance(0.6) {
+      heap.free(start)
+      model.free(owner)
+      _ = live.swap_remove(owner)
+    } else {
+      placed = if had is some((start, _)) {
+        heap.resize(start, payload)
+      } else {
+        heap.allocate(payload)
+      }
+
+      expect (placed is not none) == model.request(owner, payload)
+      if placed is some(start) {
+        kept = if had is some((_, size)) { min(size, payload) } else { 0 }
+        heap.payload(start, payload)[kept..].fill(u8(owner))
+        live[owner] = (start, payload)
+      }
+    }
+
+    expect heap.region.size == model.size() and heap.region.size <= limit
+    expect heap.holes_examined() == model.holes_examined
+    expect heap.usage == model.usage(smallest_request) and heap.usage == heap.recount()
+    for id, (start, size) in live {
+      expect model.start_of(id) == start
+      expect heap.payload(start, size).all(byte => byte == id)
+    }
+  }
+}
+
+test "every policy agrees with the model, and payloads stay intact" (
+  seed: u32,
+  policy: Policy,
+  is_tight: Bool,
+) {
+  set_time_limit(120s)
+  check_against_model(policy, layouts[seed % 4], if is_tight { 3000 } else { max_size }, seed)
+}
+
+test "the largest layout's overhead fits in a tag" {
+  layout = Layout { header: each(8, 4096), alignment: each(8, 4096), min_block: 4096 }
+  check_against_model(:best, layout, max_size, 1)
+}
+
+test "a freed block merges with both neighbors, and the region's end is given back" {
+  var heap = Heap.new(:first, plain_meter, max_size)
+  for start in [0, 32, 64, 96] { expect heap.allocate(24) == start }
+  for start in [0, 64, 32] { heap.free(start) }
+  expect heap.usage == Usage { payload: 24, headers: 8, holes: 96 }
+
+  heap.free(96)
+  expect heap.region.size == 0 and heap.usage == Usage {}
+}
+
+test "the rest of a hole stays in the block if it's too small to split off" {
+  var heap = Heap.new(:first, plain_meter, max_size)
+  expect heap.allocate(40) == 0 and heap.allocate(24) == 48
+  heap.free(0)
+  expect heap.allocate(20) == 0
+  expect heap.usage == Usage { payload: 44, headers: 16, rounding: 4, slivers: 16 }
+}
+
+test "a region fills to its limit exactly, and a failed resize changes nothing" {
+  var heap = Heap.new(each(Policy.all), plain_meter, 64)
+  expect heap.allocate(24) == 0 and heap.allocate(24) == 32
+  expect heap.allocate(0) is none and heap.allocate(1 << 56) is none
+  expect heap.resize(each(0, 32), each(25, 1 << 56)) is none
+  expect heap.recount() == Usage { payload: 48, headers: 16 }
+}

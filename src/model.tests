@@ -1,0 +1,136 @@
+// A slow, plain allocator, written from README.md's words. It keeps a list of pieces and walks it
+// for everything, and calls none of the program's code.
+import ./layout { Layout }
+import ./policy { Policy }
+import ./usage { Usage }
+
+pub data Piece { size: Int, owner: Int? = none, payload: Int = 0 }
+
+pub data Model {
+  policy: Policy,
+  layout: Layout,
+  limit: Int,
+  pieces: List<Piece> = [],
+  rover: Int = 0,
+  holes_examined: Int = 0,
+}
+
+pub fn Model.size(self) -> Int { @offset(@pieces.size) }
+
+pub fn Model.start_of(self, owner: Int) -> Int? { @offset(try @find(owner)) }
+
+fn Model.find(self, owner: Int) -> Int? { @pieces.find_where(piece => piece.owner == owner) }
+
+fn Model.offset(self, index: Int) -> Int { @pieces[..index].sum(piece => piece.size) }
+
+fn Model.need(self, payload: Int) -> Int {
+  max(payload + @layout.header, @layout.min_block).round_up(@layout.alignment)
+}
+
+// An allocation is a resize of nothing. Returns whether the request was served.
+pub fn Model.request(edit self, owner: Int, payload: Int) -> Bool {
+  need = @need(payload)
+  current = @find(owner)
+  if current is some(at) {
+    has_hole_after = at + 1 < @pieces.size and @pieces[at + 1].owner is none
+    if need <= @pieces[at].size + (if has_hole_after { @pieces[at + 1].size } else { 0 }) {
+      if has_hole_after { @pieces[at].size += @pieces.remove(at + 1).size }
+      @occupy(at, owner, payload)
+      return true
+    }
+  }
+
+  var target = @search(need)
+  if target is none {
+    is_last = current == @pieces.size - 1
+    kept = if is_last { @pieces.size - 1 } else { @pieces.size }
+    if @offset(kept) + need > @limit { return false }
+    @pieces.truncate(kept)
+    @pieces.push(Piece { size: need })
+    target = kept
+  }
+
+  if @find(owner) is some(previous) { @pieces[previous].owner = none }
+  @occupy(target else panic("there's room"), owner, payload)
+  true
+}
+
+pub fn Model.free(edit self, owner: Int) {
+  at = @find(owner) else return
+  @pieces[at].owner = none
+  @tidy()
+}
+
+fn Model.search(edit self, need: Int) -> Int? {
+  var holes = List<Int>(), before_rover = List<Int>(), offset = 0
+  for at, piece in @pieces {
+    if piece.owner is none {
+      if @policy is :next and offset < @rover { before_rover.push(at) } else { holes.push(at) }
+    }
+
+    offset += piece.size
+  }
+
+  var chosen: Int? = none
+  for at in holes + before_rover {
+    @holes_examined += 1
+    size = @pieces[at].size
+    if size < need { continue }
+
+    is_better = chosen is not some(_)
+      or (chosen is some(other) and @policy is :best and size < @pieces[other].size)
+      or (chosen is some(other) and @policy is :worst and size > @pieces[other].size)
+    if is_better { chosen = at }
+    if @policy is :first | :next or (@policy is :best and size == need) { break }
+  }
+
+  if chosen is some(at) { @rover = @offset(at) + need }
+  chosen
+}
+
+fn Model.occupy(edit self, at: Int, owner: Int, payload: Int) {
+  @pieces[at].owner = owner
+  @pieces[at].payload = payload
+  rest = @pieces[at].size - @need(payload)
+  if rest >= @need(0) or (rest > 0 and at == @pieces.size - 1) {
+    @pieces[at].size -= rest
+    @pieces.insert(at + 1, Piece { size: rest })
+  }
+
+  @tidy()
+}
+
+// Merges neighboring holes, drops one at the end, and moves the rover to the start of its hole.
+fn Model.tidy(edit self) {
+  for at in reverse 1..@pieces.size {
+    if @pieces[at].owner is none and @pieces[at - 1].owner is none {
+      @pieces[at - 1].size += @pieces.remove(at).size
+    }
+  }
+
+  if @pieces.last() is some(last) and last.owner is none { _ = @pieces.pop() }
+
+  var offset = 0
+  for piece in @pieces {
+    if piece.owner is none and offset < @rover < offset + piece.size { @rover = offset }
+    offset += piece.size
+  }
+}
+
+pub fn Model.usage(self, smallest_request: Int) -> Usage {
+  var usage = Usage {}
+  for piece in @pieces {
+    if piece.owner is not none {
+      usage.payload += piece.payload
+      usage.headers += @layout.header
+      usage.rounding += @need(piece.payload) - piece.payload - @layout.header
+      usage.slivers += piece.size - @need(piece.payload)
+    } else if piece.size < @need(smallest_request) {
+      usage.slivers += piece.size
+    } else {
+      usage.holes += piece.size
+    }
+  }
+
+  usage
+}
