@@ -1,7 +1,28 @@
+import random
 import ./trace { Parser, Trace }
 
 pub fn parse(text: [u8]) -> Trace {
   var parser = Parser.new()
   for line in text.lines() { parser.add_line(line) }
   parser.finish()
+}
+
+// Returns a valid trace in which up to 25 blocks are live at once.
+pub fn random_trace(seed: Int, event_count: Size) -> Text {
+  var rng = random.new(seed), is_live = [false; 25], text = ""
+  for _ in 0..event_count {
+    id = rng.below(is_live.size)
+    size = rng.below(if rng.chance(0.1) { 900 } else { 120 })
+    if not is_live[id] {
+      text.add("a {id} {size}\n")
+      is_live[id] = true
+    } else if rng.chance(0.3) {
+      text.add("r {id} {size}\n")
+    } else {
+      text.add("f {id}\n")
+      is_live[id] = false
+    }
+  }
+
+  text
 }

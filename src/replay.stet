@@ -1,0 +1,100 @@
+// Replays a trace under a policy, and samples the region after every event.
+import ./heap { Heap, Limit }
+import ./layout { Layout }
+import ./policy { Policy }
+import ./region { max_size }
+import ./trace { Event, Trace }
+import ./usage { Meter, Usage }
+
+pub data Setup { layout: Layout = Layout {}, limit: Limit = max_size, timeline_size: Size = 0 }
+
+// The state of a region after its first `events_done` events.
+pub type Sample {
+  pub readonly events_done: Size,
+  pub readonly region_size: Size,
+  pub readonly usage: Usage,
+}
+
+// Of samples that tie for a worst moment, the earliest is kept.
+pub data Outcome {
+  policy: Policy,
+  failed_requests: Int,
+  holes_examined: Int,
+  timeline: List<Sample>,
+  peak: Sample,
+  // Frees are passed over, or this would nearly always be the program cleaning up as it exits.
+  most_waste: Sample,
+  first_failure: Sample?,
+}
+
+type Replay {
+  heap: Heap,
+  // Where each slot's block starts. A live slot has none if its allocation failed.
+  starts: List<Size?>,
+  events_done: Size = 0,
+  failed_requests: Int = 0,
+}
+
+fn Replay.new(trace: Trace, setup: Setup, policy: Policy) -> Replay {
+  meter = Meter { layout: setup.layout, smallest_request: trace.smallest_request else 0 }
+  Replay { heap: Heap.new(policy, meter, setup.limit), starts: List.filled(trace.slot_count, none) }
+}
+
+// As in C, freeing a block that was never served does nothing, and resizing one allocates it.
+fn Replay.apply(edit self, event: Event) {
+  @events_done += 1
+  match event {
+    :allocate(slot, size) | :resize(slot, size) => {
+      placed = if @starts[slot] is some(start) {
+        @heap.resize(start, size)
+      } else {
+        @heap.allocate(size)
+      }
+
+      if placed is none { @failed_requests += 1 } else { @starts[slot] = placed }
+    }
+    :free(slot) => if @starts[slot].take() is some(start) { @heap.free(start) }
+  }
+}
+
+fn Replay.sample(self) -> Sample {
+  Sample { events_done: @events_done, region_size: @heap.region.size, usage: @heap.usage }
+}
+
+fn Replay.check_tags(self) {
+  if @heap.recount() != @heap.usage { panic("the running total disagrees with the region's tags") }
+}
+
+pub fn run(trace: Trace, setup: Setup, policy: Policy) -> Outcome {
+  var replay = Replay.new(trace, setup, policy)
+  var peak = replay.sample(), most_waste = replay.sample(), first_failure: Sample? = none
+  var timeline = List<Sample>()
+  stops = timeline_stops(trace.events.size, setup.timeline_size)
+  for event in trace.events {
+    replay.apply(event)
+    sample = replay.sample()
+    if stops.get(timeline.size) == sample.events_done { timeline.push(sample) }
+    if event is :free(_) { continue }
+
+    if sample.region_size > peak.region_size { peak = sample }
+    if sample.usage.waste() > most_waste.usage.waste() { most_waste = sample }
+    if replay.failed_requests > 0 and first_failure is none { first_failure = sample }
+  }
+
+  replay.check_tags()
+  Outcome {
+    policy,
+    failed_requests: replay.failed_requests,
+    holes_examined: replay.heap.holes_examined(),
+    timeline,
+    peak,
+    most_waste,
+    first_failure,
+  }
+}
+
+// Returns evenly spaced counts of events, which end with all of them.
+fn timeline_stops(event_count: Size, wanted: Size) -> List<Int> {
+  count = min(wanted, event_count)
+  List.filled_by(count, index => (index + 1) * event_count / count)
+}

@@ -1,0 +1,58 @@
+import ./helpers { parse, random_trace }
+import ./model { Model }
+
+// The model reads the trace's text for itself, so this also tests the ids and the events' order.
+test "every sample and worst moment agrees with the model" (
+  seed: u32,
+  policy: Policy,
+  is_tight: Bool,
+) {
+  set_time_limit(120s)
+  text = random_trace(seed, 150)
+  setup = Setup { limit: if is_tight { 2000 } else { max_size }, timeline_size: 150 }
+  outcome = run(parse(text), setup, policy)
+
+  rows = text.lines().map(line => line.words().list())
+  smallest_request = rows.filter_map(row => (try row.get(2)).to_int()).min() else 0
+  var model = Model { policy, layout: Layout {}, limit: setup.limit }
+  var requests = List<Sample>(), failures = List<Sample>()
+  for index, row in rows {
+    sample = outcome.timeline[index]
+    id = row[1].to_int() else panic("ids are decimal")
+    if row[0] == "f" {
+      model.free(id)
+    } else {
+      requests.push(sample)
+      size = row[2].to_int() else panic("sizes are decimal")
+      if not model.request(id, size) { failures.push(sample) }
+    }
+
+    expect sample.events_done == index + 1 and sample.region_size == model.size()
+    expect sample.usage == model.usage(smallest_request)
+    expect sample.usage.total() == sample.region_size
+  }
+
+  expect outcome.failed_requests == failures.size and outcome.first_failure == failures.first()
+  expect outcome.holes_examined == model.holes_examined
+  expect outcome.timeline.min_by(sample => -sample.region_size) == outcome.peak
+  expect requests.min_by(sample => sample.usage.payload - sample.region_size) == outcome.most_waste
+}
+
+test "the peak is the least limit under which nothing fails" (seed: u32, policy: Policy) {
+  trace = parse(random_trace(seed, 150))
+  unlimited = run(trace, Setup {}, policy)
+  peak = unlimited.peak.region_size
+  expect run(trace, Setup { limit: peak }, policy) == unlimited
+  expect run(trace, Setup { limit: peak - 1 }, policy).failed_requests > 0
+}
+
+test "a block that wasn't served can still be resized and freed" {
+  trace = parse("a 1 500\nf 1\na 2 500\nr 2 10\nr 2 500\nf 2")
+  outcome = run(trace, Setup { limit: 100, timeline_size: 6 }, each(Policy.all))
+  expect outcome.failed_requests == 3 and outcome.first_failure?.events_done == 1
+  expect outcome.timeline.map(sample => sample.usage.payload) == [0, 0, 0, 10, 10, 0]
+}
+
+expect timeline_stops(10, 4) == [2, 5, 7, 10]
+expect timeline_stops(2, 5) == [1, 2]
+expect timeline_stops(0, 5).is_empty() and timeline_stops(10, 0).is_empty()
