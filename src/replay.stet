@@ -18,7 +18,7 @@ pub type Sample {
 // Of samples that tie for a worst moment, the earliest is kept.
 pub data Outcome {
   policy: Policy,
-  failed_requests: Int,
+  failed_requests: Size,
   holes_examined: Int,
   timeline: List<Sample>,
   peak: Sample,
@@ -32,7 +32,7 @@ type Replay {
   // Where each slot's block starts. A live slot has none if its allocation failed.
   starts: List<Size?>,
   events_done: Size = 0,
-  failed_requests: Int = 0,
+  failed_requests: Size = 0,
 }
 
 fn Replay.new(trace: Trace, setup: Setup, policy: Policy) -> Replay {
