@@ -1,15 +1,50 @@
 // The command line, the input and the output. No other module uses a port.
 import cli
 import io
+import settings
+import ./comparison
+import ./heap { Limit }
+import ./layout { Alignment, Header, Layout, MinBlock }
+import ./region { max_size }
+import ./replay { Setup }
+import ./report
 import ./trace { BadLine, Parser, Trace }
 
 // Replays an allocation trace under first, next, best and worst fit, and ranks them.
 // A trace has a line for each event: `a ID SIZE`, `r ID SIZE [NEW_ID]` or `f ID`.
 data Options {
   file: cli.FileOrDash?,  // the trace (default: standard input)
+  // the most that a region may grow to, such as 4096 or 64M (default: no limit)
+  limit: LimitOption?,
+  header: Header = 8,        // the bytes before each payload
+  align: Alignment = 16,     // the multiple that a block's size is rounded up to
+  min_block: MinBlock = 32,  // the least size of a block
+  samples: Size = 5,         // how many evenly spaced samples to list for each policy
 }
 
-Options is cli.Cli { file as "TRACE" }
+Options is cli.Cli { file as "TRACE", limit as "--limit SIZE" }
+
+type LimitOption { bytes: Limit }
+
+LimitOption is Shown {
+  fn text(self) -> Text { "{@bytes}" }
+}
+
+LimitOption is FromText {
+  misfit = "must be a size from 0 to 128T, such as 4096 or 64M"
+
+  fn read(text: Str) -> LimitOption? {
+    LimitOption { bytes: try Limit.of(try settings.SizeBase.binary.parse_size(text)) }
+  }
+}
+
+fn Options.setup(self) -> Setup {
+  Setup {
+    layout: Layout { header: @header, alignment: @align, min_block: @min_block },
+    limit: @limit?.bytes else max_size,
+    timeline_size: @samples,
+  }
+}
 
 fn read_trace(file: cli.FileOrDash?) -> Trace {
   var parser = Parser.new()
@@ -19,14 +54,15 @@ fn read_trace(file: cli.FileOrDash?) -> Trace {
 
 fn main() -> u8 {
   options = cli.read<Options>("fits") catch e { return cli.report(e) }
-  events = read_trace(options.file) catch e {
+  recorded = read_trace(options.file) catch e {
     return match e {
       BadLine(bad) => io.report(1, "fits: line {bad.line}: {bad.problem.message}")
       io.Error(reason) => io.report(2, "fits: {reason}")
     }
   }
 
-  output = "{events.events.size} events\n"
+  setup = options.setup()
+  output = report.write(recorded, setup, comparison.compare(recorded, setup))
   io.with_stdout(add => add(output)) catch e { return io.report(3, "fits: output was lost: {e}") }
 
   0

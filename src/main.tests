@@ -1,7 +1,9 @@
 // These tests run the real main on a simulated machine.
-import server/scenarios { CommandResult, run_command, start_command }
+import server/scenarios { CommandResult, run_command, start_command, write_file }
+import ./helpers { random_trace }
 
 const small_trace = "a 1 100\na 2 20\nf 1\n"
+const two_holes: [u8] = embed "../examples/two_holes.trace"
 
 fn with_tool(scene: fn()) {
   scenarios.run(main, autostart: false, files: [("small.trace", small_trace)], scene)
@@ -10,7 +12,7 @@ fn with_tool(scene: fn()) {
 test "a trace comes from a file or from standard input" with scenarios {
   with_tool(() => {
     from_file = run_command("small.trace")
-    expect from_file.exit_code == 0 and from_file.stdout.contains("3 events")
+    expect from_file.exit_code == 0 and from_file.stdout.contains("Events: 3.")
     expect run_command("", input: small_trace) == from_file
     expect run_command("-", input: small_trace) == from_file
   })
@@ -30,5 +32,90 @@ test "a reader that goes away ends the tool with 141" with scenarios {
     process = start_command("small.trace")
     process.close_output()
     expect process.wait_for_exit(1m) == 141
+  })
+}
+
+test "the example ends with the peaks and the ranking" with scenarios {
+  ending = """
+    == Where the bytes were at each peak ==
+    policy     line  region  payload  headers  rounding  slivers  holes  waste
+    first fit    11     592      296       32        40        0    224  50.0%
+    next fit     11     592      296       32        40        0    224  50.0%
+    best fit      5     384      316       32        36        0      0  17.7%
+    worst fit    11     592      296       32        40        0    224  50.0%
+
+    == Ranking ==
+    policy        failed  peak region  extra space  holes examined  per request
+    1. best fit        0          384         0.0%               3          0.4
+    2. first fit       0          592        54.2%               3          0.4
+    2. next fit        0          592        54.2%               3          0.4
+    4. worst fit       0          592        54.2%               4          0.6
+
+    Of the policies that served every request:
+      least space:       best fit
+      least search work: best fit, first fit, next fit
+
+    """
+  with_tool(() => {
+    write_file("example", two_holes)
+    result = run_command("example")
+    expect result.exit_code == 0 and result.stdout.last_bytes(ending.size) == ending
+  })
+}
+
+test "a policy that failed ranks last, and is never named as the least" with scenarios {
+  ending = """
+    1. best fit        0          384         0.0%               3          0.4
+    2. first fit       1          384            -               3          0.4
+    2. next fit        1          384            -               3          0.4
+    4. worst fit       1          384            -               4          0.6
+
+    Of the policies that served every request:
+      least space:       best fit
+      least search work: best fit
+
+    """
+  with_tool(() => {
+    write_file("example", two_holes)
+    result = run_command("example --limit 400")
+    expect result.exit_code == 0 and result.stdout.last_bytes(ending.size) == ending
+    expect result.stdout.count("\nfirst failure ") == 3
+    expect run_command("example --limit 0").stdout.ends_with("No policy served every request.\n")
+  })
+}
+
+test "an empty trace is a tie" with scenarios {
+  with_tool(() => {
+    result = run_command("", input: "# nothing\n")
+    expect result.exit_code == 0 and result.stdout.count("\n1. ") == 4
+  })
+}
+
+test "the options set the layout, and bad ones are refused" with scenarios {
+  with_tool(() => {
+    output = run_command("--header 16 --align 64 --min-block 100 --limit 2K", input: "a 1 5").stdout
+    expect output.contains(
+      "Header: 16. Alignment: 64. Smallest block: 128. Limit on a region: 2,048."
+    )
+    expect output.contains(
+      "first fit     1     128        5       16       107        0      0  96.1%"
+    )
+
+    for bad in ["--align 24", "--header 7", "--min-block 8", "--limit 129T", "--samples=-1"] {
+      result = run_command("small.trace {bad}")
+      expect result.exit_code == 2 and result.stdout == ""
+    }
+  })
+}
+
+test "every printed sample adds up to its region" (seed: u32) with scenarios {
+  with_tool(() => {
+    output = run_command("--samples 60 --limit 3K", input: random_trace(seed, 60)).stdout
+    samples = output.lines().filter(line => line.starts_with("sample "))
+    expect samples.size == 4 * 60
+    for line in samples {
+      numbers = line.replace(",", "").words().filter_map(word => word.to_int())
+      expect numbers.size == 7 and numbers[1] == numbers[2..].sum()
+    }
   })
 }

@@ -20,7 +20,7 @@ expect_text() {
 
 printf 'a 1 100\na 2 20\nf 1\n' > good
 expect_exit 0 "$PROGRAM" good
-expect_text out '3 events'
+expect_text out 'Events: 3.'
 
 printf 'a 1 100\nf 2\n' > bad
 expect_exit 1 "$PROGRAM" bad

@@ -1,0 +1,131 @@
+// Writes a comparison as text.
+import unicode { Align }
+import ./comparison { Comparison }
+import ./ranking { Score, Standing }
+import ./region { max_size }
+import ./replay { Outcome, Sample, Setup }
+import ./trace { Trace }
+
+pub fn write(trace: Trace, setup: Setup, comparison: Comparison) -> Text {
+  request_count = trace.events.count(event => event is not :free(_))
+  var sections: List<Text> = [introduction(trace.events.size, request_count, setup)]
+  for outcome in comparison.outcomes {
+    sections.push(
+      "== {outcome.policy.title} ==\n" + sample_table(trace, "moment", moments(outcome))
+    )
+  }
+
+  peaks =
+    comparison.outcomes.map(outcome => Row { label: outcome.policy.title, sample: outcome.peak })
+  sections.push("== Where the bytes were at each peak ==\n" + sample_table(trace, "policy", peaks))
+  sections.push("== Ranking ==\n" + ranking_table(comparison.standings, request_count))
+  sections.push(verdict(comparison.standings))
+  sections.join("\n")
+}
+
+fn introduction(event_count: Size, request_count: Size, setup: Setup) -> Text {
+  layout = setup.layout
+  limit = if setup.limit == max_size { "none" } else { setup.limit.with_commas() }
+  "Events: {event_count.with_commas()}. Requests among them: {request_count.with_commas()}. "
+    + "All sizes are in bytes.\n"
+    + "Header: {layout.header}. Alignment: {layout.alignment}. "
+    + "Smallest block: {layout.block_size(0)}. Limit on a region: {limit}.\n"
+}
+
+data Row { label: Str, sample: Sample }
+
+// Returns the timeline and the worst moments, in the order in which they happened.
+fn moments(outcome: Outcome) -> List<Row> {
+  var rows = outcome.timeline.map(sample => Row { label: "sample", sample })
+  rows.push(Row { label: "peak", sample: outcome.peak })
+  rows.push(Row { label: "most waste", sample: outcome.most_waste })
+  if outcome.first_failure is some(sample) { rows.push(Row { label: "first failure", sample }) }
+  rows.sorted_by(row => row.sample.events_done)
+}
+
+fn sample_table(trace: Trace, first_heading: Str, rows: [Row]) -> Text {
+  var cells: List<List<Text>> = [
+    [
+      first_heading,
+      "line",
+      "region",
+      "payload",
+      "headers",
+      "rounding",
+      "slivers",
+      "holes",
+      "waste",
+    ],
+  ]
+  for row in rows {
+    sample = row.sample
+    usage = sample.usage
+    cells.push([
+      row.label,
+      line_text(trace, sample),
+      sample.region_size.with_commas(),
+      usage.payload.with_commas(),
+      usage.headers.with_commas(),
+      usage.rounding.with_commas(),
+      usage.slivers.with_commas(),
+      usage.holes.with_commas(),
+      percent(usage.waste(), sample.region_size),
+    ])
+  }
+
+  labeled_table(cells)
+}
+
+// A region that never held a block has its peak before the first line.
+fn line_text(trace: Trace, sample: Sample) -> Text {
+  if sample.events_done == 0 { "-" } else { "{trace.line_of(sample.events_done - 1)}" }
+}
+
+fn ranking_table(standings: [Standing], request_count: Size) -> Text {
+  var cells: List<List<Text>> = [
+    ["policy", "failed", "peak region", "extra space", "holes examined", "per request"],
+  ]
+  for standing in standings {
+    score = standing.score
+    least = standings[0].score.peak_size
+    cells.push([
+      "{standing.place}. {score.policy.title}",
+      score.failed_requests.with_commas(),
+      score.peak_size.with_commas(),
+      // A policy that failed held less than it was asked to, so its peak can't be compared.
+      if score.failed_requests > 0 { "-" } else { percent(score.peak_size - least, least) },
+      score.holes_examined.with_commas(),
+      if request_count == 0 {
+        "-"
+      } else {
+        (F64(score.holes_examined) / F64(request_count)).to_fixed(1)
+      },
+    ])
+  }
+
+  labeled_table(cells)
+}
+
+fn verdict(standings: [Standing]) -> Text {
+  served = standings.map(standing => standing.score).filter(score => score.failed_requests == 0)
+  if served.is_empty() { return "No policy served every request.\n" }
+  "Of the policies that served every request:\n"
+    + "  least space:       {leaders(served, score => score.peak_size)}\n"
+    + "  least search work: {leaders(served, score => score.holes_examined)}\n"
+}
+
+fn leaders(scores: [Score], cost: fn(Score) -> Int) -> Text {
+  least = scores.map(cost).min()
+  scores.filter(score => cost(score) == least).map(score => score.policy.title).join(", ")
+}
+
+// Lays out a column of labels and then columns of numbers.
+fn labeled_table(rows: [List<Text>]) -> Text {
+  alignments =
+    List.filled_by(rows[0].size, column => if column == 0 { Align.left } else { Align.right })
+  unicode.format_table(rows, alignments)
+}
+
+fn percent(part: Int, whole: Int) -> Text {
+  if whole == 0 { "-" } else { "{(100.0 * F64(part) / F64(whole)).to_fixed(1)}%" }
+}
