@@ -119,3 +119,29 @@ test "every printed sample adds up to its region" (seed: u32) with scenarios {
     }
   })
 }
+
+test "each worst moment has a map, and moments on one line share it" with scenarios {
+  first_fit = """
+    Map at line 11 (peak, most waste), 4 bytes to a character:
+        0 |HH####################RR............................HH##RRRR....|
+      256 |........................HH##RRRRHH##############################|
+      512 |####################|
+
+    == next fit ==
+    """
+  best_fit = """
+    Map at line 10 (most waste), 4 bytes to a character:
+        0 |....................................................HH##RRRRHH##|
+      256 |##################RRSSSSHH##RRRR|
+
+    == worst fit ==
+    """
+  with_tool(() => {
+    write_file("example", two_holes)
+    output = run_command("example").stdout
+    expect output.contains(first_fit) and output.contains(best_fit)
+    expect output.count("Map at line") == 5
+    expect run_command("example --limit 400").stdout.count("Map at line 11 (first failure)") == 3
+    expect not run_command("example --limit 0").stdout.contains("Map at line")
+  })
+}

@@ -1,6 +1,7 @@
 // Replays a trace under a policy, and samples the region after every event.
 import ./heap { Heap, Limit }
 import ./layout { Layout }
+import ./picture { Picture }
 import ./policy { Policy }
 import ./region { max_size }
 import ./trace { Event, Trace }
@@ -25,6 +26,18 @@ pub data Outcome {
   // Frees are passed over, or this would nearly always be the program cleaning up as it exits.
   most_waste: Sample,
   first_failure: Sample?,
+}
+
+pub data WorstMoment { title: Str, sample: Sample }
+
+// Returns them in the order in which they happened.
+pub fn Outcome.worst_moments(self) -> List<WorstMoment> {
+  var moments: List<WorstMoment> = [
+    WorstMoment { title: "peak", sample: @peak },
+    WorstMoment { title: "most waste", sample: @most_waste },
+  ]
+  if @first_failure is some(sample) { moments.push(WorstMoment { title: "first failure", sample }) }
+  moments.sorted_by(moment => moment.sample.events_done)
 }
 
 type Replay {
@@ -91,6 +104,22 @@ pub fn run(trace: Trace, setup: Setup, policy: Policy) -> Outcome {
     most_waste,
     first_failure,
   }
+}
+
+// A moment is only known to be the worst once the trace has ended. Replaying up to it again costs
+// less than drawing every moment that was the worst so far.
+pub fn pictures_at(trace: Trace, setup: Setup, policy: Policy, samples: [Sample]) -> List<Picture> {
+  require samples.map(sample => sample.events_done).is_sorted()
+
+  var replay = Replay.new(trace, setup, policy), pictures = List<Picture>()
+  for sample in samples {
+    for event in trace.events[replay.events_done..sample.events_done] { replay.apply(event) }
+    if replay.sample() != sample { panic("a second replay went differently") }
+    replay.check_tags()
+    pictures.push(picture.of(replay.heap))
+  }
+
+  pictures
 }
 
 // Returns evenly spaced counts of events, which end with all of them.

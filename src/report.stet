@@ -1,6 +1,7 @@
 // Writes a comparison as text.
 import unicode { Align }
 import ./comparison { Comparison }
+import ./picture { Picture }
 import ./ranking { Score, Standing }
 import ./region { max_size }
 import ./replay { Outcome, Sample, Setup }
@@ -8,11 +9,11 @@ import ./trace { Trace }
 
 pub fn write(trace: Trace, setup: Setup, comparison: Comparison) -> Text {
   request_count = trace.events.count(event => event is not :free(_))
-  var sections: List<Text> = [introduction(trace.events.size, request_count, setup)]
-  for outcome in comparison.outcomes {
-    sections.push(
-      "== {outcome.policy.title} ==\n" + sample_table(trace, "moment", moments(outcome))
-    )
+  var sections: List<Text> = [introduction(trace.events.size, request_count, setup), picture.legend]
+  for index, outcome in comparison.outcomes {
+    samples = sample_table(trace, "moment", moments(outcome))
+    sections.push("== {outcome.policy.title} ==\n{samples}")
+    sections.append(maps(trace, outcome, comparison.pictures[index]))
   }
 
   peaks =
@@ -37,10 +38,31 @@ data Row { label: Str, sample: Sample }
 // Returns the timeline and the worst moments, in the order in which they happened.
 fn moments(outcome: Outcome) -> List<Row> {
   var rows = outcome.timeline.map(sample => Row { label: "sample", sample })
-  rows.push(Row { label: "peak", sample: outcome.peak })
-  rows.push(Row { label: "most waste", sample: outcome.most_waste })
-  if outcome.first_failure is some(sample) { rows.push(Row { label: "first failure", sample }) }
+  for moment in outcome.worst_moments() {
+    rows.push(Row { label: moment.title, sample: moment.sample })
+  }
+
   rows.sorted_by(row => row.sample.events_done)
+}
+
+// Moments that fall on the same event share a map, and an empty region gets none.
+fn maps(trace: Trace, outcome: Outcome, pictures: [Picture]) -> List<Text> {
+  worst = outcome.worst_moments()
+  var drawn = List<Text>()
+  for index, moment in worst {
+    sample = moment.sample
+    if sample.region_size == 0 or worst[..index].any(earlier => earlier.sample == sample) {
+      continue
+    }
+
+    titles = worst.filter(other => other.sample == sample).map(other => other.title).join(", ")
+    drawn.push(
+      "Map at line {line_text(trace, sample)} ({titles}), "
+        + "{pictures[index].cell_size.with_commas()} bytes to a character:\n{pictures[index].draw()}"
+    )
+  }
+
+  drawn
 }
 
 fn sample_table(trace: Trace, first_heading: Str, rows: [Row]) -> Text {
