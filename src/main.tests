@@ -122,7 +122,7 @@ test "every printed sample adds up to its region" (seed: u32) with scenarios {
 
 test "each worst moment has a map, and moments on one line share it" with scenarios {
   first_fit = """
-    Map at line 11 (peak, most waste), 4 bytes to a character:
+    Map at line 11 (peak, most waste, worst growth), 4 bytes to a character:
         0 |HH####################RR............................HH##RRRR....|
       256 |........................HH##RRRRHH##############################|
       512 |####################|

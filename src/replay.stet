@@ -23,8 +23,10 @@ pub data Outcome {
   holes_examined: Int,
   timeline: List<Sample>,
   peak: Sample,
-  // Frees are passed over, or this would nearly always be the program cleaning up as it exits.
+  // Frees are passed over, or this would nearly always be the last few blocks before the exit.
   most_waste: Sample,
+  // The request that made the region grow while the most bytes lay in holes, if any did.
+  worst_growth: Sample?,
   first_failure: Sample?,
 }
 
@@ -36,6 +38,7 @@ pub fn Outcome.worst_moments(self) -> List<WorstMoment> {
     WorstMoment { title: "peak", sample: @peak },
     WorstMoment { title: "most waste", sample: @most_waste },
   ]
+  if @worst_growth is some(sample) { moments.push(WorstMoment { title: "worst growth", sample }) }
   if @first_failure is some(sample) { moments.push(WorstMoment { title: "first failure", sample }) }
   moments.sorted_by(moment => moment.sample.events_done)
 }
@@ -80,10 +83,11 @@ fn Replay.check_tags(self) {
 
 pub fn run(trace: Trace, setup: Setup, policy: Policy) -> Outcome {
   var replay = Replay.new(trace, setup, policy)
-  var peak = replay.sample(), most_waste = replay.sample(), first_failure: Sample? = none
-  var timeline = List<Sample>()
+  var peak = replay.sample(), most_waste = replay.sample(), timeline = List<Sample>()
+  var worst_growth: Sample? = none, first_failure: Sample? = none, missed_holes = 0
   stops = timeline_stops(trace.events.size, setup.timeline_size)
   for event in trace.events {
+    before = replay.sample()
     replay.apply(event)
     sample = replay.sample()
     if stops.get(timeline.size) == sample.events_done { timeline.push(sample) }
@@ -91,6 +95,11 @@ pub fn run(trace: Trace, setup: Setup, policy: Policy) -> Outcome {
 
     if sample.region_size > peak.region_size { peak = sample }
     if sample.usage.waste() > most_waste.usage.waste() { most_waste = sample }
+    if sample.region_size > before.region_size and before.usage.holes > missed_holes {
+      missed_holes = before.usage.holes
+      worst_growth = sample
+    }
+
     if replay.failed_requests > 0 and first_failure is none { first_failure = sample }
   }
 
@@ -102,6 +111,7 @@ pub fn run(trace: Trace, setup: Setup, policy: Policy) -> Outcome {
     timeline,
     peak,
     most_waste,
+    worst_growth,
     first_failure,
   }
 }

@@ -16,6 +16,7 @@ test "every sample and worst moment agrees with the model" (
   smallest_request = rows.filter_map(row => (try row.get(2)).to_int()).min() else 0
   var model = Model { policy, layout: Layout {}, limit: setup.limit }
   var requests = List<Sample>(), failures = List<Sample>()
+  var growths = List<(Int, Sample)>()  // Each has the bytes that were in holes before it.
   for index, row in rows {
     sample = outcome.timeline[index]
     id = row[1].to_int() else panic("ids are decimal")
@@ -24,7 +25,9 @@ test "every sample and worst moment agrees with the model" (
     } else {
       requests.push(sample)
       size = row[2].to_int() else panic("sizes are decimal")
+      (size_before, holes_before) = (model.size(), model.usage(smallest_request).holes)
       if not model.request(id, size) { failures.push(sample) }
+      if model.size() > size_before and holes_before > 0 { growths.push((holes_before, sample)) }
     }
 
     expect sample.events_done == index + 1 and sample.region_size == model.size()
@@ -33,6 +36,7 @@ test "every sample and worst moment agrees with the model" (
   }
 
   expect outcome.failed_requests == failures.size and outcome.first_failure == failures.first()
+  expect growths.min_by(growth => -growth.0).map(growth => growth.1) == outcome.worst_growth
   expect outcome.holes_examined == model.holes_examined
   expect outcome.timeline.min_by(sample => -sample.region_size) == outcome.peak
   expect requests.min_by(sample => sample.usage.payload - sample.region_size) == outcome.most_waste
