@@ -1,0 +1,43 @@
+#!/bin/sh
+# Replays millions of events through the built program, $PROGRAM. It runs in an empty folder.
+set -eu
+
+# Replays a trace, and checks the count of events, each sample's sum and that all four are ranked.
+replay() {
+  event_count=$1
+  shift
+  timeout 60 "$PROGRAM" --samples 100 "$@" | tr -d , > report
+  grep -qF "Events: $event_count." report
+  awk '$1 == "sample" { rows++; if ($3 != $4 + $5 + $6 + $7 + $8) wrong++ }
+    /^[1-4]\. / { ranked++ }
+    END { exit !(rows == 400 && ranked == 4 && !wrong) }' report
+}
+
+# Three million random events on up to 200,000 blocks, most of them small.
+awk 'BEGIN {
+  srand(1)
+  for (i = 0; i < 3000000; i++) {
+    id = int(rand() * 200000)
+    size = int(rand() * (rand() < 0.05 ? 8000 : 200))
+    if (!live[id]) { print "a", id, size; live[id] = 1 }
+    else if (rand() < 0.2) print "r", id, size
+    else { print "f", id; live[id] = 0 }
+  }
+}' > random
+replay 3000000 random
+replay 3000000 random --limit 20M
+grep -q '^No policy served every request' report
+
+# Half a million holes, and then half a million requests that fit none of them. An allocator that
+# really walked its list would take many minutes.
+awk 'BEGIN {
+  for (i = 0; i < 1000000; i++) print "a", i, 24
+  for (i = 0; i < 1000000; i += 2) print "f", i
+  for (i = 0; i < 1000000; i += 2) print "a", i, 100
+}' > comb
+replay 2000000 comb
+test "$(grep -cE '^1\. .* 88000000 +0\.0% +250000000000 ' report)" = 4
+
+# Blocks and offsets past 32 bits.
+printf 'a 1 5000000000\na 2 8\nf 1\na 3 4500000000\n' | "$PROGRAM" > report
+test "$(grep -cE '^1\. .* 5,000,000,048 ' report)" = 4
