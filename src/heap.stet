@@ -5,7 +5,7 @@
 // whether it's served, and the region's peak size is the least limit under which nothing fails.
 import ./policy { FreeList, Policy }
 import ./region { Block, Region, max_size }
-import ./usage { Meter, Usage }
+import ./usage { Meter, Usage, exact_total }
 
 pub type Limit = Int where 0 <= it <= max_size
 
@@ -18,7 +18,13 @@ pub type Heap {
   pub readonly usage: Usage = Usage {},
 }
 
+// The bytes of the region that are in no category. There are only any in the middle of an
+// operation.
+pub spec fn Heap.unaccounted(self) -> Int { @region.size - exact_total(@usage) }
+
 pub fn Heap.new(policy: Policy, meter: Meter, limit: Limit) -> Heap {
+  claim result.unaccounted() == 0
+
   Heap { meter, limit, free_list: FreeList.new(policy, meter.layout.alignment) }
 }
 
@@ -26,10 +32,14 @@ pub fn Heap.holes_examined(self) -> Int { @free_list.holes_examined }
 
 // Returns the new block's start, or none if there's no room for it.
 pub fn Heap.allocate(edit self, payload: Size) -> Size? {
+  claim @unaccounted() == (old self).unaccounted()
+
   @place_in_hole(payload) else @place_at_end(payload)
 }
 
 pub fn Heap.free(edit self, start: Size) {
+  claim @unaccounted() == (old self).unaccounted()
+
   block = @region.block_at(start)
   before = @region.hole_before(start)
   after = @region.hole_from(block.end())
@@ -42,6 +52,8 @@ pub fn Heap.free(edit self, start: Size) {
 // Returns the block's start, which may have changed. If there's no room, it returns none and leaves
 // the block as it was.
 pub fn Heap.resize(edit self, start: Size, payload: Size) -> Size? {
+  claim @unaccounted() == (old self).unaccounted()
+
   block = @region.block_at(start)
   kept = block.payload else panic("only a used block is resized")
   need = @meter.layout.block_size(payload)

@@ -5,7 +5,7 @@ import ./picture { Picture }
 import ./policy { Policy }
 import ./region { max_size }
 import ./trace { Event, Trace }
-import ./usage { Meter, Usage }
+import ./usage { Meter, Usage, exact_total }
 
 pub data Setup { layout: Layout = Layout {}, limit: Limit = max_size, timeline_size: Size = 0 }
 
@@ -15,6 +15,8 @@ pub type Sample {
   pub readonly region_size: Size,
   pub readonly usage: Usage,
 }
+  // Payload and the waste categories add up exactly to the region's size.
+  claim exact_total(@usage) == @region_size
 
 // Of samples that tie for a worst moment, the earliest is kept.
 pub data Outcome {
@@ -50,6 +52,7 @@ type Replay {
   events_done: Size = 0,
   failed_requests: Size = 0,
 }
+  claim @heap.unaccounted() == 0
 
 fn Replay.new(trace: Trace, setup: Setup, policy: Policy) -> Replay {
   meter = Meter { layout: setup.layout, smallest_request: trace.smallest_request else 0 }

@@ -10,6 +10,10 @@ pub data Usage {
   holes: Int = 0,     // the other free bytes
 }
 
+pub spec fn exact_total(usage: Usage) -> Int {
+  usage.payload + usage.headers + usage.rounding + usage.slivers + usage.holes
+}
+
 pub fn Usage.waste(self) -> Int { @headers + @rounding + @slivers + @holes }
 
 pub fn Usage.total(self) -> Int { @payload + @waste() }
@@ -35,8 +39,7 @@ pub data Meter { layout: Layout, smallest_request: Size }
 
 pub fn Meter.measure(self, block: Block) -> Usage {
   // Every byte of the block is counted once.
-  claim result.payload + result.headers + result.rounding + result.slivers + result.holes
-    == block.size
+  claim exact_total(result) == block.size
 
   payload = block.payload else {
     is_usable = block.size >= @layout.block_size(@smallest_request)
