@@ -15,6 +15,14 @@ pub data Comparison {
 
 // Each policy gets a core and a region of its own. They all read the one trace.
 pub fn compare(trace: Trace, setup: Setup) -> Comparison {
+  // Each policy is ranked on what its own replay did.
+  claim result.outcomes.map(outcome => outcome.policy) == Policy.all
+  claim is_permutation(
+    result.standings.map(standing => standing.score),
+    result.outcomes.map(outcome => score(outcome)),
+  )
+  claim ranking.puts_failures_last(result.standings)
+
   outcomes = parallel.map(Policy.all, policy => replay.run(trace, setup, policy))
   pictures = draw_worst_moments(trace, setup, outcomes)
   Comparison {
@@ -32,6 +40,8 @@ fn draw_worst_moments(trace: Trace, setup: Setup, outcomes: [Outcome]) -> List<L
 }
 
 fn score(outcome: Outcome) -> Score {
+  claim result.policy == outcome.policy and result.failed_requests == outcome.failed_requests
+
   Score {
     policy: outcome.policy,
     failed_requests: outcome.failed_requests,

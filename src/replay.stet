@@ -85,6 +85,8 @@ fn Replay.check_tags(self) {
 }
 
 pub fn run(trace: Trace, setup: Setup, policy: Policy) -> Outcome {
+  claim result.policy == policy
+
   var replay = Replay.new(trace, setup, policy)
   var peak = replay.sample(), most_waste = replay.sample(), timeline = List<Sample>()
   var worst_growth: Sample? = none, first_failure: Sample? = none, missed_holes = 0
