@@ -15,6 +15,11 @@ pub data Comparison {
 
 // Each policy gets a core and a region of its own. They all read the one trace.
 pub fn compare(trace: Trace, setup: Setup) -> Comparison {
+  // Every policy is replayed on the same events, with the same layout and limit.
+  claim every index, policy in Policy.all {
+    result.outcomes.get(index) == replay.run(trace, setup, policy)
+  }
+
   // Each policy is ranked on what its own replay did.
   claim result.outcomes.map(outcome => outcome.policy) == Policy.all
   claim is_permutation(

@@ -87,6 +87,10 @@ fn Replay.check_tags(self) {
 pub fn run(trace: Trace, setup: Setup, policy: Policy) -> Outcome {
   claim result.policy == policy
 
+  // Whatever the policy, it's given each of the trace's events once, in order.
+  claim before Replay.apply(_, event) { trace.events.get(Replay.apply.calls.size) == event }
+  claim Replay.apply.calls.size == trace.events.size
+
   var replay = Replay.new(trace, setup, policy)
   var peak = replay.sample(), most_waste = replay.sample(), timeline = List<Sample>()
   var worst_growth: Sample? = none, first_failure: Sample? = none, missed_holes = 0
