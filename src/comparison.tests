@@ -16,3 +16,16 @@ test "the policy that served everything comes first, though the others searched 
     standing => (standing.place, standing.score.policy, standing.score.failed_requests)
   ) == [(1, :best, 0), (2, :first, 1), (2, :next, 1), (4, :worst, 1)]
 }
+
+// Changes one byte of a valid trace, or cuts the trace off there.
+test "a damaged trace is refused or replayed, and never crashes" (position: u16, new_byte: u8?) {
+  var text = copy "# start\na 1 200\na 0x2 8\nr 1 300 3\n\nf 2\nr 3 0x10 # small\nf 3\n".bytes
+  index = Int(position) % text.size
+  if new_byte is some(byte) { text[index] = byte } else { text.truncate(index) }
+  trace = parse(text) catch bad {
+    expect 1 <= bad.line <= text.lines().size
+    return
+  }
+
+  expect compare(trace, Setup {}).standings.all(standing => standing.score.failed_requests == 0)
+}
