@@ -56,10 +56,9 @@ fn maps(trace: Trace, outcome: Outcome, pictures: [Picture]) -> List<Text> {
     }
 
     titles = worst.filter(other => other.sample == sample).map(other => other.title).join(", ")
-    drawn.push(
-      "Map at line {line_text(trace, sample)} ({titles}), "
-        + "{pictures[index].cell_size.with_commas()} bytes to a character:\n{pictures[index].draw()}"
-    )
+    scale = "{pictures[index].cell_size.with_commas()} bytes to a character"
+    caption = "Map at line {line_text(trace, sample)} ({titles}), {scale}"
+    drawn.push("{caption}:\n{pictures[index].draw()}")
   }
 
   drawn
