@@ -16,3 +16,17 @@
    list would have examined to find it.
 5. No two live blocks share a byte, and a block keeps its contents until it's freed.
 6. A trace with a mistake in it is refused, with the line's number, and is never half replayed.
+
+## Other rules
+- A failed resize leaves its block as it was. If an allocation failed, freeing that id does nothing,
+  and resizing it tries to allocate again, as in C.
+- A size of 0 gets the smallest block. A resize to 0 doesn't free.
+- A size over 2^56 is a mistake in the trace. With no `--limit`, a region stops at 128 TiB, which is
+  a process's whole address space. K, M, G and T in `--limit` are powers of 1,024.
+- Next fit resumes at the start of the hole that holds the place where its last successful search
+  ended, or else at the next hole above it.
+- Of moments that tie for worst, the earliest is shown. Moments on the same line share a map, and an
+  empty region has none. Each map has its own scale.
+- Policies that tie on failures, peak and search work share a place. An empty trace is a four-way
+  tie.
+- "Extra space" compares a peak with the winner's, and isn't given for a policy that failed.
