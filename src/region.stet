@@ -102,6 +102,7 @@ pub fn Region.write_hole(edit self, start: Size, size: Size) {
   @bytes.store_le64(next, @bytes.load_le64(next) | follows_hole_bit)
 }
 
+// A trace carries no data, so only tests use this, to fill payloads and see that they survive.
 pub fn Region.span(self, start: Size, count: Size) -> edit [u8] {
   @bytes[..@size][start..start + count]
 }
