@@ -1,9 +1,10 @@
 import random
+import ./lines
 import ./trace { Parser, Trace }
 
 pub fn parse(text: [u8]) -> Trace {
   var parser = Parser.new()
-  for line in text.lines() { parser.add_line(line) }
+  parser.add(lines.read_piece(text))
   parser.finish()
 }
 

@@ -1,14 +1,15 @@
-// The command line, the input and the output. No other module uses a port.
+// The command line and the output. Only this module and input.stet use ports.
 import cli
 import io
 import settings
 import ./comparison
 import ./heap { Limit }
+import ./input
 import ./layout { Alignment, Header, Layout, MinBlock }
 import ./region { max_size }
 import ./replay { Setup }
 import ./report
-import ./trace { BadLine, Parser, Trace }
+import ./trace { BadLine }
 
 // Replays an allocation trace under first, next, best and worst fit, and ranks them.
 // A trace has a line for each event: `a ID SIZE`, `r ID SIZE [NEW_ID]` or `f ID`.
@@ -46,15 +47,9 @@ fn Options.setup(self) -> Setup {
   }
 }
 
-fn read_trace(file: cli.FileOrDash?) -> Trace {
-  var parser = Parser.new()
-  io.reader_or_stdin(file?.path()).each_line(line => parser.add_line(line))
-  parser.finish()
-}
-
 fn main() -> u8 {
   options = cli.read<Options>("fits") catch e { return cli.report(e) }
-  recorded = read_trace(options.file) catch e {
+  recorded = input.read_trace(io.reader_or_stdin(options.file?.path())) catch e {
     return match e {
       BadLine(bad) => io.report(1, "fits: line {bad.line}: {bad.problem.message}")
       io.Error(reason) => io.report(2, "fits: {reason}")

@@ -63,7 +63,7 @@ fn Replay.new(trace: Trace, setup: Setup, policy: Policy) -> Replay {
 fn Replay.apply(edit self, event: Event) {
   @events_done += 1
   match event {
-    :allocate(slot, size) | :resize(slot, size) => {
+    :request(slot, size) => {
       placed = if @starts[slot] is some(start) {
         @heap.resize(start, size)
       } else {

@@ -1,10 +1,12 @@
 // Reads a trace, checks that it makes sense, and turns its ids into small slot numbers.
+import ./lines { Piece, Problem, Steps }
 
 // A live block's place in a table. A freed block's slot is used again, so the table is only as long
 // as the most blocks that were live at once.
 pub type Slot = u32
 
-pub type Event = allocate(Slot, Size) | resize(Slot, Size) | free(Slot)
+// A request is a resize if its slot has a block, and otherwise an allocation.
+pub type Event = request(Slot, Size) | free(Slot)
 
 pub type Trace {
   pub readonly events: List<Event> = [],
@@ -19,14 +21,6 @@ pub fn Trace.line_of(self, index: Size) -> Int {
   index + 1 + @skipped_lines.partition_point(events_before => events_before <= index)
 }
 
-pub table Problem | message: LogLine {
-  bad_shape       | "expected 'a ID SIZE', 'r ID SIZE', 'r ID SIZE NEW_ID' or 'f ID'"
-  bad_id          | "an id must be a 64-bit number, in decimal or as 0x and hex digits"
-  bad_size        | "a size must be a number of bytes from 0 to 2^56"
-  already_live    | "that id already names a live block"
-  not_live        | "no live block has that id"
-}
-
 pub data BadLine { line: Int, problem: Problem }
 
 pub type Parser {
@@ -37,76 +31,41 @@ pub type Parser {
 
 pub fn Parser.new() -> Parser { Parser {} }
 
-pub fn Parser.add_line(edit self, line: [u8]) {
-  event = @read_event(line[..line.find_or_end('#')]) catch problem {
-    fail BadLine { line: @trace.events.size + @trace.skipped_lines.size + 1, problem }
+// Takes the trace's pieces in order.
+pub fn Parser.add(edit self, piece: Piece) {
+  for events_before in piece.skipped_lines {
+    @trace.skipped_lines.push(@trace.events.size + events_before)
   }
 
-  if event is some(found) {
-    @trace.events.push(found)
-  } else {
-    @trace.skipped_lines.push(@trace.events.size)
+  if (@add_steps(piece.steps) else piece.problem) is some(problem) {
+    fail BadLine { line: @trace.line_of(@trace.events.size), problem }
   }
 }
 
 pub fn Parser.finish(take self) -> Trace { take @trace }
 
-// Returns none for a blank line.
-fn Parser.read_event(edit self, line: [u8]) -> Event? {
-  var words = line.words()
-  verb = try words.next()
-  event: Event = match (verb, words.next(), words.next(), words.next(), words.next()) {
-    (['a'], some(id), some(size), none, none) => @allocate(parse_id(id), parse_size(size))
-    (['r'], some(id), some(size), new_id, none) => {
-      @resize(parse_id(id), parse_size(size), parse_id(new_id else id))
+// Stops at the first step that's wrong. The slot that was given up last is the first to be used
+// again, so a resized block keeps its slot.
+fn Parser.add_steps(edit self, steps: Steps) -> Problem? {
+  for index, id in steps.ids {
+    size = steps.sizes[index]
+    if size >= 0 {
+      if @live.has(id) { return :already_live }
+      slot = @spare_slots.pop() else @new_slot()
+      @live[id] = slot
+      @trace.events.push(:request(slot, size))
+      @trace.smallest_request = min(size, @trace.smallest_request else size)
+    } else {
+      slot = @live.swap_remove(id) else return :not_live
+      @spare_slots.push(slot)
+      if size == lines.freed { @trace.events.push(:free(slot)) }
     }
-    (['f'], some(id), none, none, none) => @free(parse_id(id))
-    else => fail Problem.bad_shape
   }
 
-  if event is :allocate(_, size) | :resize(_, size) {
-    @trace.smallest_request = min(size, @trace.smallest_request else size)
-  }
-
-  event
-}
-
-fn Parser.allocate(edit self, id: u64, size: Size) -> Event {
-  slot = @spare_slots.pop() else @new_slot()
-  @name_slot(id, slot)
-  :allocate(slot, size)
-}
-
-fn Parser.resize(edit self, id: u64, size: Size, new_id: u64) -> Event {
-  slot = @live.swap_remove(id) else fail Problem.not_live
-  @name_slot(new_id, slot)
-  :resize(slot, size)
-}
-
-fn Parser.free(edit self, id: u64) -> Event {
-  slot = @live.swap_remove(id) else fail Problem.not_live
-  @spare_slots.push(slot)
-  :free(slot)
+  none
 }
 
 fn Parser.new_slot(edit self) -> Slot {
   @trace.slot_count += 1
   u32(@trace.slot_count - 1)
-}
-
-fn Parser.name_slot(edit self, id: u64, slot: Slot) {
-  if @live.has(id) { fail Problem.already_live }
-  @live[id] = slot
-}
-
-fn parse_number(word: [u8]) -> u64? {
-  if word.strip_prefix("0x") is some(digits) { return digits.parse_digits_u64(16) }
-  word.parse_digits_u64(10)
-}
-
-fn parse_id(word: [u8]) -> u64 { parse_number(word) else fail Problem.bad_id }
-
-fn parse_size(word: [u8]) -> Size {
-  number = parse_number(word) else fail Problem.bad_size
-  Size.of(number) else fail Problem.bad_size
 }

@@ -3,13 +3,13 @@ import ./helpers { parse }
 test "events keep their order, and a freed slot is used again" {
   trace = parse("a 7 100\na 9 0\nr 7 250\nf 7\na 7 0x10")
   expect trace.events
-    == [:allocate(0, 100), :allocate(1, 0), :resize(0, 250), :free(0), :allocate(0, 16)]
+    == [:request(0, 100), :request(1, 0), :request(0, 250), :free(0), :request(0, 16)]
   expect trace.slot_count == 2 and trace.smallest_request == 0
 }
 
 test "a resize can give its block a new id" {
   expect parse("a 0xFFffFFffFFffFFff 8\nr 18446744073709551615 9 0x20\nf 32").events
-    == [:allocate(0, 8), :resize(0, 9), :free(0)]
+    == [:request(0, 8), :request(0, 9), :free(0)]
   expect parse("a 1 8\nr 1 9 2\nf 1") fails BadLine { line: 3, problem: :not_live }
 }
 
