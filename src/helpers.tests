@@ -1,4 +1,5 @@
 import random
+import ./batch { Event }
 import ./lines
 import ./trace { Parser, Trace }
 
@@ -6,6 +7,10 @@ pub fn parse(text: [u8]) -> Trace {
   var parser = Parser.new()
   parser.add(lines.read_piece(text))
   parser.finish()
+}
+
+pub fn events_of(trace: Trace) -> List<Event> {
+  trace.batches.flat_map(events => List.filled_by(events.size(), index => events.event(index)))
 }
 
 // Returns a valid trace in which up to 25 blocks are live at once.

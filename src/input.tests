@@ -1,5 +1,5 @@
 import system { FakeDisk }
-import ./helpers { random_trace }
+import ./helpers { events_of, random_trace }
 import ./trace { BadLine }
 
 with Fs, Disk, FileInfo, FileControl = FakeDisk.new()
@@ -13,7 +13,8 @@ test "a trace is the same wherever it's cut, even if a line is longer than a pie
   text = concat([byte_order_mark, random_trace(1, 2000), "#".repeat(40_000), "\n\na 99 1"])
   whole = read_in_pieces(text, text.size + 1)
   cut = read_in_pieces(text, each(1, 5000))
-  expect cut.events == whole.events and cut.events.size == 2001
+  expect events_of(cut) == events_of(whole) and cut.event_count == 2001
+  expect cut.request_count == whole.request_count and cut.smallest_request == whole.smallest_request
   expect cut.line_of(1999) == 2000 and cut.line_of(2000) == 2003
 }
 

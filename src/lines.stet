@@ -28,6 +28,8 @@ pub const resized = -2
 pub data Piece {
   steps: Steps = Steps {},
   event_count: Size = 0,
+  request_count: Size = 0,
+  smallest_request: Size? = none,
   // For each blank line or comment, the number of the piece's events before it.
   skipped_lines: List<Size> = [],
   // What's wrong with the line after all those, if reading stopped there.
@@ -49,7 +51,19 @@ pub fn read_piece(text: [u8]) -> Piece {
     }
   }
 
+  piece.sum_up_requests()
   piece
+}
+
+simd fn Piece.sum_up_requests(edit self) {
+  var count = 0, smallest = Int.max_value()
+  for size in @steps.sizes {
+    count += Int(size >= 0)
+    smallest = min(smallest, if size >= 0 { size } else { Int.max_value() })
+  }
+
+  @request_count = count
+  @smallest_request = Size.of(smallest)
 }
 
 // Adds the lines that begin in `from..to`, up to any that's wrong, and returns where they end.

@@ -4,9 +4,11 @@ import random
 fn plain_piece(text: [u8]) -> Piece {
   var piece = Piece {}
   for line in text.lines() {
-    piece.add_line(line) catch problem { return Piece { ..piece, problem } }
+    piece.add_line(line) catch problem { piece.problem = problem }
+    if piece.problem is not none { break }
   }
 
+  piece.sum_up_requests()
   piece
 }
 

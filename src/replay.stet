@@ -1,10 +1,11 @@
 // Replays a trace under a policy, and samples the region after every event.
+import ./batch { Batch, Event }
 import ./heap { Heap, Limit }
 import ./layout { Layout }
 import ./picture { Picture }
 import ./policy { Policy }
 import ./region { max_size }
-import ./trace { Event, Trace }
+import ./trace { Trace }
 import ./usage { Meter, Usage, exact_total }
 
 pub data Setup { layout: Layout = Layout {}, limit: Limit = max_size, timeline_size: Size = 0 }
@@ -84,44 +85,69 @@ fn Replay.check_tags(self) {
   if @heap.recount() != @heap.usage { panic("the running total disagrees with the region's tags") }
 }
 
+// The samples that a replay has kept so far.
+type Records {
+  stops: List<Int>,
+  timeline: List<Sample> = [],
+  peak: Sample,
+  most_waste: Sample,
+  worst_growth: Sample? = none,
+  missed_holes: Int = 0,
+  first_failure: Sample? = none,
+}
+
+fn Replay.play(edit self, events: Batch, edit records: Records) {
+  // Each of the batch's events is applied once, in order.
+  claim before Replay.apply(_, event) {
+    Replay.apply.calls.size < events.size() and events.event(Replay.apply.calls.size) == event
+  }
+
+  claim Replay.apply.calls.size == events.size()
+
+  for index in 0..events.size() {
+    event = events.event(index)
+    before = @sample()
+    @apply(event)
+    sample = @sample()
+    if records.stops.get(records.timeline.size) == sample.events_done {
+      records.timeline.push(sample)
+    }
+
+    if event is :free(_) { continue }
+
+    if sample.region_size > records.peak.region_size { records.peak = sample }
+    if sample.usage.waste() > records.most_waste.usage.waste() { records.most_waste = sample }
+    if sample.region_size > before.region_size and before.usage.holes > records.missed_holes {
+      records.missed_holes = before.usage.holes
+      records.worst_growth = sample
+    }
+
+    if @failed_requests > 0 and records.first_failure is none { records.first_failure = sample }
+  }
+}
+
 pub fn run(trace: Trace, setup: Setup, policy: Policy) -> Outcome {
   claim result.policy == policy
 
-  // Whatever the policy, it's given each of the trace's events once, in order.
-  claim before Replay.apply(_, event) { trace.events.get(Replay.apply.calls.size) == event }
-  claim Replay.apply.calls.size == trace.events.size
+  // Whatever the policy, it's given each of the trace's batches once, in order.
+  claim before Replay.play(_, events, _) { trace.batches.get(Replay.play.calls.size) == events }
+  claim Replay.play.calls.size == trace.batches.size
 
   var replay = Replay.new(trace, setup, policy)
-  var peak = replay.sample(), most_waste = replay.sample(), timeline = List<Sample>()
-  var worst_growth: Sample? = none, first_failure: Sample? = none, missed_holes = 0
-  stops = timeline_stops(trace.events.size, setup.timeline_size)
-  for event in trace.events {
-    before = replay.sample()
-    replay.apply(event)
-    sample = replay.sample()
-    if stops.get(timeline.size) == sample.events_done { timeline.push(sample) }
-    if event is :free(_) { continue }
-
-    if sample.region_size > peak.region_size { peak = sample }
-    if sample.usage.waste() > most_waste.usage.waste() { most_waste = sample }
-    if sample.region_size > before.region_size and before.usage.holes > missed_holes {
-      missed_holes = before.usage.holes
-      worst_growth = sample
-    }
-
-    if replay.failed_requests > 0 and first_failure is none { first_failure = sample }
-  }
+  stops = timeline_stops(trace.event_count, setup.timeline_size)
+  var records = Records { stops, peak: replay.sample(), most_waste: replay.sample() }
+  for events in trace.batches { replay.play(events, edit records) }
 
   replay.check_tags()
   Outcome {
     policy,
     failed_requests: replay.failed_requests,
     holes_examined: replay.heap.holes_examined(),
-    timeline,
-    peak,
-    most_waste,
-    worst_growth,
-    first_failure,
+    timeline: records.timeline,
+    peak: records.peak,
+    most_waste: records.most_waste,
+    worst_growth: records.worst_growth,
+    first_failure: records.first_failure,
   }
 }
 
@@ -131,8 +157,17 @@ pub fn pictures_at(trace: Trace, setup: Setup, policy: Policy, samples: [Sample]
   require samples.map(sample => sample.events_done).is_sorted()
 
   var replay = Replay.new(trace, setup, policy), pictures = List<Picture>()
+  var current: Size = 0, index: Size = 0
   for sample in samples {
-    for event in trace.events[replay.events_done..sample.events_done] { replay.apply(event) }
+    while replay.events_done < sample.events_done {
+      if index == trace.batches[current].size() {
+        (current, index) = (current + 1, 0)
+      } else {
+        replay.apply(trace.batches[current].event(index))
+        index += 1
+      }
+    }
+
     if replay.sample() != sample { panic("a second replay went differently") }
     replay.check_tags()
     pictures.push(picture.of(replay.heap))

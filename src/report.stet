@@ -8,8 +8,8 @@ import ./replay { Outcome, Sample, Setup }
 import ./trace { Trace }
 
 pub fn write(trace: Trace, setup: Setup, comparison: Comparison) -> Text {
-  request_count = trace.events.count(event => event is not :free(_))
-  var sections: List<Text> = [introduction(trace.events.size, request_count, setup), picture.legend]
+  request_count = trace.request_count
+  var sections: List<Text> = [introduction(trace.event_count, request_count, setup), picture.legend]
   for index, outcome in comparison.outcomes {
     samples = sample_table(trace, "moment", moments(outcome))
     sections.push("== {outcome.policy.title} ==\n{samples}")

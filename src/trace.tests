@@ -1,21 +1,21 @@
-import ./helpers { parse }
+import ./helpers { events_of, parse }
 
 test "events keep their order, and a freed slot is used again" {
   trace = parse("a 7 100\na 9 0\nr 7 250\nf 7\na 7 0x10")
-  expect trace.events
+  expect events_of(trace)
     == [:request(0, 100), :request(1, 0), :request(0, 250), :free(0), :request(0, 16)]
   expect trace.slot_count == 2 and trace.smallest_request == 0
 }
 
 test "a resize can give its block a new id" {
-  expect parse("a 0xFFffFFffFFffFFff 8\nr 18446744073709551615 9 0x20\nf 32").events
+  expect events_of(parse("a 0xFFffFFffFFffFFff 8\nr 18446744073709551615 9 0x20\nf 32"))
     == [:request(0, 8), :request(0, 9), :free(0)]
   expect parse("a 1 8\nr 1 9 2\nf 1") fails BadLine { line: 3, problem: :not_live }
 }
 
 test "comments and blank lines count as lines, and not as events" {
   trace = parse("# start\n\na 1 8 # first\n \t\n\ta  2\t8\r\nf 1\n# end")
-  expect trace.events.size == 3
+  expect trace.event_count == 3 and trace.request_count == 2
   expect [0, 1, 2].map(index => trace.line_of(index)) == [3, 5, 6]
 }
 
