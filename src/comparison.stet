@@ -1,17 +1,11 @@
 // Runs one trace under every policy.
 import parallel
-import ./picture { Picture }
 import ./policy { Policy }
 import ./ranking { Score, Standing }
 import ./replay { Outcome, Setup }
 import ./trace { Trace }
 
-pub data Comparison {
-  outcomes: List<Outcome>,
-  // For each outcome, a picture of each of its worst moments.
-  pictures: List<List<Picture>>,
-  standings: List<Standing>,
-}
+pub data Comparison { outcomes: List<Outcome>, standings: List<Standing> }
 
 // Each policy gets a core and a region of its own. They all read the one trace.
 pub fn compare(trace: Trace, setup: Setup) -> Comparison {
@@ -29,19 +23,7 @@ pub fn compare(trace: Trace, setup: Setup) -> Comparison {
   claim ranking.puts_failures_last(result.standings)
 
   outcomes = parallel.map(Policy.all, policy => replay.run(trace, setup, policy))
-  pictures = draw_worst_moments(trace, setup, outcomes)
-  Comparison {
-    pictures,
-    standings: ranking.rank(outcomes.map(outcome => score(outcome))),
-    outcomes,
-  }
-}
-
-fn draw_worst_moments(trace: Trace, setup: Setup, outcomes: [Outcome]) -> List<List<Picture>> {
-  parallel.map(outcomes, outcome => {
-    samples = outcome.worst_moments().map(moment => moment.sample)
-    replay.pictures_at(trace, setup, outcome.policy, samples)
-  })
+  Comparison { standings: ranking.rank(outcomes.map(outcome => score(outcome))), outcomes }
 }
 
 fn score(outcome: Outcome) -> Score {

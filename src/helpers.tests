@@ -3,9 +3,12 @@ import ./batch { Event }
 import ./lines
 import ./trace { Parser, Trace }
 
-pub fn parse(text: [u8]) -> Trace {
+pub fn parse(text: [u8], lines_per_piece: Size = 1000) -> Trace {
   var parser = Parser.new()
-  parser.add(lines.read_piece(text))
+  for some_lines in text.lines().chunks(lines_per_piece) {
+    parser.add(lines.read_piece(some_lines.flat_map(line => concat([line, "\n"]))))
+  }
+
   parser.finish()
 }
 
@@ -14,11 +17,11 @@ pub fn events_of(trace: Trace) -> List<Event> {
 }
 
 // Returns a valid trace in which up to 25 blocks are live at once.
-pub fn random_trace(seed: Int, event_count: Size) -> Text {
+pub fn random_trace(seed: Int, event_count: Size, least_size: Size = 0) -> Text {
   var rng = random.new(seed), is_live = [false; 25], text = ""
   for _ in 0..event_count {
     id = rng.below(is_live.size)
-    size = rng.below(if rng.chance(0.1) { 900 } else { 120 })
+    size = least_size + rng.below(if rng.chance(0.1) { 900 } else { 120 })
     if not is_live[id] {
       text.add("a {id} {size}\n")
       is_live[id] = true

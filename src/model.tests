@@ -118,19 +118,32 @@ fn Model.tidy(edit self) {
 }
 
 pub fn Model.usage(self, smallest_request: Int) -> Usage {
-  var usage = Usage {}
+  @usage_between(0, @size(), smallest_request)
+}
+
+pub fn Model.usage_between(self, from: Int, to: Int, smallest_request: Int) -> Usage {
+  var usage = Usage {}, start = 0
   for piece in @pieces {
+    end = start + piece.size
     if piece.owner is not none {
-      usage.payload += piece.payload
-      usage.headers += @layout.header
-      usage.rounding += @need(piece.payload) - piece.payload - @layout.header
-      usage.slivers += piece.size - @need(piece.payload)
+      body = start + @layout.header
+      needed_end = start + @need(piece.payload)
+      usage.headers += overlap(from, to, start, body)
+      usage.payload += overlap(from, to, body, body + piece.payload)
+      usage.rounding += overlap(from, to, body + piece.payload, needed_end)
+      usage.slivers += overlap(from, to, needed_end, end)
     } else if piece.size < @need(smallest_request) {
-      usage.slivers += piece.size
+      usage.slivers += overlap(from, to, start, end)
     } else {
-      usage.holes += piece.size
+      usage.holes += overlap(from, to, start, end)
     }
+
+    start = end
   }
 
   usage
+}
+
+fn overlap(from: Int, to: Int, start: Int, end: Int) -> Int {
+  max(min(to, end) - max(from, start), 0)
 }

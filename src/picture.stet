@@ -1,6 +1,7 @@
 // Draws a region as text, with a character for each equal span of its bytes.
-import ./heap { Heap }
-import ./usage { Usage }
+import ./ledger { Ledger }
+import ./region { Block }
+import ./usage { Meter, Usage }
 
 const columns = 64
 const max_rows = 4
@@ -16,26 +17,47 @@ pub const legend = """
 
 pub data Picture { cell_size: Size, cells: List<Usage> }
 
-// The last cell may be short.
-pub fn of(heap: Heap) -> Picture {
-  cell_size = max(heap.region.size.ceil_div(columns * max_rows), 1).round_up(4)
-  var picture = Picture {
-    cell_size,
-    cells: List.filled(heap.region.size.ceil_div(cell_size), Usage {}),
+// Draws the region as it was after this many events. The last cell may be short.
+pub fn of(ledger: Ledger, events_done: Size, region_size: Size, meter: Meter) -> Picture {
+  cell_size = max(region_size.ceil_div(columns * max_rows), 1).round_up(4)
+  var picture = Picture { cell_size, cells: List.filled(region_size.ceil_div(cell_size), Usage {}) }
+  ledger.each_block_at(events_done, block => picture.paint_block(block, meter.measure(block)))
+
+  // The gaps between blocks only have to be measured if some may be too small to use.
+  if meter.layout.block_size(meter.smallest_request) > meter.layout.block_size(0) {
+    var spans = List<(Size, Size)>(), at = 0
+    ledger.each_block_at(events_done, block => spans.push((block.start, block.end())))
+    spans.sort_by_int(((start, _)) => start)
+    for (start, end) in spans {
+      gap = meter.measure(Block { start: at, size: start - at, payload: none })
+      picture.paint(edit at, gap.slivers, (edit cell, count) => { cell.slivers += count })
+      at = end
+    }
   }
 
-  var at = 0
-  heap.region.each_block(block => {
-    // This is the order in which the parts lie in a block.
-    parts = heap.meter.measure(block)
-    picture.paint(edit at, parts.headers, (edit cell, count) => { cell.headers += count })
-    picture.paint(edit at, parts.payload, (edit cell, count) => { cell.payload += count })
-    picture.paint(edit at, parts.rounding, (edit cell, count) => { cell.rounding += count })
-    picture.paint(edit at, parts.slivers, (edit cell, count) => { cell.slivers += count })
-    picture.paint(edit at, parts.holes, (edit cell, count) => { cell.holes += count })
-  })
+  for index, edit cell in picture.cells {
+    cell.holes = min(cell_size, region_size - index * cell_size) - cell.total()
+  }
 
   picture
+}
+
+pub fn Picture.usage(self) -> Usage {
+  var sum = Usage {}
+  for cell in @cells { sum.add(cell) }
+  sum
+}
+
+inline fn Picture.paint_block(edit self, block: Block, parts: Usage) {
+  index = block.start / @cell_size
+  if block.end() <= (index + 1) * @cell_size { return @cells[index].add(parts) }
+
+  // This is the order in which the parts lie in a block.
+  var at: Int = block.start
+  @paint(edit at, parts.headers, (edit cell, count) => { cell.headers += count })
+  @paint(edit at, parts.payload, (edit cell, count) => { cell.payload += count })
+  @paint(edit at, parts.rounding, (edit cell, count) => { cell.rounding += count })
+  @paint(edit at, parts.slivers, (edit cell, count) => { cell.slivers += count })
 }
 
 // Shares out the next `size` bytes among the cells that they fall in.

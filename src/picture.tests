@@ -1,35 +1,52 @@
+import ./heap { Heap }
 import ./layout { Layout }
 import ./region { max_size }
-import ./usage { Meter }
 
-fn empty_heap() -> Heap {
-  Heap.new(:first, Meter { layout: Layout {}, smallest_request: 0 }, max_size)
+type Scene { heap: Heap, ledger: Ledger }
+
+fn Scene.new(slot_count: Size, smallest_request: Size) -> Scene {
+  meter = Meter { layout: Layout {}, smallest_request }
+  Scene { heap: Heap.new(:first, meter, max_size), ledger: Ledger.new(slot_count) }
+}
+
+fn Scene.allocate(edit self, slot: Int, size: Size) -> Size? {
+  start = try @heap.allocate(size)
+  @ledger.record(u32(slot), @heap.region.block_at(start))
+  start
+}
+
+fn Scene.free(edit self, slot: Int) {
+  if @ledger.get(u32(slot)) is some(block) { @heap.free(block.start) }
+  @ledger.record(u32(slot), none)
+}
+
+fn Scene.picture(self) -> Picture {
+  of(@ledger, @ledger.events_done(), @heap.region.size, @heap.meter)
 }
 
 test "a small region is drawn part by part" {
-  var heap = empty_heap()
-  expect heap.allocate(40) == 0 and heap.allocate(20) == 48
-  expect heap.allocate(24) == 80 and heap.allocate(200) == 112
-  heap.free(0)
-  heap.free(80)
-  expect heap.allocate(16) == 0
-  expect of(heap).draw()
+  var scene = Scene.new(4, 0)
+  expect scene.allocate(0, 40) == 0 and scene.allocate(1, 20) == 48
+  expect scene.allocate(2, 24) == 80 and scene.allocate(3, 200) == 112
+  scene.free(0)
+  scene.free(2)
+  expect scene.allocate(0, 16) == 0
+  expect scene.picture().draw()
     == "    0 |HH####RRSSSSHH#####R........HH{"#".repeat(34)}|\n  256 |{"#".repeat(16)}|\n"
 }
 
-test "the cells share out exactly the region's bytes" (sizes: List<u16>) {
-  var heap = empty_heap()
-  starts = sizes.filter_map(size => heap.allocate(size))
-  for index in 0..starts.size by 3 { heap.free(starts[index]) }
+test "the cells share out exactly the region's bytes" (sizes: List<u16>, smallest_request: u8) {
+  var scene = Scene.new(sizes.size, smallest_request)
+  for slot, size in sizes { expect scene.allocate(slot, size) is not none }
+  for slot in 0..sizes.size by 3 { scene.free(slot) }
 
-  picture = of(heap)
-  var sum = Usage {}
+  picture = scene.picture()
   for index, cell in picture.cells {
-    expect cell.total() == min(picture.cell_size, heap.region.size - index * picture.cell_size)
-    sum.add(cell)
+    expect cell.total()
+      == min(picture.cell_size, scene.heap.region.size - index * picture.cell_size)
   }
 
-  expect sum == heap.usage and picture.cells.size <= 256
+  expect picture.usage() == scene.heap.usage and picture.cells.size <= 256
 }
 
 expect symbol(Usage { payload: 75, holes: 25 }) == "#"

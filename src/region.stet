@@ -28,6 +28,21 @@ pub data Block { start: Size, size: Size, payload: Size? }
 
 pub fn Block.end(self) -> Int { @start + @size }
 
+// A used block, or none, in sixteen bytes.
+pub type PackedBlock { start: Size, tag: u64 }
+
+pub inline fn PackedBlock.of(block: Block?) -> PackedBlock {
+  some(Block { start, size, payload: some(payload) }) = block
+    else return PackedBlock { start: 0, tag: 0 }
+  PackedBlock { start, tag: (u64(size) << size_shift) | (u64(size - payload) << overhead_shift) }
+}
+
+pub inline fn PackedBlock.unpack(self) -> Block? {
+  if @tag == 0 { return none }
+  size = Int(@tag >> size_shift)
+  Block { start: @start, size, payload: size - Int((@tag >> overhead_shift) & max_overhead) }
+}
+
 // The bytes past `size` are room to grow into.
 pub type Region { pub readonly size: Size = 0, bytes: List<u8> = [] }
 

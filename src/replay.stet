@@ -2,6 +2,7 @@
 import ./batch { Batch, Event }
 import ./heap { Heap, Limit }
 import ./layout { Layout }
+import ./ledger { Ledger }
 import ./picture { Picture }
 import ./policy { Policy }
 import ./region { max_size }
@@ -19,111 +20,143 @@ pub type Sample {
   // Payload and the waste categories add up exactly to the region's size.
   claim exact_total(@usage) == @region_size
 
-// Of samples that tie for a worst moment, the earliest is kept.
+// Frees are passed over, or the most waste would nearly always be the last few blocks before the
+// exit. The worst growth is the request that made the region grow while the most bytes lay in
+// holes.
+pub table Worst | title: Str {
+  peak          | "peak"
+  most_waste    | "most waste"
+  worst_growth  | "worst growth"
+  first_failure | "first failure"
+}
+
+pub data WorstMoment { kind: Worst, sample: Sample, picture: Picture }
+
 pub data Outcome {
   policy: Policy,
   failed_requests: Size,
   holes_examined: Int,
   timeline: List<Sample>,
   peak: Sample,
-  // Frees are passed over, or this would nearly always be the last few blocks before the exit.
-  most_waste: Sample,
-  // The request that made the region grow while the most bytes lay in holes, if any did.
-  worst_growth: Sample?,
-  first_failure: Sample?,
+  // These are in the order in which they happened. Of samples that tie, the earliest is kept.
+  worst_moments: List<WorstMoment>,
 }
 
-pub data WorstMoment { title: Str, sample: Sample }
-
-// Returns them in the order in which they happened.
-pub fn Outcome.worst_moments(self) -> List<WorstMoment> {
-  var moments: List<WorstMoment> = [
-    WorstMoment { title: "peak", sample: @peak },
-    WorstMoment { title: "most waste", sample: @most_waste },
-  ]
-  if @worst_growth is some(sample) { moments.push(WorstMoment { title: "worst growth", sample }) }
-  if @first_failure is some(sample) { moments.push(WorstMoment { title: "first failure", sample }) }
-  moments.sorted_by(moment => moment.sample.events_done)
-}
+// How many events ahead a slot is fetched.
+const lookahead = 12
 
 type Replay {
   heap: Heap,
-  // Where each slot's block starts. A live slot has none if its allocation failed.
-  starts: List<Size?>,
-  events_done: Size = 0,
+  // A live slot has no block if its allocation failed.
+  ledger: Ledger,
   failed_requests: Size = 0,
 }
   claim @heap.unaccounted() == 0
 
+// The worst moment of one kind so far. It isn't drawn until it has stood for a while.
+data Record { badness: Int = 0, sample: Sample, picture: Picture? = none }
+
+// The samples that a replay has kept so far. `worst` has a record for each of `Worst.all`.
+data Records { stops: List<Int>, timeline: List<Sample> = [], worst: [Record; 4] }
+
 fn Replay.new(trace: Trace, setup: Setup, policy: Policy) -> Replay {
   meter = Meter { layout: setup.layout, smallest_request: trace.smallest_request else 0 }
-  Replay { heap: Heap.new(policy, meter, setup.limit), starts: List.filled(trace.slot_count, none) }
+  Replay { heap: Heap.new(policy, meter, setup.limit), ledger: Ledger.new(trace.slot_count) }
+}
+
+fn Replay.sample(self) -> Sample {
+  Sample { events_done: @ledger.events_done(), region_size: @heap.region.size, usage: @heap.usage }
 }
 
 // As in C, freeing a block that was never served does nothing, and resizing one allocates it.
-fn Replay.apply(edit self, event: Event) {
-  @events_done += 1
+inline fn Replay.apply(edit self, event: Event, edit records: Records) {
   match event {
     :request(slot, size) => {
-      placed = if @starts[slot] is some(start) {
-        @heap.resize(start, size)
+      (size_before, holes_before) = (@heap.region.size, @heap.usage.holes)
+      had = @ledger.get(slot)
+      placed = if had is some(block) {
+        @heap.resize(block.start, size)
       } else {
         @heap.allocate(size)
       }
 
-      if placed is none { @failed_requests += 1 } else { @starts[slot] = placed }
+      if placed is some(start) {
+        @ledger.record(slot, @heap.region.block_at(start))
+      } else {
+        @ledger.record(slot, had)
+        @failed_requests += 1
+        @challenge(edit records, :first_failure, 1)
+      }
+
+      @challenge(edit records, :most_waste, @heap.region.size - @heap.usage.payload)
+      if @heap.region.size > size_before {
+        @challenge(edit records, :peak, @heap.region.size)
+        @challenge(edit records, :worst_growth, holes_before)
+      }
     }
-    :free(slot) => if @starts[slot].take() is some(start) { @heap.free(start) }
+    :free(slot) => {
+      if @ledger.get(slot) is some(block) { @heap.free(block.start) }
+      @ledger.record(slot, none)
+    }
   }
 }
 
-fn Replay.sample(self) -> Sample {
-  Sample { events_done: @events_done, region_size: @heap.region.size, usage: @heap.usage }
-}
-
-fn Replay.check_tags(self) {
-  if @heap.recount() != @heap.usage { panic("the running total disagrees with the region's tags") }
-}
-
-// The samples that a replay has kept so far.
-type Records {
-  stops: List<Int>,
-  timeline: List<Sample> = [],
-  peak: Sample,
-  most_waste: Sample,
-  worst_growth: Sample? = none,
-  missed_holes: Int = 0,
-  first_failure: Sample? = none,
+// Makes this moment the worst of its kind, if it beats the record.
+inline fn Replay.challenge(self, edit records: Records, kind: Worst, badness: Int) {
+  edit record = records.worst[Int(kind)]
+  if badness > record.badness { record = Record { badness, sample: @sample() } }
 }
 
 fn Replay.play(edit self, events: Batch, edit records: Records) {
   // Each of the batch's events is applied once, in order.
-  claim before Replay.apply(_, event) {
+  claim before Replay.apply(_, event, _) {
     Replay.apply.calls.size < events.size() and events.event(Replay.apply.calls.size) == event
   }
 
   claim Replay.apply.calls.size == events.size()
 
   for index in 0..events.size() {
-    event = events.event(index)
-    before = @sample()
-    @apply(event)
-    sample = @sample()
-    if records.stops.get(records.timeline.size) == sample.events_done {
-      records.timeline.push(sample)
+    if index + lookahead < events.size() { @ledger.prefetch(events.likely_slot(index + lookahead)) }
+    @apply(events.event(index), edit records)
+    if records.stops.get(records.timeline.size) == @ledger.events_done() {
+      records.timeline.push(@sample())
     }
-
-    if event is :free(_) { continue }
-
-    if sample.region_size > records.peak.region_size { records.peak = sample }
-    if sample.usage.waste() > records.most_waste.usage.waste() { records.most_waste = sample }
-    if sample.region_size > before.region_size and before.usage.holes > records.missed_holes {
-      records.missed_holes = before.usage.holes
-      records.worst_growth = sample
-    }
-
-    if @failed_requests > 0 and records.first_failure is none { records.first_failure = sample }
   }
+}
+
+// A picture takes a step for each slot. So a record is drawn once it has stood for that many
+// events, which bounds both the time spent on drawing and the past that the ledger has to keep.
+fn Replay.draw_old_records(edit self, edit records: Records, slot_count: Size) {
+  var oldest = @ledger.events_done()
+  for edit record in records.worst {
+    if record.picture is not none { continue }
+    if record.badness == 0 or @ledger.events_done() - record.sample.events_done > slot_count {
+      record.picture = @draw(record.sample)
+    } else {
+      oldest = min(oldest, record.sample.events_done)
+    }
+  }
+
+  @ledger.forget_before(oldest)
+}
+
+fn Replay.draw(self, sample: Sample) -> Picture {
+  drawn = picture.of(@ledger, sample.events_done, sample.region_size, @heap.meter)
+  if drawn.usage() != sample.usage { panic("the running total disagrees with the live blocks") }
+  drawn
+}
+
+// There's always a peak and a moment of most waste, even if the region stayed empty.
+fn Replay.worst_moments(self, records: Records) -> List<WorstMoment> {
+  var moments = List<WorstMoment>()
+  for kind in Worst.all {
+    record = records.worst[Int(kind)]
+    if record.badness == 0 and kind is :worst_growth | :first_failure { continue }
+    sample = record.sample
+    moments.push(WorstMoment { kind, sample, picture: record.picture else @draw(sample) })
+  }
+
+  moments.sorted_by(moment => moment.sample.events_done)
 }
 
 pub fn run(trace: Trace, setup: Setup, policy: Policy) -> Outcome {
@@ -134,46 +167,26 @@ pub fn run(trace: Trace, setup: Setup, policy: Policy) -> Outcome {
   claim Replay.play.calls.size == trace.batches.size
 
   var replay = Replay.new(trace, setup, policy)
+  start = Record { sample: replay.sample() }
   stops = timeline_stops(trace.event_count, setup.timeline_size)
-  var records = Records { stops, peak: replay.sample(), most_waste: replay.sample() }
-  for events in trace.batches { replay.play(events, edit records) }
+  var records = Records { stops, worst: [start, start, start, start] }
+  for events in trace.batches {
+    replay.draw_old_records(edit records, trace.slot_count)
+    replay.play(events, edit records)
+  }
 
-  replay.check_tags()
+  if replay.heap.recount() != replay.heap.usage {
+    panic("the running total disagrees with the region's tags")
+  }
+
   Outcome {
     policy,
     failed_requests: replay.failed_requests,
     holes_examined: replay.heap.holes_examined(),
     timeline: records.timeline,
-    peak: records.peak,
-    most_waste: records.most_waste,
-    worst_growth: records.worst_growth,
-    first_failure: records.first_failure,
+    peak: records.worst[Int(Worst.peak)].sample,
+    worst_moments: replay.worst_moments(records),
   }
-}
-
-// A moment is only known to be the worst once the trace has ended. Replaying up to it again costs
-// less than drawing every moment that was the worst so far.
-pub fn pictures_at(trace: Trace, setup: Setup, policy: Policy, samples: [Sample]) -> List<Picture> {
-  require samples.map(sample => sample.events_done).is_sorted()
-
-  var replay = Replay.new(trace, setup, policy), pictures = List<Picture>()
-  var current: Size = 0, index: Size = 0
-  for sample in samples {
-    while replay.events_done < sample.events_done {
-      if index == trace.batches[current].size() {
-        (current, index) = (current + 1, 0)
-      } else {
-        replay.apply(trace.batches[current].event(index))
-        index += 1
-      }
-    }
-
-    if replay.sample() != sample { panic("a second replay went differently") }
-    replay.check_tags()
-    pictures.push(picture.of(replay.heap))
-  }
-
-  pictures
 }
 
 // Returns evenly spaced counts of events, which end with all of them.

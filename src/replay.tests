@@ -1,16 +1,20 @@
 import ./helpers { parse, random_trace }
 import ./model { Model }
 
+fn Outcome.worst(self, kind: Worst) -> Sample? {
+  @worst_moments.first_where(moment => moment.kind == kind)?.sample
+}
+
 // The model reads the trace's text for itself, so this also tests the ids and the events' order.
-test "every sample and worst moment agrees with the model" (
+test "every sample, worst moment and map agrees with the model" (
   seed: u32,
   policy: Policy,
   is_tight: Bool,
 ) {
   set_time_limit(120s)
-  text = random_trace(seed, 150)
+  text = random_trace(seed, 150, least_size: seed % 3 * 30)
   setup = Setup { limit: if is_tight { 2000 } else { max_size }, timeline_size: 150 }
-  outcome = run(parse(text), setup, policy)
+  outcome = run(parse(text, 1 + seed % 40), setup, policy)
 
   rows = text.lines().map(line => line.words().list())
   smallest_request = rows.filter_map(row => (try row.get(2)).to_int()).min() else 0
@@ -33,13 +37,21 @@ test "every sample and worst moment agrees with the model" (
     expect sample.events_done == index + 1 and sample.region_size == model.size()
     expect sample.usage == model.usage(smallest_request)
     expect sample.usage.total() == sample.region_size
+    for moment in outcome.worst_moments.filter(moment => moment.sample == sample) {
+      width = moment.picture.cell_size
+      for at, cell in moment.picture.cells {
+        expect cell == model.usage_between(at * width, (at + 1) * width, smallest_request)
+      }
+    }
   }
 
-  expect outcome.failed_requests == failures.size and outcome.first_failure == failures.first()
-  expect growths.min_by(growth => -growth.0).map(growth => growth.1) == outcome.worst_growth
+  expect outcome.failed_requests == failures.size
+    and outcome.worst(:first_failure) == failures.first()
+  expect growths.min_by(growth => -growth.0).map(growth => growth.1) == outcome.worst(:worst_growth)
   expect outcome.holes_examined == model.holes_examined
   expect outcome.timeline.min_by(sample => -sample.region_size) == outcome.peak
-  expect requests.min_by(sample => sample.usage.payload - sample.region_size) == outcome.most_waste
+  expect requests.min_by(sample => sample.usage.payload - sample.region_size)
+    == outcome.worst(:most_waste)
 }
 
 test "the peak is the least limit under which nothing fails" (seed: u32, policy: Policy) {
@@ -53,7 +65,7 @@ test "the peak is the least limit under which nothing fails" (seed: u32, policy:
 test "a block that wasn't served can still be resized and freed" {
   trace = parse("a 1 500\nf 1\na 2 500\nr 2 10\nr 2 500\nf 2")
   outcome = run(trace, Setup { limit: 100, timeline_size: 6 }, each(Policy.all))
-  expect outcome.failed_requests == 3 and outcome.first_failure?.events_done == 1
+  expect outcome.failed_requests == 3 and outcome.worst(:first_failure)?.events_done == 1
   expect outcome.timeline.map(sample => sample.usage.payload) == [0, 0, 0, 10, 10, 0]
 }
 

@@ -1,7 +1,7 @@
 // Writes a comparison as text.
 import unicode { Align }
 import ./comparison { Comparison }
-import ./picture { Picture }
+import ./picture
 import ./ranking { Score, Standing }
 import ./region { max_size }
 import ./replay { Outcome, Sample, Setup }
@@ -10,10 +10,10 @@ import ./trace { Trace }
 pub fn write(trace: Trace, setup: Setup, comparison: Comparison) -> Text {
   request_count = trace.request_count
   var sections: List<Text> = [introduction(trace.event_count, request_count, setup), picture.legend]
-  for index, outcome in comparison.outcomes {
+  for outcome in comparison.outcomes {
     samples = sample_table(trace, "moment", moments(outcome))
     sections.push("== {outcome.policy.title} ==\n{samples}")
-    sections.append(maps(trace, outcome, comparison.pictures[index]))
+    sections.append(maps(trace, outcome))
   }
 
   peaks =
@@ -38,16 +38,16 @@ data Row { label: Str, sample: Sample }
 // Returns the timeline and the worst moments, in the order in which they happened.
 fn moments(outcome: Outcome) -> List<Row> {
   var rows = outcome.timeline.map(sample => Row { label: "sample", sample })
-  for moment in outcome.worst_moments() {
-    rows.push(Row { label: moment.title, sample: moment.sample })
+  for moment in outcome.worst_moments {
+    rows.push(Row { label: moment.kind.title, sample: moment.sample })
   }
 
   rows.sorted_by(row => row.sample.events_done)
 }
 
 // Moments that fall on the same event share a map, and an empty region gets none.
-fn maps(trace: Trace, outcome: Outcome, pictures: [Picture]) -> List<Text> {
-  worst = outcome.worst_moments()
+fn maps(trace: Trace, outcome: Outcome) -> List<Text> {
+  worst = outcome.worst_moments
   var drawn = List<Text>()
   for index, moment in worst {
     sample = moment.sample
@@ -55,10 +55,10 @@ fn maps(trace: Trace, outcome: Outcome, pictures: [Picture]) -> List<Text> {
       continue
     }
 
-    titles = worst.filter(other => other.sample == sample).map(other => other.title).join(", ")
-    scale = "{pictures[index].cell_size.with_commas()} bytes to a character"
+    titles = worst.filter(other => other.sample == sample).map(other => other.kind.title).join(", ")
+    scale = "{moment.picture.cell_size.with_commas()} bytes to a character"
     caption = "Map at line {line_text(trace, sample)} ({titles}), {scale}"
-    drawn.push("{caption}:\n{pictures[index].draw()}")
+    drawn.push("{caption}:\n{moment.picture.draw()}")
   }
 
   drawn
