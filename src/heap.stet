@@ -3,144 +3,150 @@
 //
 // The region grows only when no hole fits. So a limit never changes where a block goes, only
 // whether it's served, and the region's peak size is the least limit under which nothing fails.
-import ./policy { FreeList, Policy }
-import ./region { Block, Region, max_size }
+import ./policy { Found, FreeList, Policy }
+import ./region { Block, Offset, Region }
+import ./rows { Word }
 import ./usage { Meter, Usage, exact_total }
 
-pub type Limit = Int where 0 <= it <= max_size
+pub type Limit = Offset
 
-pub type Heap {
+// W has to be wide enough for every address under the limit, in units of the alignment.
+pub type Heap<W> {
   pub readonly meter: Meter,
   limit: Limit,
   pub readonly region: Region = Region.new(),
-  free_list: FreeList,
-  // A running total, which changes as each block is made or unmade.
+  free_list: FreeList<W>,
+  // A running total, which changes as each block or hole is made or unmade.
   pub readonly usage: Usage = Usage {},
 }
 
 // The bytes of the region that are in no category. There are only any in the middle of an
 // operation.
-pub spec fn Heap.unaccounted(self) -> Int { @region.size - exact_total(@usage) }
+pub spec fn Heap.unaccounted<W: Word>(self) -> Int { @region.size - exact_total(@usage) }
 
-pub fn Heap.new(policy: Policy, meter: Meter, limit: Limit) -> Heap {
+pub fn Heap.new<W: Word>(policy: Policy, meter: Meter, limit: Limit) -> Heap<W> {
   claim result.unaccounted() == 0
 
-  Heap { meter, limit, free_list: FreeList.new(policy, meter.layout.alignment) }
+  Heap { meter, limit, free_list: FreeList<W>.new(policy, meter.layout.alignment) }
 }
 
-pub fn Heap.holes_examined(self) -> Int { @free_list.holes_examined }
+pub fn Heap.holes_examined<W: Word>(self) -> Int { @free_list.holes_examined }
 
-// Returns the new block's start, or none if there's no room for it.
-pub fn Heap.allocate(edit self, payload: Size) -> Size? {
+// Returns none if there's no room.
+pub inline fn Heap.allocate<W: Word>(edit self, payload: Size) -> Block? {
   claim @unaccounted() == (old self).unaccounted()
 
-  @place_in_hole(payload) else @place_at_end(payload)
+  @place_in_hole(payload) else @place_at_end(@region.size, payload)
 }
 
-pub fn Heap.free(edit self, start: Size) {
+pub inline fn Heap.free<W: Word>(edit self, block: Block) {
   claim @unaccounted() == (old self).unaccounted()
 
-  block = @region.block_at(start)
-  before = @region.hole_before(start)
-  after = @region.hole_from(block.end())
-  @usage.subtract(@meter.measure(block))
-  @take_hole(start - before, before)
-  @take_hole(block.end(), after)
-  @release(start - before, before + block.size + after)
+  @uncount(block)
+  @release(block.start, block.end())
 }
 
-// Returns the block's start, which may have changed. If there's no room, it returns none and leaves
-// the block as it was.
-pub fn Heap.resize(edit self, start: Size, payload: Size) -> Size? {
+// Returns the block, which may have moved. If there's no room, it returns none and leaves the block
+// as it was.
+pub simd fn Heap.resize<W: Word>(edit self, block: Block, payload: Size) -> Block? {
   claim @unaccounted() == (old self).unaccounted()
 
-  block = @region.block_at(start)
-  kept = block.payload else panic("only a used block is resized")
   need = @meter.layout.block_size(payload)
-  after = @region.hole_from(block.end())
-  if need <= block.size + after {
-    @take_hole(block.end(), after)
-    @refit(block, block.size + after, payload)
-    return start
+  after = @free_list.hole_from(block.end())
+  room = block.size() + after.size
+  if need <= room {
+    size = if block.end() == @region.size { need } else { @size_within(room, need) }
+    @uncount(block)
+    if after.size > 0 { @take_front(after, after.size) }
+    if size < room { @release(block.start + size, block.start + room) }
+    return @make_block(block.start, size, payload)
   }
 
   in_hole = @place_in_hole(payload)
   if in_hole is none and block.end() == @region.size {
-    if not @grow(need - block.size) { return none }
-    @refit(block, need, payload)
-    return start
+    extended = try @place_at_end(block.start, payload)
+    @uncount(block)
+    return extended
   }
 
-  moved = try (in_hole else @place_at_end(payload))
+  moved = try (in_hole else @place_at_end(@region.size, payload))
   header = @meter.layout.header
-  @region.copy_bytes(start + header, moved + header, kept)
-  @free(start)
+  @region.copy_bytes(block.start + header, moved.start + header, block.payload())
+  @free(block)
   moved
 }
 
-// Adds up the blocks' tags, to check the running total.
-pub fn Heap.recount(self) -> Usage {
-  var usage = Usage {}
-  @region.each_block(block => usage.add(@meter.measure(block)))
+// Walks the region from tag to tag, around the holes, to check the running total.
+pub fn Heap.recount<W: Word>(self) -> Usage {
+  var usage = Usage {}, at = 0, holes = @free_list.spans()
+  holes.push((@region.size, 0))
+  for (start, size) in holes {
+    while at < start {
+      block = @region.block_at(at)
+      usage.add(@meter.measure_block(block.size(), block.payload()))
+      at = block.end()
+    }
+
+    if at > start { panic("the hole at {start} overlaps what's before it") }
+    usage.add(@meter.measure_hole(size))
+    at += size
+  }
+
   usage
 }
 
-fn Heap.place_in_hole(edit self, payload: Size) -> Size? {
-  start = try @free_list.choose(@region, @meter.layout.block_size(payload))
-  room = @region.size_at(start)
-  @take_hole(start, room)
-  @carve(start, room, payload, follows_hole: false)
-  start
-}
-
-fn Heap.place_at_end(edit self, payload: Size) -> Size? {
-  start = @region.size
+inline fn Heap.place_in_hole<W: Word>(edit self, payload: Size) -> Block? {
   need = @meter.layout.block_size(payload)
-  if not @grow(need) { return none }
-  @carve(start, need, payload, follows_hole: false)
-  start
+  hole = try @free_list.choose(need)
+  size = @size_within(hole.size, need)
+  @take_front(hole, size)
+  @make_block(hole.start, size, payload)
 }
 
-// Returns false if the region would pass its limit.
-fn Heap.grow(edit self, extra: Int) -> Bool {
-  if extra > @limit - @region.size { return false }
-  @region.set_size(@region.size + extra)
-  @free_list.cover(@region)
-  true
-}
-
-// Gives a used block a new payload where it is, within `room` bytes from its start.
-fn Heap.refit(edit self, block: Block, room: Size, payload: Size) {
-  @usage.subtract(@meter.measure(block))
-  @carve(block.start, room, payload, follows_hole: @region.hole_before(block.start) > 0)
-}
-
-// Makes a used block at the front of `room` bytes, and releases the rest. If the rest is too small
-// to be a hole, it stays in the block as a sliver.
-fn Heap.carve(edit self, start: Size, room: Size, payload: Size, follows_hole: Bool) {
+// Grows the region to end with this block, unless it would pass its limit.
+fn Heap.place_at_end<W: Word>(edit self, start: Offset, payload: Size) -> Block? {
   need = @meter.layout.block_size(payload)
-  can_split = room - need >= @meter.layout.block_size(0) or start + room == @region.size
-  size = if can_split { need } else { room }
-  @region.write_used(start, size, payload, follows_hole)
-  @usage.add(@meter.measure(Block { start, size, payload }))
-  if size < room { @release(start + size, room - size) }
+  if need > @limit - start { return none }
+  @region.set_size(start + need)
+  @make_block(start, need, payload)
 }
 
-// Makes a hole of these bytes, or gives them back if they're at the region's end.
-fn Heap.release(edit self, start: Size, size: Size) {
-  if start + size == @region.size {
-    @region.set_size(start)
-    return
-  }
-
-  @region.write_hole(start, size)
-  @free_list.add(start, size)
-  @usage.add(@meter.measure(Block { start, size, payload: none }))
+// If the rest of the room is too small to be a hole, it stays in the block as a sliver.
+inline fn Heap.size_within<W: Word>(self, room: Offset, need: Offset) -> Offset {
+  if room - need >= @meter.smallest_block { need } else { room }
 }
 
-// A size of 0 means that there's no hole there.
-fn Heap.take_hole(edit self, start: Size, size: Size) {
-  if size == 0 { return }
-  @free_list.remove(@region, start, size)
-  @usage.subtract(@meter.measure(Block { start, size, payload: none }))
+inline fn Heap.make_block<W: Word>(edit self, start: Offset, size: Offset, payload: Size) -> Block {
+  block = Block.new(start, size, payload)
+  @region.write_tag(block)
+  @usage.add(@meter.measure_block(size, payload))
+  block
+}
+
+inline fn Heap.uncount<W: Word>(edit self, block: Block) {
+  @usage.subtract(@meter.measure_block(block.size(), block.payload()))
+}
+
+inline fn Heap.take_front<W: Word>(edit self, hole: Found, count: Offset) {
+  @free_list.take_front(hole, count)
+  @usage.subtract(@meter.measure_hole(hole.size))
+  @usage.add(@meter.measure_hole(hole.size - count))
+}
+
+// Makes a hole of these bytes and the holes beside them.
+inline fn Heap.release<W: Word>(edit self, start: Offset, end: Offset) {
+  if end == @region.size { return @give_back(start) }
+
+  (before, after) = @free_list.release(start, end)
+  var change = @meter.measure_hole(before + (end - start) + after)
+  change.subtract(@meter.measure_hole(before))
+  change.subtract(@meter.measure_hole(after))
+  @usage.add(change)
+}
+
+// Ends the region here, or before the hole that ends here.
+simd fn Heap.give_back<W: Word>(edit self, from: Offset) {
+  hole = @free_list.hole_before(from)
+  if hole.size > 0 { @take_front(hole, hole.size) }
+  @region.set_size(from - hole.size)
 }

@@ -1,6 +1,7 @@
 import random
 import ./layout { Layout }
 import ./model { Model }
+import ./region { max_size }
 
 const layouts = [
   Layout {},
@@ -9,31 +10,40 @@ const layouts = [
   Layout { header: 40, alignment: 64, min_block: 16 },
 ]
 
-const plain_meter = Meter { layout: Layout {}, smallest_request: 0 }
+const plain_meter = Meter.new(Layout {}, 0)
 
-fn Heap.payload(self, start: Size, count: Size) -> edit [u8] {
+fn Heap.payload<W: Word>(self, start: Size, count: Size) -> edit [u8] {
   @region.span(start + @meter.layout.header, count)
+}
+
+// These go by a block's tag in the region, and not by a copy of it.
+fn Heap.place<W: Word>(edit self, payload: Size) -> Offset? { @allocate(payload)?.start }
+
+fn Heap.free_at<W: Word>(edit self, start: Size) { @free(@region.block_at(start)) }
+
+fn Heap.resize_at<W: Word>(edit self, start: Size, payload: Size) -> Offset? {
+  @resize(@region.block_at(start), payload)?.start
 }
 
 // Each payload is filled with its owner's number, so an overlap or a stray tag would show.
 fn check_against_model(policy: Policy, layout: Layout, limit: Limit, seed: Int) {
   var rng = random.new(seed), live = Map<Int, (Size, Size)>()
   smallest_request = rng.below(2) * 60
-  var heap = Heap.new(policy, Meter { layout, smallest_request }, limit)
+  var heap = Heap<i32>.new(policy, Meter.new(layout, smallest_request), limit)
   var model = Model { policy, layout, limit }
   for _ in 0..250 {
     owner = rng.between(1, 30)
     payload = smallest_request + rng.below(if rng.chance(0.1) { 1500 } else { 150 })
     had = copy live.get(owner)
     if had is some((start, _)) and rng.chance(0.6) {
-      heap.free(start)
+      heap.free_at(start)
       model.free(owner)
       _ = live.swap_remove(owner)
     } else {
       placed = if had is some((start, _)) {
-        heap.resize(start, payload)
+        heap.resize_at(start, payload)
       } else {
-        heap.allocate(payload)
+        heap.place(payload)
       }
 
       expect (placed is not none) == model.request(owner, payload)
@@ -69,27 +79,27 @@ test "the largest layout's overhead fits in a tag" {
 }
 
 test "a freed block merges with both neighbors, and the region's end is given back" {
-  var heap = Heap.new(:first, plain_meter, max_size)
-  for start in [0, 32, 64, 96] { expect heap.allocate(24) == start }
-  for start in [0, 64, 32] { heap.free(start) }
+  var heap = Heap<i32>.new(:first, plain_meter, max_size)
+  for start in [0, 32, 64, 96] { expect heap.place(24) == start }
+  for start in [0, 64, 32] { heap.free_at(start) }
   expect heap.usage == Usage { payload: 24, headers: 8, holes: 96 }
 
-  heap.free(96)
+  heap.free_at(96)
   expect heap.region.size == 0 and heap.usage == Usage {}
 }
 
 test "the rest of a hole stays in the block if it's too small to split off" {
-  var heap = Heap.new(:first, plain_meter, max_size)
-  expect heap.allocate(40) == 0 and heap.allocate(24) == 48
-  heap.free(0)
-  expect heap.allocate(20) == 0
+  var heap = Heap<i32>.new(:first, plain_meter, max_size)
+  expect heap.place(40) == 0 and heap.place(24) == 48
+  heap.free_at(0)
+  expect heap.place(20) == 0
   expect heap.usage == Usage { payload: 44, headers: 16, rounding: 4, slivers: 16 }
 }
 
 test "a region fills to its limit exactly, and a failed resize changes nothing" {
-  var heap = Heap.new(each(Policy.all), plain_meter, 64)
-  expect heap.allocate(24) == 0 and heap.allocate(24) == 32
-  expect heap.allocate(0) is none and heap.allocate(1 << 56) is none
-  expect heap.resize(each(0, 32), each(25, 1 << 56)) is none
+  var heap = Heap<i32>.new(each(Policy.all), plain_meter, 64)
+  expect heap.place(24) == 0 and heap.place(24) == 32
+  expect heap.place(0) is none and heap.place(1 << 56) is none
+  expect heap.resize_at(each(0, 32), each(25, 1 << 56)) is none
   expect heap.recount() == Usage { payload: 48, headers: 16 }
 }

@@ -1,168 +1,221 @@
 // An index of a region's holes by address. It finds what a walk along an address-ordered list would
-// find, and says how long that walk would be, in time that grows with the log of the region's size.
+// find, and says how long that walk would be, in time that grows with the log of their number.
 //
-// A bitmap has a bit for each address at which a hole could start. Above it is a tree, in which
-// each node summarizes the holes that start in its span. The holes' sizes stay in their tags, so a
-// hole must be tagged for as long as it's in the index.
-import ./layout { Alignment }
-import ./region { Region }
+// It's a B-tree. Each lane of a leaf is a hole, and each lane of another node sums up a child.
+// Holes are ordered by their ends, which don't move when a block takes a hole's front. After the
+// last comes an empty one at the greatest address, so a search by address always finds a place.
+part hole_nodes
 
-const fanout = 16
+import hint
+import ./rows { Lane, Word, width }
 
-data Summary { count: Int = 0, largest: Size = 0 }
+pub type NodeId = Int where 0 <= it < 1 << 31
 
-pub type HoleIndex {
-  pub readonly count: Size = 0,
-  alignment_shift: Int where 3 <= it <= 12,
-  starts: List<u64> = List.filled(fanout, u64(0)),
-  // Level 0 has a node for each word of `starts`, and each higher level has one for every `fanout`
-  // nodes below it. Every level is a whole number of such groups, and the top level is one group.
-  levels: List<List<Summary>> = [List.filled(fanout, Summary {})],
+data Node<W> {
+  // The end of the hole, or of the last one under the child. In unused lanes it's the greatest W.
+  ends: [W; width],
+  // The size of the hole, or at least that of the largest under the child. In unused lanes it's 0.
+  sizes: [W; width],
+  length: Lane = 0,
+  parent: NodeId = 0,
+  lane_in_parent: Lane = 0,
+  is_leaf: Bool,
+  // This keeps each row to whole cache lines.
+  padding: [Int; 4] = [0; 4],
+  // The child, or whatever the caller keeps with the hole.
+  links: [i32; width] = [0; width],
+  // The number of holes under the children before this lane. A leaf doesn't use it.
+  ranks: [W; width],
 }
 
-pub fn HoleIndex.new(alignment: Alignment) -> HoleIndex {
-  HoleIndex { alignment_shift: alignment.trailing_zeros() }
+// What's kept up to date above the leaves. Each policy pays only for what it asks about. If sizes
+// are kept but aren't exact, one that's too high is put right when it misleads a search.
+pub data Upkeep { ranks: Bool, sizes: Bool, exact_sizes: Bool, links: Bool }
+
+// Where a hole is in the tree, until the tree changes.
+pub data Place { leaf: NodeId, lane: Lane }
+
+pub data Hole { end: Int, size: Int, link: i32 }
+
+pub inline fn Hole.start(self) -> Int { @end - @size }
+
+pub type HoleIndex<W> {
+  pub readonly count: Int = 0,
+  upkeep: Upkeep,
+  nodes: List<Node<W>>,
+  root: NodeId = 0,
+  // The number of levels above the leaves.
+  height: Size = 0,
+  spare_nodes: List<NodeId> = [],
 }
 
-// Makes room for every address up to and including this one.
-pub fn HoleIndex.cover(edit self, address: Size) {
-  (word, _) = @position(address)
-  if word < @starts.size { return }
+pub fn HoleIndex.new<W: Word>(upkeep: Upkeep) -> HoleIndex<W> {
+  HoleIndex { upkeep, nodes: [Node { ..empty_node<W>(true), length: 1 }] }
+}
 
-  var nodes = (word + 1).round_up(fanout)
-  @starts.grow_to(nodes, 0)
-  for edit level in @levels {
-    level.grow_to(nodes, Summary {})
-    nodes = (nodes / fanout).round_up(fanout)
+pub inline fn HoleIndex.hole_at<W: Word>(self, place: Place) -> Hole {
+  leaf = @nodes[place.leaf]
+  lane = place.lane
+  Hole { end: leaf.ends[lane].as_int(), size: leaf.sizes[lane].as_int(), link: leaf.links[lane] }
+}
+
+// Finds the first hole that ends at this address or above. `guess` is the node to try first.
+pub inline fn HoleIndex.locate<W: Word>(self, address: Int, guess: NodeId) -> Place {
+  key = W.from_int(address)
+  guessed = @nodes[guess]
+  lane = rows.at_least(guessed.ends, key).trailing_zeros()
+  if guessed.is_leaf and 0 < lane < guessed.length { return Place { leaf: guess, lane } }
+
+  var id = @root
+  for _ in 0..@height {
+    id = @nodes[id].links[rows.at_least(@nodes[id].ends, key).trailing_zeros()]
   }
 
-  while @top().size > fanout {
-    var level = List.filled((@top().size / fanout).round_up(fanout), Summary {})
-    level[0] = Summary { count: @count, largest: @largest() }
-    @levels.push(level)
-  }
+  Place { leaf: id, lane: rows.at_least(@nodes[id].ends, key).trailing_zeros() }
 }
 
-pub fn HoleIndex.add(edit self, start: Size, size: Size) {
-  (word, bit) = @position(start)
-  @starts[word] |= bit
-  @count += 1
-
-  var node = word
-  for edit level in @levels {
-    edit summary = level[node]
-    summary.count += 1
-    summary.largest = max(summary.largest, size)
-    node /= fanout
+// Returns the number of holes before this one.
+pub inline fn HoleIndex.rank<W: Word>(self, place: Place) -> Int {
+  var rank: Int = place.lane, id = place.leaf
+  for _ in 0..@height {
+    lane = @nodes[id].lane_in_parent
+    id = @nodes[id].parent
+    rank += @nodes[id].ranks[lane].as_int()
   }
+
+  rank
 }
 
-pub fn HoleIndex.remove(edit self, region: Region, start: Size, size: Size) {
-  (word, bit) = @position(start)
-  @starts[word] &= ~bit
-  @count -= 1
+// If sizes are exact, this is the size of the largest hole, or 0 if there's none.
+pub inline fn HoleIndex.largest<W: Word>(self) -> Int { rows.largest(@nodes[@root].sizes).as_int() }
 
-  var node = word
-  for depth in 0..@levels.size {
-    @levels[depth][node].count -= 1
-    if @levels[depth][node].largest == size {
-      @levels[depth][node].largest = if depth == 0 {
-        @largest_in_word(region, word)
-      } else {
-        largest_in_group(@levels[depth - 1], node)
-      }
+// Finds the lowest hole that has at least this size, from a place on or else among them all.
+pub inline fn HoleIndex.first_fitting<W: Word>(edit self, from: Place?, need: Int) -> Place? {
+  if need > W.greatest().as_int() { return none }
+
+  least = W.from_int(need)
+  var id = from?.leaf else @root, lanes = u32.max_value() <<% (from?.lane else 0)
+  loop {
+    node = @nodes[id]
+    fitting = rows.at_least(node.sizes, least) & lanes
+    if fitting != 0 {
+      if node.is_leaf { return Place { leaf: id, lane: fitting.trailing_zeros() } }
+      id = node.links[fitting.trailing_zeros()]
+      lanes = u32.max_value()
+    } else {
+      if id == @root { return none }
+      (lane, largest) = (node.lane_in_parent, rows.largest(node.sizes))
+      id = node.parent
+      rows.set(edit @nodes[id].sizes, lane, largest)
+      lanes = (u32.max_value() - 1) <<% lane
     }
-
-    node /= fanout
   }
 }
 
-// Returns the size of the largest hole, or 0 if there's none.
-pub fn HoleIndex.largest(self) -> Size { largest_in_group(@top(), 0) }
+// Takes the front of a hole, and leaves this much of it.
+pub inline fn HoleIndex.shrink<W: Word>(edit self, place: Place, size: Int) {
+  rows.set(edit @nodes[place.leaf].sizes, place.lane, W.from_int(size))
+  if @upkeep.exact_sizes { @lower_sizes(place.leaf) }
+}
 
-// Returns the number of holes that start below this address.
-pub fn HoleIndex.count_below(self, address: Size) -> Int {
-  (word, bit) = @position(address)
-  var count = (@starts[word] & (bit - 1)).count_ones(), node = word
-  for level in @levels {
-    for sibling in level[node - node % fanout..node] { count += sibling.count }
-    node /= fanout
+pub inline fn HoleIndex.remove<W: Word>(edit self, place: Place) {
+  edit leaf = @nodes[place.leaf]
+  rows.remove(edit leaf.ends, place.lane)
+  rows.remove(edit leaf.sizes, place.lane)
+  if @upkeep.links { rows.remove(edit leaf.links, place.lane) }
+  leaf.length -= 1
+  length = leaf.length
+  @change_count(place.leaf, -1)
+  if @upkeep.exact_sizes { @lower_sizes(place.leaf) }
+  if place.lane == length or length < least_length { @mend(place.leaf) }
+}
+
+// Makes a hole of `start..end` and any holes that touch it. `place` is what `locate` gives for
+// `start`. `join` is passed the holes before and after, which have size 0 if there are none, and
+// returns the new hole's link.
+pub inline fn HoleIndex.merge_in<W: Word>(
+  edit self,
+  place: Place,
+  start: Int,
+  end: Int,
+  join: fn(Hole, Hole) -> i32,
+) {
+  var at = place, before = @hole_at(place)
+  var replaced = Int(before.end == start)
+  before.size *= replaced
+  if at.lane + replaced == @nodes[at.leaf].length {
+    at = @remove_and_locate(place, end)
+    replaced = 0
   }
 
-  count
+  var after = @hole_at(Place { ..at, lane: at.lane + replaced })
+  touches = Int(after.start() == end)
+  after.size *= touches
+  replaced += touches
+
+  link = join(before, after)
+  size = W.from_int(before.size + (end - start) + after.size)
+  edit leaf = @nodes[at.leaf]
+  rows.splice(edit leaf.ends, at.lane, replaced, W.from_int(end + after.size))
+  rows.splice(edit leaf.sizes, at.lane, replaced, size)
+  if @upkeep.links { rows.splice(edit leaf.links, at.lane, replaced, link) }
+  leaf.length += 1 - replaced
+  is_full = leaf.length == full_length
+  @change_count(at.leaf, 1 - replaced)
+  if @upkeep.sizes { @raise_sizes(at.leaf, size) }
+  if is_full { @split(at.leaf) }
 }
 
-// Returns the start of the lowest hole, at `from` or above, that has at least `need` bytes.
-pub fn HoleIndex.first_fitting(self, region: Region, from: Size, need: Size) -> Size? {
-  require need > 0
+// A hole that's the last of its leaf moves to the next leaf if it grows at its end.
+simd fn HoleIndex.remove_and_locate<W: Word>(edit self, place: Place, address: Int) -> Place {
+  hint.no_inline()
+  @remove(place)
+  @locate(address, @root)
+}
 
-  (word, bit) = @position(from)
-  if @levels[0][word].largest >= need {
-    if @first_in_word(region, word, ~(bit - 1), need) is some(start) { return start }
+// Returns them in address order.
+pub fn HoleIndex.holes<W: Word>(self) -> List<Hole> {
+  var level: List<NodeId> = [@root], holes = List<Hole>()
+  for _ in 0..@height {
+    level = level.flat_map(id => @nodes[id].links[..@nodes[id].length].map(link => NodeId(link)))
   }
 
-  // Climb until a later sibling has such a hole.
-  var node = word
-  for depth, level in @levels {
-    if first_in_group(level, node + 1, (node / fanout + 1) * fanout, need) is some(sibling) {
-      return @first_under(region, depth, sibling, need)
-    }
-
-    node /= fanout
+  for leaf in level {
+    for lane in 0..@nodes[leaf].length { holes.push(@hole_at(Place { leaf, lane })) }
   }
 
-  none
+  holes.pop()
+  holes
 }
 
-fn HoleIndex.first_under(self, region: Region, depth: Size, ancestor: Size, need: Size) -> Size {
-  var node = ancestor
-  for level in reverse @levels[..depth] {
-    node = first_in_group(level, node * fanout, (node + 1) * fanout, need)
-      else panic("a node's largest hole is under one of its children")
+inline fn HoleIndex.each_ancestor<W: Word>(edit self, leaf: NodeId, visit: fn(edit Node<W>, Lane)) {
+  var id = @nodes[leaf].parent, lane = @nodes[leaf].lane_in_parent
+  for _ in 0..@height {
+    edit node = @nodes[id]
+    visit(edit node, lane)
+    (id, lane) = (node.parent, node.lane_in_parent)
   }
-
-  @first_in_word(region, node, u64.max_value(), need) else panic("a leaf's largest hole is in it")
 }
 
-fn HoleIndex.first_in_word(self, region: Region, word: Size, mask: u64, need: Size) -> Size? {
-  var bits = @starts[word] & mask
-  while bits != 0 {
-    start = @lowest_start(word, bits)
-    if region.size_at(start) >= need { return start }
-    bits &= bits - 1
-  }
-
-  none
+inline fn HoleIndex.change_count<W: Word>(edit self, leaf: NodeId, change: Int) {
+  @count += change
+  if not @upkeep.ranks { return }
+  step = W.from_int(change)
+  @each_ancestor(leaf, (edit node, lane) => rows.add_after(edit node.ranks, lane, step))
 }
 
-fn HoleIndex.largest_in_word(self, region: Region, word: Size) -> Size {
-  var largest: Size = 0, bits = @starts[word]
-  while bits != 0 {
-    largest = max(largest, region.size_at(@lowest_start(word, bits)))
-    bits &= bits - 1
-  }
-
-  largest
+inline fn HoleIndex.raise_sizes<W: Word>(edit self, leaf: NodeId, size: W) {
+  @each_ancestor(
+    leaf,
+    (edit node, lane) => rows.set(edit node.sizes, lane, max(node.sizes[lane], size)),
+  )
 }
 
-fn first_in_group(level: [Summary], from: Size, end: Size, need: Size) -> Size? {
-  from + (try level[from..end].find_where(summary => summary.largest >= need))
-}
-
-fn largest_in_group(level: [Summary], group: Size) -> Size {
-  var largest: Size = 0
-  for summary in level[group * fanout..][..fanout] { largest = max(largest, summary.largest) }
-  largest
-}
-
-fn HoleIndex.top(self) -> [Summary] { @levels[@levels.size - 1] }
-
-// Returns an address's word in the bitmap, and its bit there.
-fn HoleIndex.position(self, address: Size) -> (Size, u64) {
-  index = address >> @alignment_shift
-  (index / 64, u64(1) << (index % 64))
-}
-
-fn HoleIndex.lowest_start(self, word: Size, bits: u64) -> Size {
-  (word * 64 + bits.trailing_zeros()) << @alignment_shift
+inline fn HoleIndex.lower_sizes<W: Word>(edit self, leaf: NodeId) {
+  var largest = rows.largest(@nodes[leaf].sizes)
+  @each_ancestor(leaf, (edit node, lane) => {
+    others = rows.largest_except(node.sizes, lane)
+    rows.set(edit node.sizes, lane, largest)
+    largest = max(largest, others)
+  })
 }

@@ -1,44 +1,98 @@
 import random
 
-data Hole { start: Size, size: Size }
-
-// The region grows as the test goes on, so that levels are added to a tree that has holes in it. At
-// the widest stride, it ends with four.
-test "the index agrees with a plain list" (seed: u32) {
-  stride = each(64, 512, 32768)
-  var rng = random.new(seed), region = Region.new(), index = HoleIndex.new(8), plain = List<Hole>()
-  for places in 1..=80 {
-    region.set_size(places * stride)
-    index.cover(region.size)
-
-    start = rng.below(places) * stride
-    if plain.find_where(hole => hole.start == start) is some(at) {
-      index.remove(region, start, plain.remove(at).size)
-    } else {
-      size = 8 * rng.between(2, 6)
-      region.write_hole(start, size)
-      index.add(start, size)
-      plain.push(Hole { start, size })
+// Holes pile up until the tree has three levels, and then are used up or merged until it has one.
+fn check_against_list<W: Word>(seed: Int, exact_sizes: Bool, base: Int) {
+  var rng = random.new(seed), plain = List<Hole>(), cells = List.filled_by(4000, cell => cell)
+  var index = HoleIndex<W>.new(Upkeep { ranks: true, sizes: true, exact_sizes, links: true })
+  var tallest = 0
+  rng.shuffle(edit cells)
+  for cell in cells {
+    (start, end) = (base + 4 * cell, base + 4 * cell + 4)
+    at = plain.partition_point(hole => hole.end < start)
+    var merged = Hole { end, size: 4, link: i32(cell) }, swallowed = List<Hole>()
+    while at < plain.size and plain[at].start() <= end {
+      merged = Hole { ..merged, end: max(end, plain[at].end), size: merged.size + plain[at].size }
+      swallowed.push(plain.remove(at))
     }
 
-    from = rng.below(places + 1) * stride
-    need = rng.between(1, 56)
-    fitting = plain.filter(hole => hole.start >= from and hole.size >= need)
-    expect index.first_fitting(region, from, need) == fitting.map(hole => hole.start).min()
-    expect index.count_below(from) == plain.count(hole => hole.start < from)
-    expect index.largest() == (plain.map(hole => hole.size).max() else 0)
-    expect index.count == plain.size
+    plain.insert(at, merged)
+    var told = List<Hole>()
+    index.merge_in(
+      index.locate(start, rng.below(index.nodes.size)),
+      start,
+      end,
+      (before, after) => {
+        told = [before, after].filter(hole => hole.size > 0)
+        merged.link
+      },
+    )
+
+    expect told == swallowed and index.count == plain.size
+    tallest = max(tallest, index.height)
+    if rng.chance(0.1) { search_and_take(edit index, edit plain, edit rng) }
+    if rng.chance(0.005) { expect index.holes() == plain }
   }
 
-  if stride == 32768 { expect index.levels.size == 4 }
+  while not plain.is_empty() { search_and_take(edit index, edit plain, edit rng) }
+  expect tallest == 2 and index.height == 0 and index.holes().is_empty()
 }
 
-test "one step of growth can add several levels" {
-  var region = Region.new(), index = HoleIndex.new(8)
-  region.set_size(1 << 22)
-  region.write_hole(64, 32)
-  index.add(64, 32)
-  index.cover(region.size)
-  expect index.largest() == 32 and index.count_below(region.size) == 1
-  expect index.first_fitting(region, 0, 32) == 64 and index.first_fitting(region, 72, 32) is none
+fn search_and_take<W: Word>(
+  edit index: HoleIndex<W>,
+  edit plain: List<Hole>,
+  edit rng: random.Rng,
+) {
+  if index.upkeep.exact_sizes {
+    expect plain.max_by(hole => hole.size)?.size == index.largest()
+  }
+
+  skipped = rng.below(2) * rng.below(plain.size)
+  from = if skipped == 0 { none } else { index.locate(plain[skipped].end, 0) }
+  need = rng.between(1, 24)
+  found = index.first_fitting(from, need)
+  expected = plain[skipped..].find_where(hole => hole.size >= need).map(at => skipped + at)
+  expect found.map(place => index.rank(place)) == expected
+
+  (some(place), some(at)) = (found, expected) else return
+  expect index.hole_at(place) == plain[at]
+  plain[at].size = rng.below(2) * (plain[at].size - need)
+  if plain[at].size > 0 { return index.shrink(place, plain[at].size) }
+  index.remove(place)
+  plain.remove(at)
+}
+
+test "the index agrees with a plain list" (seed: u32, exact_sizes: Bool, is_wide: Bool) {
+  set_time_limit(120s)
+  if is_wide {
+    check_against_list<Int>(seed, exact_sizes, 1 << 40)
+  } else {
+    check_against_list<i32>(seed, exact_sizes, 0)
+  }
+}
+
+test "whole nodes can empty while their neighbors stay full" {
+  var index =
+    HoleIndex<i32>.new(Upkeep { ranks: true, sizes: true, exact_sizes: true, links: false })
+
+  // The second pass nearly fills the leaves that the first left half full.
+  for (offset, gap) in [(0, 3000), (2, 8)] {
+    for cell in 1..1500 {
+      start = 4 * cell + offset
+      if cell % gap != 0 {
+        index.merge_in(index.locate(start, 0), start, start + 1, (_, _) => 0)
+      }
+    }
+  }
+
+  var plain = index.holes()
+  quarters = each(0, 2, 4)
+  while not plain.is_empty() {
+    at = (plain.size - 1) * quarters / 4
+    place = index.locate(plain[at].end, 0)
+    expect index.rank(place) == at and index.largest() == 1
+    expect index.hole_at(place) == plain.remove(at)
+    index.remove(place)
+  }
+
+  expect index.largest() == 0 and index.count == 0 and index.height == 0
 }

@@ -1,30 +1,32 @@
 // Each slot's block, now and in the recent past. A moment is only known to be the worst once the
 // trace has ended, so the past is kept for as long as a worse one may soon replace it.
 import ./ids { Slot }
-import ./region { Block, PackedBlock }
+import ./region { Block, no_block }
 
-data Change { slot: Slot, before: PackedBlock }
+data Change { slot: Slot, before: Block }
 
 // Has one change for each event, from the one at this index on.
 data Page { first_event: Size, changes: List<Change> = [] }
 
 pub type Ledger {
-  blocks: List<PackedBlock>,
+  blocks: List<Block>,
   full_pages: List<Page> = [],
   page: Page = Page { first_event: 0 },
 }
 
 pub fn Ledger.new(slot_count: Size) -> Ledger {
-  Ledger { blocks: List.filled(slot_count, PackedBlock.of(none)) }
+  Ledger { blocks: List.filled(slot_count, no_block) }
 }
 
-pub inline fn Ledger.get(self, slot: Slot) -> Block? { @blocks[slot].unpack() }
+pub inline fn Ledger.get(self, slot: Slot) -> Block? {
+  if @blocks[slot].exists() { @blocks[slot] } else { none }
+}
 
 pub inline fn Ledger.prefetch(self, slot: Slot) { @blocks.prefetch(slot) }
 
 // Call this once for each event, even one that changed nothing.
 pub inline fn Ledger.record(edit self, slot: Slot, block: Block?) {
-  before = replace(edit @blocks[slot], PackedBlock.of(block))
+  before = replace(edit @blocks[slot], block else no_block)
   @page.changes.push(Change { slot, before })
 }
 
@@ -55,11 +57,11 @@ pub fn Ledger.each_block_at(self, events_done: Size, visit: fn(Block)) {
     page = @full_pages.get(index) else @page
     for change in page.changes.last_items(max(page.end() - events_done, 0)) {
       if replace(edit has_changed[change.slot], true) { continue }
-      if change.before.unpack() is some(block) { visit(block) }
+      if change.before.exists() { visit(change.before) }
     }
   }
 
-  for slot, packed in @blocks {
-    if not has_changed[slot] and packed.unpack() is some(block) { visit(block) }
+  for slot, block in @blocks {
+    if not has_changed[slot] and block.exists() { visit(block) }
   }
 }

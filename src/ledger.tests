@@ -5,11 +5,7 @@ test "every moment that isn't forgotten has the blocks that a copy made then has
   var copies: List<List<Block>> = [[]], oldest = 0
   for event in 0..60 {
     slot = rng.below(6)
-    now[slot] = if rng.chance(0.4) {
-      none
-    } else {
-      Block { start: 32 * event, size: 32, payload: slot }
-    }
+    now[slot] = if rng.chance(0.4) { none } else { Block.new(32 * event, 32, slot) }
 
     ledger.record(u32(slot), now[slot])
     copies.push(now.filter_map(block => block).sorted_by(block => block.start))

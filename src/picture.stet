@@ -21,15 +21,15 @@ pub data Picture { cell_size: Size, cells: List<Usage> }
 pub fn of(ledger: Ledger, events_done: Size, region_size: Size, meter: Meter) -> Picture {
   cell_size = max(region_size.ceil_div(columns * max_rows), 1).round_up(4)
   var picture = Picture { cell_size, cells: List.filled(region_size.ceil_div(cell_size), Usage {}) }
-  ledger.each_block_at(events_done, block => picture.paint_block(block, meter.measure(block)))
+  ledger.each_block_at(events_done, block => picture.paint_block(block, meter))
 
   // The gaps between blocks only have to be measured if some may be too small to use.
-  if meter.layout.block_size(meter.smallest_request) > meter.layout.block_size(0) {
+  if meter.smallest_usable_hole > meter.smallest_block {
     var spans = List<(Size, Size)>(), at = 0
     ledger.each_block_at(events_done, block => spans.push((block.start, block.end())))
     spans.sort_by_int(((start, _)) => start)
     for (start, end) in spans {
-      gap = meter.measure(Block { start: at, size: start - at, payload: none })
+      gap = meter.measure_hole(start - at)
       picture.paint(edit at, gap.slivers, (edit cell, count) => { cell.slivers += count })
       at = end
     }
@@ -48,7 +48,8 @@ pub fn Picture.usage(self) -> Usage {
   sum
 }
 
-inline fn Picture.paint_block(edit self, block: Block, parts: Usage) {
+inline fn Picture.paint_block(edit self, block: Block, meter: Meter) {
+  parts = meter.measure_block(block.size(), block.payload())
   index = block.start / @cell_size
   if block.end() <= (index + 1) * @cell_size { return @cells[index].add(parts) }
 

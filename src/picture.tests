@@ -2,21 +2,21 @@ import ./heap { Heap }
 import ./layout { Layout }
 import ./region { max_size }
 
-type Scene { heap: Heap, ledger: Ledger }
+type Scene { heap: Heap<i32>, ledger: Ledger }
 
 fn Scene.new(slot_count: Size, smallest_request: Size) -> Scene {
-  meter = Meter { layout: Layout {}, smallest_request }
-  Scene { heap: Heap.new(:first, meter, max_size), ledger: Ledger.new(slot_count) }
+  meter = Meter.new(Layout {}, smallest_request)
+  Scene { heap: Heap<i32>.new(:first, meter, max_size), ledger: Ledger.new(slot_count) }
 }
 
 fn Scene.allocate(edit self, slot: Int, size: Size) -> Size? {
-  start = try @heap.allocate(size)
-  @ledger.record(u32(slot), @heap.region.block_at(start))
-  start
+  block = try @heap.allocate(size)
+  @ledger.record(u32(slot), block)
+  block.start
 }
 
 fn Scene.free(edit self, slot: Int) {
-  if @ledger.get(u32(slot)) is some(block) { @heap.free(block.start) }
+  if @ledger.get(u32(slot)) is some(block) { @heap.free(block) }
   @ledger.record(u32(slot), none)
 }
 

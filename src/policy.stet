@@ -3,9 +3,10 @@
 // The work is the number of holes that the textbook allocator would examine, walking a list in
 // address order. That number is worked out from the index, and no such walk is made.
 import sorted { SortedSet }
-import ./holes { HoleIndex }
+import ./holes { HoleIndex, NodeId, Place, Upkeep }
 import ./layout { Alignment }
-import ./region { Region }
+import ./region { Offset }
+import ./rows { Word }
 
 pub table Policy | title: Str {
   first          | "first fit"
@@ -14,90 +15,155 @@ pub table Policy | title: Str {
   worst          | "worst fit"
 }
 
-pub type FreeList {
+table upkeep_for(policy: Policy) -> Upkeep {
+  :first => Upkeep { ranks: true, sizes: true, exact_sizes: false, links: false }
+  :next  => Upkeep { ranks: true, sizes: true, exact_sizes: false, links: false }
+  :best  => Upkeep { ranks: true, sizes: false, exact_sizes: false, links: true }
+  :worst => Upkeep { ranks: false, sizes: true, exact_sizes: true, links: false }
+}
+
+// Its methods take and return bytes, but it keeps addresses and sizes in units of the alignment.
+pub type FreeList<W> {
   policy: Policy,
+  unit_shift: Int where 3 <= it <= 12,
   pub readonly holes_examined: Int = 0,
-  by_address: HoleIndex,
-  // Each hole's size and start. Only best fit keeps this.
-  by_size: SortedSet<(Size, Size)> = SortedSet.new(),
+  by_address: HoleIndex<W>,
+  // Each hole's size and end. Only best fit keeps this.
+  by_size: SortedSet<(Int, Int)> = SortedSet.new(),
   // The address at which next fit resumes. It's never in the middle of a hole.
-  rover: Size = 0,
+  rover: Int = 0,
+  // Where the last search and the last release were, since the next is often nearby.
+  search_leaf: NodeId = 0,
+  release_leaf: NodeId = 0,
 }
 
-data Search { start: Size?, holes_examined: Int }
+// A hole, which can be taken from until the list changes. A size of 0 means that there's none.
+pub data Found { place: Place, start: Offset, size: Offset }
 
-pub fn FreeList.new(policy: Policy, alignment: Alignment) -> FreeList {
-  FreeList { policy, by_address: HoleIndex.new(alignment) }
+pub fn FreeList.new<W: Word>(policy: Policy, alignment: Alignment) -> FreeList<W> {
+  FreeList {
+    policy,
+    unit_shift: alignment.trailing_zeros(),
+    by_address: HoleIndex<W>.new(upkeep_for(policy)),
+  }
 }
 
-// Call this whenever the region has grown.
-pub fn FreeList.cover(edit self, region: Region) { @by_address.cover(region.size) }
+inline fn FreeList.units<W: Word>(self, bytes: Int) -> Int { bytes >> @unit_shift }
 
-pub fn FreeList.add(edit self, start: Size, size: Size) {
-  @by_address.add(start, size)
-  if @policy is :best { _ = @by_size.add((size, start)) }
-  if start < @rover < start + size { @rover = start }
+inline fn FreeList.bytes<W: Word>(self, units: Int) -> Offset { units << @unit_shift }
+
+// Returns each hole's start and size, in address order.
+pub fn FreeList.spans<W: Word>(self) -> List<(Offset, Offset)> {
+  @by_address.holes().map(hole => (@bytes(hole.start()), @bytes(hole.size)))
 }
 
-pub fn FreeList.remove(edit self, region: Region, start: Size, size: Size) {
-  @by_address.remove(region, start, size)
-  if @policy is :best { _ = @by_size.remove((size, start)) }
-}
+// Makes a hole of these bytes. Returns the sizes of the holes before and after that it swallowed.
+pub inline fn FreeList.release<W: Word>(edit self, start: Offset, end: Offset) -> (Offset, Offset) {
+  (from, to) = (@units(start), @units(end))
+  place = @by_address.locate(from, @release_leaf)
+  @release_leaf = place.leaf
 
-// Returns the start of the hole that the policy picks for a block of `need` bytes, if any fits.
-pub fn FreeList.choose(edit self, region: Region, need: Int) -> Size? {
-  search = if @by_address.largest() < need {
-    @whole_walk(none)
-  } else {
-    match @policy {
-      :first => @first_fit(region, need)
-      :next => @next_fit(region, need)
-      :best => @best_fit(need)
-      :worst => @worst_fit(region)
-    }
+  var size_before = 0, size_after = 0
+  is_best = @policy is :best
+  edit by_size = @by_size
+  @by_address.merge_in(place, from, to, (before, after) => {
+    (size_before, size_after) = (before.size, after.size)
+    if not is_best { return 0 }
+    if before.size > 0 { _ = by_size.remove((before.size, before.end)) }
+    if after.size > 0 { _ = by_size.remove((after.size, after.end)) }
+    _ = by_size.add((before.size + (to - from) + after.size, to + after.size))
+    0
+  })
+
+  if @policy is :next and (from - size_before < @rover) & (@rover < to + size_after) {
+    @rover = from - size_before
   }
 
-  @holes_examined += search.holes_examined
-  if search.start is some(start) { @rover = start + need }
-  search.start
+  (@bytes(size_before), @bytes(size_after))
 }
 
-// The four searches below are only made when some hole fits.
+pub inline fn FreeList.hole_before<W: Word>(self, end: Offset) -> Found {
+  place = @by_address.locate(@units(end), @release_leaf)
+  hole = @by_address.hole_at(place)
+  size = if hole.end == @units(end) { @bytes(hole.size) } else { 0 }
+  Found { place, start: end - size, size }
+}
 
-fn FreeList.first_fit(self, region: Region, need: Size) -> Search {
-  @walk_to(@lowest_fitting(region, need))
+pub inline fn FreeList.hole_from<W: Word>(self, start: Offset) -> Found {
+  place = @by_address.locate(@units(start) + 1, @release_leaf)
+  hole = @by_address.hole_at(place)
+  Found { place, start, size: if hole.start() == @units(start) { @bytes(hole.size) } else { 0 } }
+}
+
+pub inline fn FreeList.take_front<W: Word>(edit self, found: Found, count: Offset) {
+  rest = @units(found.size - count)
+  if @policy is :best {
+    hole = @by_address.hole_at(found.place)
+    _ = @by_size.remove((hole.size, hole.end))
+    if rest > 0 { _ = @by_size.add((rest, hole.end)) }
+  }
+
+  if rest == 0 { @by_address.remove(found.place) } else { @by_address.shrink(found.place, rest) }
+}
+
+// Returns the hole that the policy picks for a block of this many bytes, if any fits.
+pub inline fn FreeList.choose<W: Word>(edit self, block_size: Int) -> Found? {
+  need = @units(block_size)
+  search = match @policy {
+    :first => @first_fit(need)
+    :next => @next_fit(need)
+    :best => @best_fit(need)
+    :worst => @worst_fit(need)
+  }
+
+  Search { place, holes_examined } = search else {
+    @holes_examined += @by_address.count
+    return none
+  }
+
+  hole = @by_address.hole_at(place)
+  @holes_examined += holes_examined
+  @rover = hole.start() + need
+  @search_leaf = place.leaf
+  Found { place, start: @bytes(hole.start()), size: @bytes(hole.size) }
+}
+
+data Search { place: Place, holes_examined: Int }
+
+inline fn FreeList.first_fit<W: Word>(edit self, need: Int) -> Search? {
+  @walk_to(try @by_address.first_fitting(none, need))
 }
 
 // Walks from the rover to the end of the list, and then on from its start.
-fn FreeList.next_fit(self, region: Region, need: Size) -> Search {
-  skipped = @by_address.count_below(@rover)
-  if @by_address.first_fitting(region, @rover, need) is some(start) {
-    return Search { start, holes_examined: @walk_to(start).holes_examined - skipped }
+inline fn FreeList.next_fit<W: Word>(edit self, need: Int) -> Search? {
+  from = @by_address.locate(@rover + 1, @search_leaf)
+  ahead = @by_address.first_fitting(from, need)
+  if ahead is some(place) and place.leaf == from.leaf {
+    return Search { place, holes_examined: place.lane - from.lane + 1 }
   }
 
-  wrapped = @first_fit(region, need)
-  Search { ..wrapped, holes_examined: @by_address.count - skipped + wrapped.holes_examined }
+  var search = if ahead is some(place) { @walk_to(place) } else { try @first_fit(need) }
+  search.holes_examined -= @by_address.rank(from)
+  if ahead is none { search.holes_examined += @by_address.count }
+  search
 }
 
 // Only an exact fit ends the walk early.
-fn FreeList.best_fit(self, need: Size) -> Search {
+inline fn FreeList.best_fit<W: Word>(self, need: Int) -> Search? {
   var fitting = @by_size.iter().at_least((need, 0))
-  (size, start) = fitting.next() else panic("both indexes have the same holes")
-  if size == need { @walk_to(start) } else { @whole_walk(start) }
+  (size, end) = try fitting.next()
+  place = @by_address.locate(end, @search_leaf)
+  if size == need { @walk_to(place) } else { @whole_walk(place) }
 }
 
-fn FreeList.worst_fit(self, region: Region) -> Search {
-  @whole_walk(@lowest_fitting(region, @by_address.largest()))
+inline fn FreeList.worst_fit<W: Word>(edit self, need: Int) -> Search? {
+  @whole_walk(try @by_address.first_fitting(none, max(need, @by_address.largest())))
 }
 
-fn FreeList.lowest_fitting(self, region: Region, need: Size) -> Size {
-  @by_address.first_fitting(region, 0, need) else panic("the largest hole fits")
+inline fn FreeList.walk_to<W: Word>(self, place: Place) -> Search {
+  Search { place, holes_examined: @by_address.rank(place) + 1 }
 }
 
-fn FreeList.walk_to(self, start: Size) -> Search {
-  Search { start, holes_examined: @by_address.count_below(start) + 1 }
-}
-
-fn FreeList.whole_walk(self, start: Size?) -> Search {
-  Search { start, holes_examined: @by_address.count }
+inline fn FreeList.whole_walk<W: Word>(self, place: Place) -> Search {
+  Search { place, holes_examined: @by_address.count }
 }

@@ -1,57 +1,46 @@
-// A region of real bytes, tiled by blocks that carry their own boundary tags.
-//
-// Each block begins with a 64-bit tag:
-//
-//     bits 16..63   the block's size
-//     bits 2..15    in a used block, its overhead: the size less the payload
-//     bit 1         whether the block before it is a hole
-//     bit 0         whether it's used
-//
-// A hole also ends with its size, so that the block after it can find where it starts. The last
-// block is never a hole, because the region gives those bytes back.
+// A region of real bytes. Each block begins with a 64-bit tag, which has its size in the high 48
+// bits, and in the low 16 its overhead, which is the size less the payload. The bytes between
+// blocks are holes. The region never ends with one, because it gives those bytes back.
 
 // This is all of a 64-bit process's address space.
 pub const max_size = 1 << 47
 
-const tag_size = 8
-const used_bit: u64 = 1
-const follows_hole_bit: u64 = 2
-const overhead_shift = 2
+// An address or a count of bytes in a region.
+pub type Offset = Int where 0 <= it <= max_size
+
 const size_shift = 16
-const max_overhead = (1 << (size_shift - overhead_shift)) - 1
+const max_overhead = (1 << size_shift) - 1
 
 const page_size = 4096
 const blank_page = [u8(0); page_size]
 
-// A hole has no payload.
-pub data Block { start: Size, size: Size, payload: Size? }
+// A block's start, and a copy of its tag.
+pub type Block { pub readonly start: Offset, tag: u64 }
 
-pub fn Block.end(self) -> Int { @start + @size }
+// This stands for none in a table of blocks, which it keeps to sixteen bytes an item.
+pub const no_block = Block { start: 0, tag: 0 }
 
-// A used block, or none, in sixteen bytes.
-pub type PackedBlock { start: Size, tag: u64 }
+pub inline fn Block.new(start: Offset, size: Offset, payload: Size) -> Block {
+  require 0 < size - payload <= max_overhead
 
-pub inline fn PackedBlock.of(block: Block?) -> PackedBlock {
-  some(Block { start, size, payload: some(payload) }) = block
-    else return PackedBlock { start: 0, tag: 0 }
-  PackedBlock { start, tag: (u64(size) << size_shift) | (u64(size - payload) << overhead_shift) }
+  Block { start, tag: (u64(size) << size_shift) | u64(size - payload) }
 }
 
-pub inline fn PackedBlock.unpack(self) -> Block? {
-  if @tag == 0 { return none }
-  size = Int(@tag >> size_shift)
-  Block { start: @start, size, payload: size - Int((@tag >> overhead_shift) & max_overhead) }
-}
+pub inline fn Block.exists(self) -> Bool { @tag != 0 }
+
+pub inline fn Block.size(self) -> Size { Int(@tag >> size_shift) }
+
+pub inline fn Block.payload(self) -> Size { @size() - Int(@tag & max_overhead) }
+
+pub inline fn Block.end(self) -> Int { @start + @size() }
 
 // The bytes past `size` are room to grow into.
-pub type Region { pub readonly size: Size = 0, bytes: List<u8> = [] }
+pub type Region { pub readonly size: Offset = 0, bytes: List<u8> = [] }
 
 pub fn Region.new() -> Region { Region {} }
 
 // Moves the region's end. Its caller has to tile any new bytes with blocks.
-pub fn Region.set_size(edit self, size: Size) {
-  require size <= max_size
-
+pub fn Region.set_size(edit self, size: Offset) {
   if size > @bytes.size {
     @bytes = enlarged(@bytes[..@size], max(size, 2 * @bytes.size))
   }
@@ -71,50 +60,16 @@ fn enlarged(bytes: [u8], capacity: Size) -> List<u8> {
   larger
 }
 
-pub fn Region.size_at(self, start: Size) -> Size { Int(@bytes.load_le64(start) >> size_shift) }
-
-pub fn Region.block_at(self, start: Size) -> Block {
-  tag = @bytes.load_le64(start)
-  size = Int(tag >> size_shift)
-  if (tag & used_bit) == 0 { return Block { start, size, payload: none } }
-  Block { start, size, payload: size - Int((tag >> overhead_shift) & max_overhead) }
+pub fn Region.block_at(self, start: Offset) -> Block {
+  block = Block { start, tag: @bytes.load_le64(start) }
+  if block.size() == 0 or block.end() > @size { panic("the tag at {start} is damaged") }
+  block
 }
 
-// Returns the size of the hole that starts at this boundary between blocks, or 0 if none does.
-pub fn Region.hole_from(self, boundary: Size) -> Size {
-  if boundary == @size or (@bytes.load_le64(boundary) & used_bit) != 0 { return 0 }
-  @size_at(boundary)
-}
+pub inline fn Region.write_tag(edit self, block: Block) {
+  require block.end() <= @size
 
-// Returns the size of the hole that ends where this block starts, or 0 if none does.
-pub fn Region.hole_before(self, start: Size) -> Size {
-  if (@bytes.load_le64(start) & follows_hole_bit) == 0 { return 0 }
-  Int(@bytes.load_le64(start - tag_size))
-}
-
-// Tags a used block, and notes in the next tag that no hole comes before it.
-pub fn Region.write_used(edit self, start: Size, size: Size, payload: Size, follows_hole: Bool) {
-  require start + size <= @size, tag_size <= size - payload <= max_overhead
-
-  flags = if follows_hole { used_bit | follows_hole_bit } else { used_bit }
-  @bytes.store_le64(
-    start,
-    (u64(size) << size_shift) | (u64(size - payload) << overhead_shift) | flags,
-  )
-  next = start + size
-  if next < @size {
-    @bytes.store_le64(next, @bytes.load_le64(next) & ~follows_hole_bit)
-  }
-}
-
-// Tags a hole, which has to lie between used blocks or at the region's start.
-pub fn Region.write_hole(edit self, start: Size, size: Size) {
-  require size >= 2 * tag_size, start + size < @size
-
-  next = start + size
-  @bytes.store_le64(start, u64(size) << size_shift)
-  @bytes.store_le64(next - tag_size, u64(size))
-  @bytes.store_le64(next, @bytes.load_le64(next) | follows_hole_bit)
+  @bytes.store_le64(block.start, block.tag)
 }
 
 // A trace carries no data, so only tests use this, to fill payloads and see that they survive.
@@ -124,15 +79,4 @@ pub fn Region.span(self, start: Size, count: Size) -> edit [u8] {
 
 pub fn Region.copy_bytes(edit self, from: Size, to: Size, count: Size) {
   @bytes[..@size].copy_items(from, to, count)
-}
-
-// Visits every block in address order, going by the tags alone.
-pub fn Region.each_block(self, visit: fn(Block)) {
-  var start = 0
-  while start < @size {
-    block = @block_at(start)
-    if block.size == 0 or block.end() > @size { panic("the tag at {start} is damaged") }
-    visit(block)
-    start = block.end()
-  }
 }

@@ -62,6 +62,11 @@ test "the peak is the least limit under which nothing fails" (seed: u32, policy:
   expect run(trace, Setup { limit: peak - 1 }, policy).failed_requests > 0
 }
 
+test "wide addresses give the same outcome as narrow ones" (seed: u32, policy: Policy) {
+  trace = parse(random_trace(seed, 150))
+  expect run_with<Int>(trace, Setup {}, policy) == run_with<i32>(trace, Setup {}, policy)
+}
+
 test "a block that wasn't served can still be resized and freed" {
   trace = parse("a 1 500\nf 1\na 2 500\nr 2 10\nr 2 500\nf 2")
   outcome = run(trace, Setup { limit: 100, timeline_size: 6 }, each(Policy.all))

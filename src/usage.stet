@@ -1,6 +1,5 @@
 // What each byte of a region is spent on.
 import ./layout { Layout }
-import ./region { Block }
 
 pub data Usage {
   payload: Int = 0,  // what the program asked for
@@ -35,16 +34,31 @@ pub fn Usage.subtract(edit self, other: Usage) {
 }
 
 // Sorts a block's bytes into the categories.
-pub data Meter { layout: Layout, smallest_request: Size }
+pub type Meter {
+  pub readonly layout: Layout,
+  pub readonly smallest_block: Int,
+  pub readonly smallest_usable_hole: Int,
+}
 
-pub fn Meter.measure(self, block: Block) -> Usage {
-  // Every byte of the block is counted once.
-  claim exact_total(result) == block.size
-
-  payload = block.payload else {
-    is_usable = block.size >= @layout.block_size(@smallest_request)
-    return if is_usable { Usage { holes: block.size } } else { Usage { slivers: block.size } }
+pub fn Meter.new(layout: Layout, smallest_request: Size) -> Meter {
+  Meter {
+    layout,
+    smallest_block: layout.block_size(0),
+    smallest_usable_hole: layout.block_size(smallest_request),
   }
+}
+
+pub inline fn Meter.measure_hole(self, size: Size) -> Usage {
+  // Every byte of the hole is counted once.
+  claim exact_total(result) == size
+
+  usable = size * Int(size >= @smallest_usable_hole)
+  Usage { holes: usable, slivers: size - usable }
+}
+
+pub inline fn Meter.measure_block(self, size: Size, payload: Size) -> Usage {
+  // Every byte of the block is counted once.
+  claim exact_total(result) == size
 
   // A block is larger than it needs to be if the rest of its hole was too small to split off.
   needed = @layout.block_size(payload)
@@ -52,20 +66,18 @@ pub fn Meter.measure(self, block: Block) -> Usage {
     payload,
     headers: @layout.header,
     rounding: needed - payload - @layout.header,
-    slivers: block.size - needed,
+    slivers: size - needed,
   }
 }
 
 test "a used block has a header, rounding and perhaps a sliver" {
-  meter = Meter { layout: Layout {}, smallest_request: 0 }
-  expect meter.measure(Block { start: 0, size: 64, payload: 30 })
-    == Usage { payload: 30, headers: 8, rounding: 10, slivers: 16 }
-  expect meter.measure(Block { start: 0, size: 32, payload: 0 })
-    == Usage { headers: 8, rounding: 24 }
+  meter = Meter.new(Layout {}, 0)
+  expect meter.measure_block(64, 30) == Usage { payload: 30, headers: 8, rounding: 10, slivers: 16 }
+  expect meter.measure_block(32, 0) == Usage { headers: 8, rounding: 24 }
 }
 
 test "a hole is a sliver if the smallest request wouldn't fit in it" {
-  meter = Meter { layout: Layout {}, smallest_request: 41 }
-  expect meter.measure(Block { start: 0, size: 48, payload: none }) == Usage { slivers: 48 }
-  expect meter.measure(Block { start: 0, size: 64, payload: none }) == Usage { holes: 64 }
+  meter = Meter.new(Layout {}, 41)
+  expect meter.measure_hole(48) == Usage { slivers: 48 }
+  expect meter.measure_hole(64) == Usage { holes: 64 }
 }
