@@ -77,10 +77,14 @@ pub simd fn Heap.resize<W: Word>(edit self, block: Block, payload: Size) -> Bloc
 }
 
 // Walks the region from tag to tag, around the holes, to check the running total.
-pub fn Heap.recount<W: Word>(self) -> Usage {
+pub fn Heap.recount<W: Word>(edit self) -> Usage {
+  claim @unaccounted() == (old self).unaccounted()
+
+  @region.flush()
   var usage = Usage {}, at = 0, holes = @free_list.spans()
   holes.push((@region.size, 0))
-  for (start, size) in holes {
+  for index, (start, size) in holes {
+    if holes.get(index + 8) is some(later) { @region.prefetch(later.0 + later.1) }
     while at < start {
       block = @region.block_at(at)
       usage.add(@meter.measure_block(block.size(), block.payload()))

@@ -17,12 +17,18 @@ fn Heap.payload<W: Word>(self, start: Size, count: Size) -> edit [u8] {
 }
 
 // These go by a block's tag in the region, and not by a copy of it.
-fn Heap.place<W: Word>(edit self, payload: Size) -> Offset? { @allocate(payload)?.start }
+fn Heap.place<W: Word>(edit self, payload: Size) -> Offset? {
+  block = @allocate(payload)
+  @region.flush()
+  block?.start
+}
 
 fn Heap.free_at<W: Word>(edit self, start: Size) { @free(@region.block_at(start)) }
 
 fn Heap.resize_at<W: Word>(edit self, start: Size, payload: Size) -> Offset? {
-  @resize(@region.block_at(start), payload)?.start
+  block = @resize(@region.block_at(start), payload)
+  @region.flush()
+  block?.start
 }
 
 // Each payload is filled with its owner's number, so an overlap or a stray tag would show.

@@ -1,6 +1,7 @@
 // A region of real bytes. Each block begins with a 64-bit tag, which has its size in the high 48
 // bits, and in the low 16 its overhead, which is the size less the payload. The bytes between
 // blocks are holes. The region never ends with one, because it gives those bytes back.
+import hint
 
 // This is all of a 64-bit process's address space.
 pub const max_size = 1 << 47
@@ -10,9 +11,6 @@ pub type Offset = Int where 0 <= it <= max_size
 
 const size_shift = 16
 const max_overhead = (1 << size_shift) - 1
-
-const page_size = 4096
-const blank_page = [u8(0); page_size]
 
 // A block's start, and a copy of its tag.
 pub type Block { pub readonly start: Offset, tag: u64 }
@@ -34,49 +32,106 @@ pub inline fn Block.payload(self) -> Size { @size() - Int(@tag & max_overhead) }
 
 pub inline fn Block.end(self) -> Int { @start + @size() }
 
-// The bytes past `size` are room to grow into.
-pub type Region { pub readonly size: Offset = 0, bytes: List<u8> = [] }
+// The bytes are kept in segments, so that growing never copies them. A segment is empty until it's
+// first written to, and reads as zeros till then, so a huge block costs next to nothing.
+const segment_size = 1 << 25
+
+// Most writes miss the cache. So each is queued while its memory is fetched.
+const max_queued = 128
+
+type Write = tag(Block) | move(from: Offset, to: Offset, count: Offset)
+
+pub type Region {
+  pub readonly size: Offset = 0,
+  segments: List<List<u8>> = [],
+  queued: List<Write> = [],
+}
 
 pub fn Region.new() -> Region { Region {} }
 
-// Moves the region's end. Its caller has to tile any new bytes with blocks.
-pub fn Region.set_size(edit self, size: Offset) {
-  if size > @bytes.size {
-    @bytes = enlarged(@bytes[..@size], max(size, 2 * @bytes.size))
-  }
-
+pub inline fn Region.set_size(edit self, size: Offset) {
+  if size / segment_size >= @segments.size { @segments.grow_to(size / segment_size + 1, []) }
   @size = size
 }
 
-// The system only supplies a page of a new list once it's written to. So blank pages aren't copied,
-// and a large block that nobody has touched costs no memory.
-fn enlarged(bytes: [u8], capacity: Size) -> List<u8> {
-  var larger = List.filled(capacity, u8(0))
-  for start in 0..bytes.size by page_size {
-    end = min(start + page_size, bytes.size)
-    if bytes[start..end] != blank_page[..] { larger[start..end].copy_from(bytes[start..end]) }
-  }
-
-  larger
-}
-
-pub fn Region.block_at(self, start: Offset) -> Block {
-  block = Block { start, tag: @bytes.load_le64(start) }
-  if block.size() == 0 or block.end() > @size { panic("the tag at {start} is damaged") }
-  block
+pub inline fn Region.prefetch(self, at: Offset) {
+  @segments[at / segment_size].prefetch(at % segment_size)
 }
 
 pub inline fn Region.write_tag(edit self, block: Block) {
   require block.end() <= @size
 
-  @bytes.store_le64(block.start, block.tag)
+  if @queued.size >= max_queued { @flush() }
+  @prefetch(block.start)
+  @queued.push(:tag(block))
 }
 
-// A trace carries no data, so only tests use this, to fill payloads and see that they survive.
+// The two spans mustn't overlap.
+pub inline fn Region.copy_bytes(edit self, from: Offset, to: Offset, count: Offset) {
+  require max(from, to) + count <= @size
+
+  for at in 0..min(count + 63, 512) by 64 {
+    @prefetch(from + min(at, count))
+    @prefetch(to + min(at, count))
+  }
+
+  @queued.push(:move(from, to, count))
+}
+
+// Makes the queued writes, in order. That has to be done before the region is read.
+pub fn Region.flush(edit self) {
+  hint.no_inline()
+  for write in @queued {
+    match write {
+      :tag(block) => {
+        edit segment = @segments[block.start / segment_size]
+        make_real(edit segment)
+        segment.store_le64(block.start % segment_size, block.tag)
+      }
+      :move(from, to, count) => move_bytes(edit @segments, from, to, count)
+    }
+  }
+
+  @queued.clear()
+}
+
+inline fn make_real(edit segment: List<u8>) {
+  if segment.is_empty() { segment = List.filled(segment_size, u8(0)) }
+}
+
+fn move_bytes(edit segments: [List<u8>], from: Offset, to: Offset, count: Offset) {
+  var done = 0
+  while done < count {
+    (source, source_at) = ((from + done) / segment_size, (from + done) % segment_size)
+    (target, target_at) = ((to + done) / segment_size, (to + done) % segment_size)
+    step = min(count - done, segment_size - max(source_at, target_at))
+    done += step
+    if segments[source].is_empty() and segments[target].is_empty() { continue }
+
+    make_real(edit segments[source])
+    make_real(edit segments[target])
+    if source == target {
+      segments[source].copy_items(source_at, target_at, step)
+    } else {
+      segments.edit_two(source, target, (read_from, written) => {
+        written[target_at..][..step].copy_from(read_from[source_at..][..step])
+      })
+    }
+  }
+}
+
+pub fn Region.block_at(self, start: Offset) -> Block {
+  require @queued.is_empty()
+
+  block = Block { start, tag: @segments[start / segment_size].load_le64(start % segment_size) }
+  if block.size() == 0 or block.end() > @size { panic("the tag at {start} is damaged") }
+  block
+}
+
+// A trace carries no data, so only tests use this, to fill payloads and see that they survive. The
+// span has to lie in one segment, which has been written to.
 pub fn Region.span(self, start: Size, count: Size) -> edit [u8] {
-  @bytes[..@size][start..start + count]
-}
+  require @queued.is_empty(), start + count <= @size
 
-pub fn Region.copy_bytes(edit self, from: Size, to: Size, count: Size) {
-  @bytes[..@size].copy_items(from, to, count)
+  @segments[start / segment_size][start % segment_size..][..count]
 }

@@ -2,15 +2,50 @@ test "a tag holds the largest overhead" {
   var region = Region.new()
   region.set_size(1 << 17)
   region.write_tag(Block.new(0, 1 << 17, (1 << 17) - max_overhead))
+  region.flush()
   expect region.block_at(0).payload() == (1 << 17) - max_overhead
 }
 
-test "growing keeps every byte, with blank pages among them" {
-  at = each(0, page_size - 1, page_size, 3 * page_size + 9)
+fn Region.byte(self, at: Size) -> u8 { @segments[at / segment_size].get(at % segment_size) else 0 }
+
+fn Region.set_byte(edit self, at: Size, byte: u8) {
+  make_real(edit @segments[at / segment_size])
+  @span(at, 1).fill(byte)
+}
+
+test "growing keeps every byte, and a move carries them across the ends of segments" {
+  (from, to) = (each(0, segment_size - 3), each(64, segment_size + 64, 3 * segment_size - 5))
   var region = Region.new()
-  region.set_size(3 * page_size + 10)
-  region.span(at, 1).fill(7)
-  before = copy region.span(0, region.size)
-  region.set_size(100 * page_size)
-  expect before[at] == 7 and region.span(0, before.size) == before
+  region.set_size(from + 10)
+  for at in 0..10 { region.set_byte(from + at, u8(at + 1)) }
+  region.set_size(100 * segment_size)
+  region.copy_bytes(from, to, 9)
+  region.flush()
+  expect List.filled_by(11, at => region.byte(to - 1 + at)) == [0, 1, 2, 3, 4, 5, 6, 7, 8, 9, 0]
+}
+
+test "bytes that were never written move as zeros, and take no memory unless they have to" {
+  var region = Region.new()
+  region.set_size(10 * segment_size)
+  region.copy_bytes(0, 5 * segment_size + 8, 4 * segment_size)
+  region.flush()
+  expect region.segments.all(segment => segment.is_empty())
+
+  region.set_byte(0, 7)
+  region.copy_bytes(segment_size, 0, 1)
+  region.flush()
+  expect region.byte(0) == 0
+}
+
+test "queued writes are made in order, however many there are" {
+  count = each(1, max_queued, 3 * max_queued)
+  var region = Region.new()
+  region.set_size(4096)
+  for index in 1..=count {
+    region.write_tag(Block.new(0, 512, index))
+    region.copy_bytes(0, 8 * index, 8)
+  }
+
+  region.flush()
+  for index in 1..=count { expect region.block_at(8 * index).payload() == index }
 }

@@ -41,3 +41,7 @@ test "$(grep -cE '^1\. .* 88000000 +0\.0% +250000000000 ' report)" = 4
 # Blocks and offsets past 32 bits.
 printf 'a 1 5000000000\na 2 8\nf 1\na 3 4500000000\n' | "$PROGRAM" > report
 test "$(grep -cE '^1\. .* 5,000,000,048 ' report)" = 4
+
+# Addresses past what 32 bits can count, even in units of the alignment.
+printf 'a 1 50000000000\na 2 8\nf 1\na 3 45000000000\n' | "$PROGRAM" > report
+test "$(grep -cE '^1\. .* 0 +50,000,000,048 ' report)" = 4
