@@ -118,6 +118,11 @@ pub inline fn HoleIndex.shrink<W: Word>(edit self, place: Place, size: Int) {
   if @upkeep.exact_sizes { @lower_sizes(place.leaf) }
 }
 
+pub inline fn HoleIndex.relink<W: Word>(edit self, place: Place, link: i32) {
+  edit links = @nodes[place.leaf].links
+  if links[place.lane] != link { rows.set(edit links, place.lane, link) }
+}
+
 pub inline fn HoleIndex.remove<W: Word>(edit self, place: Place) {
   edit leaf = @nodes[place.leaf]
   rows.remove(edit leaf.ends, place.lane)

@@ -2,11 +2,11 @@
 //
 // The work is the number of holes that the textbook allocator would examine, walking a list in
 // address order. That number is worked out from the index, and no such walk is made.
-import sorted { SortedSet }
 import ./holes { HoleIndex, NodeId, Place, Upkeep }
 import ./layout { Alignment }
 import ./region { Offset }
 import ./rows { Word }
+import ./sizes { SizeIndex }
 
 pub table Policy | title: Str {
   first          | "first fit"
@@ -28,8 +28,8 @@ pub type FreeList<W> {
   unit_shift: Int where 3 <= it <= 12,
   pub readonly holes_examined: Int = 0,
   by_address: HoleIndex<W>,
-  // Each hole's size and end. Only best fit keeps this.
-  by_size: SortedSet<(Int, Int)> = SortedSet.new(),
+  // Only best fit keeps this.
+  by_size: SizeIndex = SizeIndex.new(),
   // The address at which next fit resumes. It's never in the middle of a hole.
   rover: Int = 0,
   // Where the last search and the last release were, since the next is often nearby.
@@ -69,10 +69,9 @@ pub inline fn FreeList.release<W: Word>(edit self, start: Offset, end: Offset) -
   @by_address.merge_in(place, from, to, (before, after) => {
     (size_before, size_after) = (before.size, after.size)
     if not is_best { return 0 }
-    if before.size > 0 { _ = by_size.remove((before.size, before.end)) }
-    if after.size > 0 { _ = by_size.remove((after.size, after.end)) }
-    _ = by_size.add((before.size + (to - from) + after.size, to + after.size))
-    0
+    if before.size > 0 { by_size.remove(before.size, before.end, before.link) }
+    if after.size > 0 { by_size.remove(after.size, after.end, after.link) }
+    by_size.add(before.size + (to - from) + after.size, to + after.size)
   })
 
   if @policy is :next and (from - size_before < @rover) & (@rover < to + size_after) {
@@ -99,8 +98,10 @@ pub inline fn FreeList.take_front<W: Word>(edit self, found: Found, count: Offse
   rest = @units(found.size - count)
   if @policy is :best {
     hole = @by_address.hole_at(found.place)
-    _ = @by_size.remove((hole.size, hole.end))
-    if rest > 0 { _ = @by_size.add((rest, hole.end)) }
+    @by_size.remove(hole.size, hole.end, hole.link)
+    if rest > 0 {
+      @by_address.relink(found.place, @by_size.add(rest, hole.end))
+    }
   }
 
   if rest == 0 { @by_address.remove(found.place) } else { @by_address.shrink(found.place, rest) }
@@ -150,8 +151,7 @@ inline fn FreeList.next_fit<W: Word>(edit self, need: Int) -> Search? {
 
 // Only an exact fit ends the walk early.
 inline fn FreeList.best_fit<W: Word>(self, need: Int) -> Search? {
-  var fitting = @by_size.iter().at_least((need, 0))
-  (size, end) = try fitting.next()
+  (size, end) = try @by_size.smallest_fitting(need)
   place = @by_address.locate(end, @search_leaf)
   if size == need { @walk_to(place) } else { @whole_walk(place) }
 }
