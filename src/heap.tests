@@ -12,20 +12,20 @@ const layouts = [
 
 const plain_meter = Meter.new(Layout {}, 0)
 
-fn Heap.payload<W: Word>(self, start: Size, count: Size) -> edit [u8] {
+fn Heap.payload(self, start: Size, count: Size) -> edit [u8] {
   @region.span(start + @meter.layout.header, count)
 }
 
 // These go by a block's tag in the region, and not by a copy of it.
-fn Heap.place<W: Word>(edit self, payload: Size) -> Offset? {
+fn Heap.place(edit self, payload: Size) -> Offset? {
   block = @allocate(payload)
   @region.flush()
   block?.start
 }
 
-fn Heap.free_at<W: Word>(edit self, start: Size) { @free(@region.block_at(start)) }
+fn Heap.free_at(edit self, start: Size) { @free(@region.block_at(start)) }
 
-fn Heap.resize_at<W: Word>(edit self, start: Size, payload: Size) -> Offset? {
+fn Heap.resize_at(edit self, start: Size, payload: Size) -> Offset? {
   block = @resize(@region.block_at(start), payload)
   @region.flush()
   block?.start

@@ -14,11 +14,11 @@ fn empty_node<W: Word>(is_leaf: Bool) -> Node<W> {
   Node { ends: [W.greatest(); width], sizes: zeros, ranks: zeros, is_leaf }
 }
 
-inline fn Node.hole_count<W: Word>(self) -> Int {
+inline fn Node.hole_count(self) -> Int {
   if @is_leaf { @length } else { @ranks[@length].as_int() }
 }
 
-inline fn Node.append<W: Word>(edit self, other: Node<W>, from: Lane, to: Lane) {
+inline fn Node.append(edit self, other: Node<W>, from: Lane, to: Lane) {
   length = @length + to - from
   @ends[@length..length].copy_from(other.ends[from..to])
   @sizes[@length..length].copy_from(other.sizes[from..to])
@@ -33,7 +33,7 @@ inline fn Node.append<W: Word>(edit self, other: Node<W>, from: Lane, to: Lane) 
   @length = length
 }
 
-simd fn HoleIndex.split<W: Word>(edit self, full: NodeId) {
+simd fn HoleIndex.split(edit self, full: NodeId) {
   hint.no_inline()
   var id = full
   while @nodes[id].length == full_length {
@@ -53,7 +53,7 @@ simd fn HoleIndex.split<W: Word>(edit self, full: NodeId) {
     rows.set(edit parent.sizes, lane, rows.largest(low.sizes))
     rows.splice(edit parent.sizes, lane + 1, 0, rows.largest(high.sizes))
     rows.splice(edit parent.links, lane + 1, 0, i32(high_id))
-    if @upkeep.ranks {
+    if @rule.keeps_ranks() {
       rank = parent.ranks[lane].plus(W.from_int(low.hole_count()))
       rows.splice(edit parent.ranks, lane + 1, 0, rank)
     }
@@ -64,18 +64,18 @@ simd fn HoleIndex.split<W: Word>(edit self, full: NodeId) {
   }
 }
 
-fn HoleIndex.add_root<W: Word>(edit self) {
+fn HoleIndex.add_root(edit self) {
   var root = empty_node<W>(false)
   root.length = 1
   root.links[0] = i32(@root)
-  if @upkeep.ranks { root.ranks[1..].fill(W.from_int(@nodes[@root].hole_count())) }
+  if @rule.keeps_ranks() { root.ranks[1..].fill(W.from_int(@nodes[@root].hole_count())) }
   @root = @add_node(root)
   @height += 1
   @adopt_children(@root, 0)
 }
 
 // Call this when a leaf has become short, or has lost its last lane.
-simd fn HoleIndex.mend<W: Word>(edit self, leaf: NodeId) {
+simd fn HoleIndex.mend(edit self, leaf: NodeId) {
   hint.no_inline()
   var id = leaf
   for _ in 0..@height {
@@ -98,7 +98,7 @@ simd fn HoleIndex.mend<W: Word>(edit self, leaf: NodeId) {
 }
 
 // Joins the child in this lane with the next.
-inline fn HoleIndex.try_join<W: Word>(edit self, parent_id: NodeId, lane: Lane) {
+inline fn HoleIndex.try_join(edit self, parent_id: NodeId, lane: Lane) {
   (low, high) = (@nodes[parent_id].links[lane], @nodes[parent_id].links[lane + 1])
   low_length = @nodes[low].length
   if low_length + @nodes[high].length > joined_length { return }
@@ -111,7 +111,7 @@ inline fn HoleIndex.try_join<W: Word>(edit self, parent_id: NodeId, lane: Lane) 
   @remove_child(parent_id, lane + 1)
 }
 
-inline fn HoleIndex.remove_child<W: Word>(edit self, parent_id: NodeId, lane: Lane) {
+inline fn HoleIndex.remove_child(edit self, parent_id: NodeId, lane: Lane) {
   child = @nodes[parent_id].links[lane]
   @nodes[child].is_leaf = false  // It may still be given as a guess.
   @spare_nodes.push(child)
@@ -125,7 +125,7 @@ inline fn HoleIndex.remove_child<W: Word>(edit self, parent_id: NodeId, lane: La
   @adopt_children(parent_id, lane)
 }
 
-fn HoleIndex.add_node<W: Word>(edit self, node: Node<W>) -> NodeId {
+fn HoleIndex.add_node(edit self, node: Node<W>) -> NodeId {
   id = @spare_nodes.pop() else {
     @nodes.push(node)
     return @nodes.size - 1
@@ -136,7 +136,7 @@ fn HoleIndex.add_node<W: Word>(edit self, node: Node<W>) -> NodeId {
 }
 
 // Tells a node's children, from this lane on, where they are.
-fn HoleIndex.adopt_children<W: Word>(edit self, id: NodeId, from: Lane) {
+fn HoleIndex.adopt_children(edit self, id: NodeId, from: Lane) {
   if @nodes[id].is_leaf { return }
   for lane in from..@nodes[id].length {
     edit child = @nodes[@nodes[id].links[lane]]

@@ -7,11 +7,12 @@
 part hole_nodes
 
 import hint
+import ./policy { Policy, Rule }
 import ./rows { Lane, Word, width }
 
 pub type NodeId = Int where 0 <= it < 1 << 31
 
-data Node<W> {
+data Node<W: Word> {
   // The end of the hole, or of the last one under the child. In unused lanes it's the greatest W.
   ends: [W; width],
   // The size of the hole, or at least that of the largest under the child. In unused lanes it's 0.
@@ -28,10 +29,6 @@ data Node<W> {
   ranks: [W; width],
 }
 
-// What's kept up to date above the leaves. Each policy pays only for what it asks about. If sizes
-// are kept but aren't exact, one that's too high is put right when it misleads a search.
-pub data Upkeep { ranks: Bool, sizes: Bool, exact_sizes: Bool, links: Bool }
-
 // Where a hole is in the tree, until the tree changes.
 pub data Place { leaf: NodeId, lane: Lane }
 
@@ -39,9 +36,9 @@ pub data Hole { end: Int, size: Int, link: i32 }
 
 pub inline fn Hole.start(self) -> Int { @end - @size }
 
-pub type HoleIndex<W> {
+pub type HoleIndex<W: Word, R: Rule = Policy> {
   pub readonly count: Int = 0,
-  upkeep: Upkeep,
+  rule: R,
   nodes: List<Node<W>>,
   root: NodeId = 0,
   // The number of levels above the leaves.
@@ -49,18 +46,18 @@ pub type HoleIndex<W> {
   spare_nodes: List<NodeId> = [],
 }
 
-pub fn HoleIndex.new<W: Word>(upkeep: Upkeep) -> HoleIndex<W> {
-  HoleIndex { upkeep, nodes: [Node { ..empty_node<W>(true), length: 1 }] }
+pub fn HoleIndex.new(rule: R) -> HoleIndex<W, R> {
+  HoleIndex { rule, nodes: [Node { ..empty_node<W>(true), length: 1 }] }
 }
 
-pub inline fn HoleIndex.hole_at<W: Word>(self, place: Place) -> Hole {
+pub inline fn HoleIndex.hole_at(self, place: Place) -> Hole {
   leaf = @nodes[place.leaf]
   lane = place.lane
   Hole { end: leaf.ends[lane].as_int(), size: leaf.sizes[lane].as_int(), link: leaf.links[lane] }
 }
 
 // Finds the first hole that ends at this address or above. `guess` is the node to try first.
-pub inline fn HoleIndex.locate<W: Word>(self, address: Int, guess: NodeId) -> Place {
+pub inline fn HoleIndex.locate(self, address: Int, guess: NodeId) -> Place {
   key = W.from_int(address)
   guessed = @nodes[guess]
   lane = rows.at_least(guessed.ends, key).trailing_zeros()
@@ -75,7 +72,7 @@ pub inline fn HoleIndex.locate<W: Word>(self, address: Int, guess: NodeId) -> Pl
 }
 
 // Returns the number of holes before this one.
-pub inline fn HoleIndex.rank<W: Word>(self, place: Place) -> Int {
+pub inline fn HoleIndex.rank(self, place: Place) -> Int {
   var rank: Int = place.lane, id = place.leaf
   for _ in 0..@height {
     lane = @nodes[id].lane_in_parent
@@ -87,10 +84,10 @@ pub inline fn HoleIndex.rank<W: Word>(self, place: Place) -> Int {
 }
 
 // If sizes are exact, this is the size of the largest hole, or 0 if there's none.
-pub inline fn HoleIndex.largest<W: Word>(self) -> Int { rows.largest(@nodes[@root].sizes).as_int() }
+pub inline fn HoleIndex.largest(self) -> Int { rows.largest(@nodes[@root].sizes).as_int() }
 
 // Finds the lowest hole that has at least this size, from a place on or else among them all.
-pub inline fn HoleIndex.first_fitting<W: Word>(edit self, from: Place?, need: Int) -> Place? {
+pub inline fn HoleIndex.first_fitting(edit self, from: Place?, need: Int) -> Place? {
   if need > W.greatest().as_int() { return none }
 
   least = W.from_int(need)
@@ -113,32 +110,32 @@ pub inline fn HoleIndex.first_fitting<W: Word>(edit self, from: Place?, need: In
 }
 
 // Takes the front of a hole, and leaves this much of it.
-pub inline fn HoleIndex.shrink<W: Word>(edit self, place: Place, size: Int) {
+pub inline fn HoleIndex.shrink(edit self, place: Place, size: Int) {
   rows.set(edit @nodes[place.leaf].sizes, place.lane, W.from_int(size))
-  if @upkeep.exact_sizes { @lower_sizes(place.leaf) }
+  if @rule.keeps_exact_sizes() { @lower_sizes(place.leaf) }
 }
 
-pub inline fn HoleIndex.relink<W: Word>(edit self, place: Place, link: i32) {
+pub inline fn HoleIndex.relink(edit self, place: Place, link: i32) {
   edit links = @nodes[place.leaf].links
   if links[place.lane] != link { rows.set(edit links, place.lane, link) }
 }
 
-pub inline fn HoleIndex.remove<W: Word>(edit self, place: Place) {
+pub inline fn HoleIndex.remove(edit self, place: Place) {
   edit leaf = @nodes[place.leaf]
   rows.remove(edit leaf.ends, place.lane)
   rows.remove(edit leaf.sizes, place.lane)
-  if @upkeep.links { rows.remove(edit leaf.links, place.lane) }
+  if @rule.keeps_links() { rows.remove(edit leaf.links, place.lane) }
   leaf.length -= 1
   length = leaf.length
   @change_count(place.leaf, -1)
-  if @upkeep.exact_sizes { @lower_sizes(place.leaf) }
+  if @rule.keeps_exact_sizes() { @lower_sizes(place.leaf) }
   if place.lane == length or length < least_length { @mend(place.leaf) }
 }
 
 // Makes a hole of `start..end` and any holes that touch it. `place` is what `locate` gives for
 // `start`. `join` is passed the holes before and after, which have size 0 if there are none, and
 // returns the new hole's link.
-pub inline fn HoleIndex.merge_in<W: Word>(
+pub inline fn HoleIndex.merge_in(
   edit self,
   place: Place,
   start: Int,
@@ -163,23 +160,23 @@ pub inline fn HoleIndex.merge_in<W: Word>(
   edit leaf = @nodes[at.leaf]
   rows.splice(edit leaf.ends, at.lane, replaced, W.from_int(end + after.size))
   rows.splice(edit leaf.sizes, at.lane, replaced, size)
-  if @upkeep.links { rows.splice(edit leaf.links, at.lane, replaced, link) }
+  if @rule.keeps_links() { rows.splice(edit leaf.links, at.lane, replaced, link) }
   leaf.length += 1 - replaced
   is_full = leaf.length == full_length
   @change_count(at.leaf, 1 - replaced)
-  if @upkeep.sizes { @raise_sizes(at.leaf, size) }
+  if @rule.keeps_sizes() { @raise_sizes(at.leaf, size) }
   if is_full { @split(at.leaf) }
 }
 
 // A hole that's the last of its leaf moves to the next leaf if it grows at its end.
-simd fn HoleIndex.remove_and_locate<W: Word>(edit self, place: Place, address: Int) -> Place {
+simd fn HoleIndex.remove_and_locate(edit self, place: Place, address: Int) -> Place {
   hint.no_inline()
   @remove(place)
   @locate(address, @root)
 }
 
 // Returns them in address order.
-pub fn HoleIndex.holes<W: Word>(self) -> List<Hole> {
+pub fn HoleIndex.holes(self) -> List<Hole> {
   var level: List<NodeId> = [@root], holes = List<Hole>()
   for _ in 0..@height {
     level = level.flat_map(id => @nodes[id].links[..@nodes[id].length].map(link => NodeId(link)))
@@ -193,7 +190,7 @@ pub fn HoleIndex.holes<W: Word>(self) -> List<Hole> {
   holes
 }
 
-inline fn HoleIndex.each_ancestor<W: Word>(edit self, leaf: NodeId, visit: fn(edit Node<W>, Lane)) {
+inline fn HoleIndex.each_ancestor(edit self, leaf: NodeId, visit: fn(edit Node<W>, Lane)) {
   var id = @nodes[leaf].parent, lane = @nodes[leaf].lane_in_parent
   for _ in 0..@height {
     edit node = @nodes[id]
@@ -202,21 +199,21 @@ inline fn HoleIndex.each_ancestor<W: Word>(edit self, leaf: NodeId, visit: fn(ed
   }
 }
 
-inline fn HoleIndex.change_count<W: Word>(edit self, leaf: NodeId, change: Int) {
+inline fn HoleIndex.change_count(edit self, leaf: NodeId, change: Int) {
   @count += change
-  if not @upkeep.ranks { return }
+  if not @rule.keeps_ranks() { return }
   step = W.from_int(change)
   @each_ancestor(leaf, (edit node, lane) => rows.add_after(edit node.ranks, lane, step))
 }
 
-inline fn HoleIndex.raise_sizes<W: Word>(edit self, leaf: NodeId, size: W) {
+inline fn HoleIndex.raise_sizes(edit self, leaf: NodeId, size: W) {
   @each_ancestor(
     leaf,
     (edit node, lane) => rows.set(edit node.sizes, lane, max(node.sizes[lane], size)),
   )
 }
 
-inline fn HoleIndex.lower_sizes<W: Word>(edit self, leaf: NodeId) {
+inline fn HoleIndex.lower_sizes(edit self, leaf: NodeId) {
   var largest = rows.largest(@nodes[leaf].sizes)
   @each_ancestor(leaf, (edit node, lane) => {
     others = rows.largest_except(node.sizes, lane)

@@ -1,9 +1,17 @@
 import random
 
+data KeepAll { exact_sizes: Bool }
+
+KeepAll is Rule {
+  fn policy(self) -> Policy { :first }
+  fn keeps_exact_sizes(self) -> Bool { @exact_sizes }
+  fn keeps_links(self) -> Bool { true }
+}
+
 // Holes pile up until the tree has three levels, and then are used up or merged until it has one.
 fn check_against_list<W: Word>(seed: Int, exact_sizes: Bool, base: Int) {
   var rng = random.new(seed), plain = List<Hole>(), cells = List.filled_by(4000, cell => cell)
-  var index = HoleIndex<W>.new(Upkeep { ranks: true, sizes: true, exact_sizes, links: true })
+  var index = HoleIndex<W, KeepAll>.new(KeepAll { exact_sizes })
   var tallest = 0
   rng.shuffle(edit cells)
   for cell in cells {
@@ -38,11 +46,11 @@ fn check_against_list<W: Word>(seed: Int, exact_sizes: Bool, base: Int) {
 }
 
 fn search_and_take<W: Word>(
-  edit index: HoleIndex<W>,
+  edit index: HoleIndex<W, KeepAll>,
   edit plain: List<Hole>,
   edit rng: random.Rng,
 ) {
-  if index.upkeep.exact_sizes {
+  if index.rule.exact_sizes {
     expect plain.max_by(hole => hole.size)?.size == index.largest()
   }
 
@@ -71,8 +79,7 @@ test "the index agrees with a plain list" (seed: u32, exact_sizes: Bool, is_wide
 }
 
 test "whole nodes can empty while their neighbors stay full" {
-  var index =
-    HoleIndex<i32>.new(Upkeep { ranks: true, sizes: true, exact_sizes: true, links: false })
+  var index = HoleIndex<i32, KeepAll>.new(KeepAll { exact_sizes: true })
 
   // The second pass nearly fills the leaves that the first left half full.
   for (offset, gap) in [(0, 3000), (2, 8)] {

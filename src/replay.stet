@@ -4,7 +4,7 @@ import ./heap { Heap, Limit }
 import ./layout { Layout }
 import ./ledger { Ledger }
 import ./picture { Picture }
-import ./policy { Policy }
+import ./policy { BestFit, FirstFit, NextFit, Policy, Rule, WorstFit }
 import ./region { max_size }
 import ./rows { Word }
 import ./trace { Trace }
@@ -46,8 +46,8 @@ pub data Outcome {
 // How many events ahead a slot is fetched.
 const lookahead = 12
 
-type Replay<W: Word> {
-  heap: Heap<W>,
+type Replay<W: Word, R: Rule> {
+  heap: Heap<W, R>,
   // A live slot has no block if its allocation failed.
   ledger: Ledger,
   failed_requests: Size = 0,
@@ -60,17 +60,17 @@ data Record { badness: Int = 0, sample: Sample, picture: Picture? = none }
 // The samples that a replay has kept so far. `worst` has a record for each of `Worst.all`.
 data Records { stops: List<Int>, timeline: List<Sample> = [], worst: [Record; 4] }
 
-fn Replay.new<W: Word>(trace: Trace, setup: Setup, policy: Policy) -> Replay<W> {
+fn Replay.new(trace: Trace, setup: Setup, rule: R) -> Replay<W, R> {
   meter = Meter.new(setup.layout, trace.smallest_request else 0)
-  Replay { heap: Heap<W>.new(policy, meter, setup.limit), ledger: Ledger.new(trace.slot_count) }
+  Replay { heap: Heap<W, R>.new(rule, meter, setup.limit), ledger: Ledger.new(trace.slot_count) }
 }
 
-fn Replay.sample<W: Word>(self) -> Sample {
+fn Replay.sample(self) -> Sample {
   Sample { events_done: @ledger.events_done(), region_size: @heap.region.size, usage: @heap.usage }
 }
 
 // As in C, freeing a block that was never served does nothing, and resizing one allocates it.
-inline fn Replay.apply<W: Word>(edit self, event: Event, edit records: Records) {
+inline fn Replay.apply(edit self, event: Event, edit records: Records) {
   match event {
     :request(slot, size) => {
       (size_before, holes_before) = (@heap.region.size, @heap.usage.holes)
@@ -99,12 +99,12 @@ inline fn Replay.apply<W: Word>(edit self, event: Event, edit records: Records) 
 }
 
 // Makes this moment the worst of its kind, if it beats the record.
-inline fn Replay.challenge<W: Word>(self, edit records: Records, kind: Worst, badness: Int) {
+inline fn Replay.challenge(self, edit records: Records, kind: Worst, badness: Int) {
   edit record = records.worst[Int(kind)]
   if badness > record.badness { record = Record { badness, sample: @sample() } }
 }
 
-simd fn Replay.play<W: Word>(edit self, events: Batch, edit records: Records) {
+simd fn Replay.play(edit self, events: Batch, edit records: Records) {
   // Each of the batch's events is applied once, in order.
   claim before Replay.apply(_, event, _) {
     Replay.apply.calls.size < events.size() and events.event(Replay.apply.calls.size) == event
@@ -123,7 +123,7 @@ simd fn Replay.play<W: Word>(edit self, events: Batch, edit records: Records) {
 
 // A picture takes a step for each slot. So a record is drawn once it has stood for that many
 // events, which bounds both the time spent on drawing and the past that the ledger has to keep.
-fn Replay.draw_old_records<W: Word>(edit self, edit records: Records, slot_count: Size) {
+fn Replay.draw_old_records(edit self, edit records: Records, slot_count: Size) {
   var oldest = @ledger.events_done()
   for edit record in records.worst {
     if record.picture is not none { continue }
@@ -137,14 +137,14 @@ fn Replay.draw_old_records<W: Word>(edit self, edit records: Records, slot_count
   @ledger.forget_before(oldest)
 }
 
-fn Replay.draw<W: Word>(self, sample: Sample) -> Picture {
+fn Replay.draw(self, sample: Sample) -> Picture {
   drawn = picture.of(@ledger, sample.events_done, sample.region_size, @heap.meter)
   if drawn.usage() != sample.usage { panic("the running total disagrees with the live blocks") }
   drawn
 }
 
 // There's always a peak and a moment of most waste, even if the region stayed empty.
-fn Replay.worst_moments<W: Word>(self, records: Records) -> List<WorstMoment> {
+fn Replay.worst_moments(self, records: Records) -> List<WorstMoment> {
   var moments = List<WorstMoment>()
   for kind in Worst.all {
     record = records.worst[Int(kind)]
@@ -162,19 +162,26 @@ pub fn run(trace: Trace, setup: Setup, policy: Policy) -> Outcome {
   claim result.policy == policy
 
   reach = (Int(i32.max_value()) - 1) * setup.layout.alignment
-  narrow = run_with<i32>(trace, Setup { ..setup, limit: min(setup.limit, reach) }, policy)
+  near = Setup { ..setup, limit: min(setup.limit, reach) }
+  narrow = match policy {
+    :first => run_with<i32, FirstFit>(trace, near, FirstFit {})
+    :next => run_with<i32, NextFit>(trace, near, NextFit {})
+    :best => run_with<i32, BestFit>(trace, near, BestFit {})
+    :worst => run_with<i32, WorstFit>(trace, near, WorstFit {})
+  }
+
   if setup.limit <= reach or narrow.failed_requests == 0 { return narrow }
-  run_with<Int>(trace, setup, policy)
+  run_with<Int, Policy>(trace, setup, policy)
 }
 
-fn run_with<W: Word>(trace: Trace, setup: Setup, policy: Policy) -> Outcome {
-  claim result.policy == policy
+fn run_with<W: Word, R: Rule>(trace: Trace, setup: Setup, rule: R) -> Outcome {
+  claim result.policy == rule.policy()
 
   // Whatever the policy, it's given each of the trace's batches once, in order.
   claim before Replay.play(_, events, _) { trace.batches.get(Replay.play.calls.size) == events }
   claim Replay.play.calls.size == trace.batches.size
 
-  var replay = Replay<W>.new(trace, setup, policy)
+  var replay = Replay<W, R>.new(trace, setup, rule)
   start = Record { sample: replay.sample() }
   stops = timeline_stops(trace.event_count, setup.timeline_size)
   var records = Records { stops, worst: [start, start, start, start] }
@@ -188,7 +195,7 @@ fn run_with<W: Word>(trace: Trace, setup: Setup, policy: Policy) -> Outcome {
   }
 
   Outcome {
-    policy,
+    policy: rule.policy(),
     failed_requests: replay.failed_requests,
     holes_examined: replay.heap.holes_examined(),
     timeline: records.timeline,

@@ -64,7 +64,7 @@ test "the peak is the least limit under which nothing fails" (seed: u32, policy:
 
 test "wide addresses give the same outcome as narrow ones" (seed: u32, policy: Policy) {
   trace = parse(random_trace(seed, 150))
-  expect run_with<Int>(trace, Setup {}, policy) == run_with<i32>(trace, Setup {}, policy)
+  expect run_with<Int, Policy>(trace, Setup {}, policy) == run(trace, Setup {}, policy)
 }
 
 test "a block that wasn't served can still be resized and freed" {

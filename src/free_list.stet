@@ -1,0 +1,152 @@
+// A region's holes, the one that each policy chooses, and the search work that each is charged.
+//
+// The work is the number of holes that the textbook allocator would examine, walking a list in
+// address order. That number is worked out from the index, and no such walk is made.
+import ./holes { HoleIndex, NodeId, Place }
+import ./layout { Alignment }
+import ./policy { Policy, Rule }
+import ./region { Offset }
+import ./rows { Word }
+import ./sizes { SizeIndex }
+
+// Its methods take and return bytes, but it keeps addresses and sizes in units of the alignment.
+pub type FreeList<W: Word, R: Rule = Policy> {
+  rule: R,
+  unit_shift: Int where 3 <= it <= 12,
+  pub readonly holes_examined: Int = 0,
+  by_address: HoleIndex<W, R>,
+  // Only best fit keeps this.
+  by_size: SizeIndex = SizeIndex.new(),
+  // The address at which next fit resumes. It's never in the middle of a hole.
+  rover: Int = 0,
+  // Where the last search and the last release were, since the next is often nearby.
+  search_leaf: NodeId = 0,
+  release_leaf: NodeId = 0,
+}
+
+// A hole, which can be taken from until the list changes. A size of 0 means that there's none.
+pub data Found { place: Place, start: Offset, size: Offset }
+
+pub fn FreeList.new(rule: R, alignment: Alignment) -> FreeList<W, R> {
+  FreeList { rule, unit_shift: alignment.trailing_zeros(), by_address: HoleIndex<W, R>.new(rule) }
+}
+
+inline fn FreeList.units(self, bytes: Int) -> Int { bytes >> @unit_shift }
+
+inline fn FreeList.bytes(self, units: Int) -> Offset { units << @unit_shift }
+
+// Returns each hole's start and size, in address order.
+pub fn FreeList.spans(self) -> List<(Offset, Offset)> {
+  @by_address.holes().map(hole => (@bytes(hole.start()), @bytes(hole.size)))
+}
+
+// Makes a hole of these bytes. Returns the sizes of the holes before and after that it swallowed.
+pub inline fn FreeList.release(edit self, start: Offset, end: Offset) -> (Offset, Offset) {
+  (from, to) = (@units(start), @units(end))
+  place = @by_address.locate(from, @release_leaf)
+  @release_leaf = place.leaf
+
+  var size_before = 0, size_after = 0
+  is_best = @rule.policy() is :best
+  edit by_size = @by_size
+  @by_address.merge_in(place, from, to, (before, after) => {
+    (size_before, size_after) = (before.size, after.size)
+    if not is_best { return 0 }
+    if before.size > 0 { by_size.remove(before.size, before.end, before.link) }
+    if after.size > 0 { by_size.remove(after.size, after.end, after.link) }
+    by_size.add(before.size + (to - from) + after.size, to + after.size)
+  })
+
+  if @rule.policy() is :next and (from - size_before < @rover) & (@rover < to + size_after) {
+    @rover = from - size_before
+  }
+
+  (@bytes(size_before), @bytes(size_after))
+}
+
+pub inline fn FreeList.hole_before(self, end: Offset) -> Found {
+  place = @by_address.locate(@units(end), @release_leaf)
+  hole = @by_address.hole_at(place)
+  size = if hole.end == @units(end) { @bytes(hole.size) } else { 0 }
+  Found { place, start: end - size, size }
+}
+
+pub inline fn FreeList.hole_from(self, start: Offset) -> Found {
+  place = @by_address.locate(@units(start) + 1, @release_leaf)
+  hole = @by_address.hole_at(place)
+  Found { place, start, size: if hole.start() == @units(start) { @bytes(hole.size) } else { 0 } }
+}
+
+pub inline fn FreeList.take_front(edit self, found: Found, count: Offset) {
+  rest = @units(found.size - count)
+  if @rule.policy() is :best {
+    hole = @by_address.hole_at(found.place)
+    @by_size.remove(hole.size, hole.end, hole.link)
+    if rest > 0 {
+      @by_address.relink(found.place, @by_size.add(rest, hole.end))
+    }
+  }
+
+  if rest == 0 { @by_address.remove(found.place) } else { @by_address.shrink(found.place, rest) }
+}
+
+// Returns the hole that the policy picks for a block of this many bytes, if any fits.
+pub inline fn FreeList.choose(edit self, block_size: Int) -> Found? {
+  need = @units(block_size)
+  search = match @rule.policy() {
+    :first => @first_fit(need)
+    :next => @next_fit(need)
+    :best => @best_fit(need)
+    :worst => @worst_fit(need)
+  }
+
+  Search { place, holes_examined } = search else {
+    @holes_examined += @by_address.count
+    return none
+  }
+
+  hole = @by_address.hole_at(place)
+  @holes_examined += holes_examined
+  @rover = hole.start() + need
+  @search_leaf = place.leaf
+  Found { place, start: @bytes(hole.start()), size: @bytes(hole.size) }
+}
+
+data Search { place: Place, holes_examined: Int }
+
+inline fn FreeList.first_fit(edit self, need: Int) -> Search? {
+  @walk_to(try @by_address.first_fitting(none, need))
+}
+
+// Walks from the rover to the end of the list, and then on from its start.
+inline fn FreeList.next_fit(edit self, need: Int) -> Search? {
+  from = @by_address.locate(@rover + 1, @search_leaf)
+  ahead = @by_address.first_fitting(from, need)
+  if ahead is some(place) and place.leaf == from.leaf {
+    return Search { place, holes_examined: place.lane - from.lane + 1 }
+  }
+
+  var search = if ahead is some(place) { @walk_to(place) } else { try @first_fit(need) }
+  search.holes_examined -= @by_address.rank(from)
+  if ahead is none { search.holes_examined += @by_address.count }
+  search
+}
+
+// Only an exact fit ends the walk early.
+inline fn FreeList.best_fit(self, need: Int) -> Search? {
+  (size, end) = try @by_size.smallest_fitting(need)
+  place = @by_address.locate(end, @search_leaf)
+  if size == need { @walk_to(place) } else { @whole_walk(place) }
+}
+
+inline fn FreeList.worst_fit(edit self, need: Int) -> Search? {
+  @whole_walk(try @by_address.first_fitting(none, max(need, @by_address.largest())))
+}
+
+inline fn FreeList.walk_to(self, place: Place) -> Search {
+  Search { place, holes_examined: @by_address.rank(place) + 1 }
+}
+
+inline fn FreeList.whole_walk(self, place: Place) -> Search {
+  Search { place, holes_examined: @by_address.count }
+}
