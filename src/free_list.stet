@@ -3,16 +3,13 @@
 // The work is the number of holes that the textbook allocator would examine, walking a list in
 // address order. That number is worked out from the index, and no such walk is made.
 import ./holes { HoleIndex, NodeId, Place }
-import ./layout { Alignment }
 import ./policy { Policy, Rule }
-import ./region { Offset }
 import ./rows { Word }
 import ./sizes { SizeIndex }
 
-// Its methods take and return bytes, but it keeps addresses and sizes in units of the alignment.
+// Addresses and sizes are in units of the alignment.
 pub type FreeList<W: Word, R: Rule = Policy> {
   rule: R,
-  unit_shift: Int where 3 <= it <= 12,
   pub readonly holes_examined: Int = 0,
   by_address: HoleIndex<W, R>,
   // Only best fit keeps this.
@@ -25,24 +22,20 @@ pub type FreeList<W: Word, R: Rule = Policy> {
 }
 
 // A hole, which can be taken from until the list changes. A size of 0 means that there's none.
-pub data Found { place: Place, start: Offset, size: Offset }
+pub data Found<W: Word> { place: Place, start: W, size: W }
 
-pub fn FreeList.new(rule: R, alignment: Alignment) -> FreeList<W, R> {
-  FreeList { rule, unit_shift: alignment.trailing_zeros(), by_address: HoleIndex<W, R>.new(rule) }
+pub fn FreeList.new(rule: R) -> FreeList<W, R> {
+  FreeList { rule, by_address: HoleIndex<W, R>.new(rule) }
 }
-
-inline fn FreeList.units(self, bytes: Int) -> Int { bytes >> @unit_shift }
-
-inline fn FreeList.bytes(self, units: Int) -> Offset { units << @unit_shift }
 
 // Returns each hole's start and size, in address order.
-pub fn FreeList.spans(self) -> List<(Offset, Offset)> {
-  @by_address.holes().map(hole => (@bytes(hole.start()), @bytes(hole.size)))
+pub fn FreeList.spans(self) -> List<(W, W)> {
+  @by_address.holes().map(hole => (W.from_int(hole.start()), W.from_int(hole.size)))
 }
 
-// Makes a hole of these bytes. Returns the sizes of the holes before and after that it swallowed.
-pub inline fn FreeList.release(edit self, start: Offset, end: Offset) -> (Offset, Offset) {
-  (from, to) = (@units(start), @units(end))
+// Makes a hole of this span. Returns the sizes of the holes before and after that it swallowed.
+pub inline fn FreeList.release(edit self, start: W, end: W) -> (W, W) {
+  (from, to) = (start.as_int(), end.as_int())
   place = @by_address.locate(from, @release_leaf)
   @release_leaf = place.leaf
 
@@ -61,24 +54,28 @@ pub inline fn FreeList.release(edit self, start: Offset, end: Offset) -> (Offset
     @rover = from - size_before
   }
 
-  (@bytes(size_before), @bytes(size_after))
+  (W.from_int(size_before), W.from_int(size_after))
 }
 
-pub inline fn FreeList.hole_before(self, end: Offset) -> Found {
-  place = @by_address.locate(@units(end), @release_leaf)
+pub inline fn FreeList.hole_before(self, end: W) -> Found<W> {
+  place = @by_address.locate(end.as_int(), @release_leaf)
   hole = @by_address.hole_at(place)
-  size = if hole.end == @units(end) { @bytes(hole.size) } else { 0 }
+  size = if hole.end == end.as_int() { W.from_int(hole.size) } else { W.from_int(0) }
   Found { place, start: end - size, size }
 }
 
-pub inline fn FreeList.hole_from(self, start: Offset) -> Found {
-  place = @by_address.locate(@units(start) + 1, @release_leaf)
+pub inline fn FreeList.hole_from(self, start: W) -> Found<W> {
+  place = @by_address.locate(start.as_int() + 1, @release_leaf)
   hole = @by_address.hole_at(place)
-  Found { place, start, size: if hole.start() == @units(start) { @bytes(hole.size) } else { 0 } }
+  Found {
+    place,
+    start,
+    size: if hole.start() == start.as_int() { W.from_int(hole.size) } else { W.from_int(0) },
+  }
 }
 
-pub inline fn FreeList.take_front(edit self, found: Found, count: Offset) {
-  rest = @units(found.size - count)
+pub inline fn FreeList.take_front(edit self, found: Found<W>, count: W) {
+  rest = (found.size - count).as_int()
   if @rule.policy() is :best {
     hole = @by_address.hole_at(found.place)
     @by_size.remove(hole.size, hole.end, hole.link)
@@ -90,9 +87,9 @@ pub inline fn FreeList.take_front(edit self, found: Found, count: Offset) {
   if rest == 0 { @by_address.remove(found.place) } else { @by_address.shrink(found.place, rest) }
 }
 
-// Returns the hole that the policy picks for a block of this many bytes, if any fits.
-pub inline fn FreeList.choose(edit self, block_size: Int) -> Found? {
-  need = @units(block_size)
+// Returns the hole that the policy picks for a block of this size, if any fits.
+pub inline fn FreeList.choose(edit self, block_size: W) -> Found<W>? {
+  need = block_size.as_int()
   search = match @rule.policy() {
     :first => @first_fit(need)
     :next => @next_fit(need)
@@ -101,7 +98,7 @@ pub inline fn FreeList.choose(edit self, block_size: Int) -> Found? {
   }
 
   Search { place, holes_examined } = search else {
-    @holes_examined += @by_address.count
+    @search_in_vain()
     return none
   }
 
@@ -109,8 +106,11 @@ pub inline fn FreeList.choose(edit self, block_size: Int) -> Found? {
   @holes_examined += holes_examined
   @rover = hole.start() + need
   @search_leaf = place.leaf
-  Found { place, start: @bytes(hole.start()), size: @bytes(hole.size) }
+  Found { place, start: W.from_int(hole.start()), size: W.from_int(hole.size) }
 }
+
+// A search that finds nothing examines every hole.
+pub inline fn FreeList.search_in_vain(edit self) { @holes_examined += @by_address.count }
 
 data Search { place: Place, holes_examined: Int }
 

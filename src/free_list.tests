@@ -1,16 +1,16 @@
-// Holes of 32, 96, 64, 128, 64 and 128 bytes, at 0, 1000, 2000 and so on.
+// Holes of 32, 96, 64, 128, 64 and 128 units, at 0, 1000, 2000 and so on.
 fn six_holes(policy: Policy) -> FreeList<i32> {
-  var list = FreeList<i32>.new(policy, 8)
+  var list = FreeList<i32>.new(policy)
   for index, size in [32, 96, 64, 128, 64, 128] {
-    _ = list.release(index * 1000, index * 1000 + size)
+    _ = list.release(i32(index * 1000), i32(index * 1000 + size))
   }
 
   list
 }
 
-data Choice { start: Offset?, holes_examined: Int }
+data Choice { start: i32?, holes_examined: Int }
 
-fn search_once(policy: Policy, need: Size) -> Choice {
+fn search_once(policy: Policy, need: i32) -> Choice {
   var list = six_holes(policy)
   Choice { start: list.choose(need)?.start, holes_examined: list.holes_examined }
 }

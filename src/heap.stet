@@ -3,76 +3,95 @@
 //
 // The region grows only when no hole fits. So a limit never changes where a block goes, only
 // whether it's served, and the region's peak size is the least limit under which nothing fails.
+import ./block { Block }
 import ./free_list { Found, FreeList }
 import ./policy { Policy, Rule }
-import ./region { Block, Offset, Region }
+import ./region { Offset, Region }
 import ./rows { Word }
 import ./usage { Meter, Usage, exact_total }
 
 pub type Limit = Offset
 
-// W has to be wide enough for every address under the limit, in units of the alignment.
+// Addresses and sizes of type W are in units of the alignment. W has to reach past the limit.
 pub type Heap<W: Word, R: Rule = Policy> {
   pub readonly meter: Meter,
-  limit: Limit,
+  unit_shift: Int where 3 <= it <= 12,
+  smallest_block: W,
+  limit: W,
+  // Where the region ends.
+  top: W = 0,
   pub readonly region: Region = Region.new(),
   free_list: FreeList<W, R>,
   // A running total, which changes as each block or hole is made or unmade.
   pub readonly usage: Usage = Usage {},
 }
 
+// A request, as the block that it needs.
+data Need<W: Word> { size: W, rounding: u16 }
+
 // The bytes of the region that are in no category. There are only any in the middle of an
 // operation.
-pub spec fn Heap.unaccounted(self) -> Int { @region.size - exact_total(@usage) }
+pub spec fn Heap.unaccounted(self) -> Int { @meter.bytes(@top) - exact_total(@usage) }
 
 pub fn Heap.new(rule: R, meter: Meter, limit: Limit) -> Heap<W, R> {
   claim result.unaccounted() == 0
 
-  Heap { meter, limit, free_list: FreeList<W, R>.new(rule, meter.layout.alignment) }
+  unit_shift = meter.layout.alignment.trailing_zeros()
+  Heap {
+    meter,
+    unit_shift,
+    smallest_block: W.from_int(meter.smallest_block >> unit_shift),
+    limit: W.from_int(limit >> unit_shift),
+    free_list: FreeList<W, R>.new(rule),
+  }
 }
+
+pub inline fn Heap.size(self) -> Size { @meter.bytes(@top) }
 
 pub fn Heap.holes_examined(self) -> Int { @free_list.holes_examined }
 
 // Returns none if there's no room.
-pub inline fn Heap.allocate(edit self, payload: Size) -> Block? {
+pub inline fn Heap.allocate(edit self, payload: Size) -> Block<W>? {
   claim @unaccounted() == (old self).unaccounted()
 
-  @place_in_hole(payload) else @place_at_end(@region.size, payload)
+  need = try @need_for(payload)
+  @place_in_hole(need) else @place_at_end(@top, need)
 }
 
-pub inline fn Heap.free(edit self, block: Block) {
+pub inline fn Heap.free(edit self, block: Block<W>) {
   claim @unaccounted() == (old self).unaccounted()
 
-  @uncount(block)
+  @usage.subtract(@meter.measure(block))
   @release(block.start, block.end())
 }
 
 // Returns the block, which may have moved. If there's no room, it returns none and leaves the block
 // as it was.
-pub simd fn Heap.resize(edit self, block: Block, payload: Size) -> Block? {
+pub simd fn Heap.resize(edit self, block: Block<W>, payload: Size) -> Block<W>? {
   claim @unaccounted() == (old self).unaccounted()
 
-  need = @meter.layout.block_size(payload)
+  need = try @need_for(payload)
+  parts = @meter.measure(block)
   after = @free_list.hole_from(block.end())
-  room = block.size() + after.size
-  if need <= room {
-    size = if block.end() == @region.size { need } else { @size_within(room, need) }
-    @uncount(block)
+  room = block.size + after.size
+  if need.size <= room {
+    size = if block.end() == @top { need.size } else { @size_within(room, need.size) }
+    @usage.subtract(parts)
     if after.size > 0 { @take_front(after, after.size) }
     if size < room { @release(block.start + size, block.start + room) }
-    return @make_block(block.start, size, payload)
+    return @make_block(block.start, size, need)
   }
 
-  in_hole = @place_in_hole(payload)
-  if in_hole is none and block.end() == @region.size {
-    extended = try @place_at_end(block.start, payload)
-    @uncount(block)
+  in_hole = @place_in_hole(need)
+  if in_hole is none and block.end() == @top {
+    extended = try @place_at_end(block.start, need)
+    @usage.subtract(parts)
     return extended
   }
 
-  moved = try (in_hole else @place_at_end(@region.size, payload))
-  header = @meter.layout.header
-  @region.copy_bytes(block.start + header, moved.start + header, block.payload())
+  moved = try (in_hole else @place_at_end(@top, need))
+  (from, to) = (@meter.bytes(block.start), @meter.bytes(moved.start))
+  @region.copy_bytes(from + parts.headers, to + parts.headers, parts.payload)
   @free(block)
   moved
 }
@@ -82,14 +101,15 @@ pub fn Heap.recount(edit self) -> Usage {
   claim @unaccounted() == (old self).unaccounted()
 
   @region.flush()
-  var usage = Usage {}, at = 0, holes = @free_list.spans()
+  var holes = @free_list.spans().map(((start, size)) => (@meter.bytes(start), @meter.bytes(size)))
+  var usage = Usage {}, at = 0
   holes.push((@region.size, 0))
   for index, (start, size) in holes {
     if holes.get(index + 8) is some(later) { @region.prefetch(later.0 + later.1) }
     while at < start {
-      block = @region.block_at(at)
-      usage.add(@meter.measure_block(block.size(), block.payload()))
-      at = block.end()
+      tag = @region.tag_at(at)
+      usage.add(@meter.measure_tag(tag.size, tag.payload))
+      at += tag.size
     }
 
     if at > start { panic("the hole at {start} overlaps what's before it") }
@@ -100,58 +120,81 @@ pub fn Heap.recount(edit self) -> Usage {
   usage
 }
 
-inline fn Heap.place_in_hole(edit self, payload: Size) -> Block? {
-  need = @meter.layout.block_size(payload)
-  hole = try @free_list.choose(need)
-  size = @size_within(hole.size, need)
+// Returns none if the block alone would pass the limit, and so may be too large for a W.
+inline fn Heap.need_for(edit self, payload: Size) -> Need<W>? {
+  bytes = @meter.layout.block_size(payload)
+  size = bytes >> @unit_shift
+  if size > @limit.as_int() {
+    @free_list.search_in_vain()
+    return none
+  }
+
+  Need { size: W.from_int(size), rounding: u16(bytes - payload - @meter.layout.header) }
+}
+
+inline fn Heap.place_in_hole(edit self, need: Need<W>) -> Block<W>? {
+  hole = try @free_list.choose(need.size)
+  size = @size_within(hole.size, need.size)
   @take_front(hole, size)
-  @make_block(hole.start, size, payload)
+  @make_block(hole.start, size, need)
 }
 
 // Grows the region to end with this block, unless it would pass its limit.
-fn Heap.place_at_end(edit self, start: Offset, payload: Size) -> Block? {
-  need = @meter.layout.block_size(payload)
-  if need > @limit - start { return none }
-  @region.set_size(start + need)
-  @make_block(start, need, payload)
+inline fn Heap.place_at_end(edit self, start: W, need: Need<W>) -> Block<W>? {
+  if need.size > @limit - start { return none }
+  @set_top(start + need.size)
+  @make_block(start, need.size, need)
+}
+
+inline fn Heap.set_top(edit self, top: W) {
+  @top = top
+  @region.set_size(@size())
 }
 
 // If the rest of the room is too small to be a hole, it stays in the block as a sliver.
-inline fn Heap.size_within(self, room: Offset, need: Offset) -> Offset {
-  if room - need >= @meter.smallest_block { need } else { room }
+inline fn Heap.size_within(self, room: W, need: W) -> W {
+  if room - need >= @smallest_block { need } else { room }
 }
 
-inline fn Heap.make_block(edit self, start: Offset, size: Offset, payload: Size) -> Block {
-  block = Block.new(start, size, payload)
-  @region.write_tag(block)
-  @usage.add(@meter.measure_block(size, payload))
+inline fn Heap.make_block(edit self, start: W, size: W, need: Need<W>) -> Block<W> {
+  sliver = u16(@meter.bytes(size - need.size))
+  block = Block { start, size, rounding: need.rounding, sliver }
+  parts = @meter.measure(block)
+  overhead = u16(parts.headers + parts.rounding + parts.slivers)
+  @region.write_tag(@meter.bytes(start), @meter.bytes(size), overhead)
+  @usage.add(parts)
   block
 }
 
-inline fn Heap.uncount(edit self, block: Block) {
-  @usage.subtract(@meter.measure_block(block.size(), block.payload()))
-}
-
-inline fn Heap.take_front(edit self, hole: Found, count: Offset) {
+inline fn Heap.take_front(edit self, hole: Found<W>, count: W) {
   @free_list.take_front(hole, count)
-  @usage.subtract(@meter.measure_hole(hole.size))
-  @usage.add(@meter.measure_hole(hole.size - count))
+  if @meter.has_unusable_holes() {
+    @usage.subtract(@measure_hole(hole.size))
+    @usage.add(@measure_hole(hole.size - count))
+  } else {
+    @usage.holes -= @meter.bytes(count)
+  }
 }
 
-// Makes a hole of these bytes and the holes beside them.
-inline fn Heap.release(edit self, start: Offset, end: Offset) {
-  if end == @region.size { return @give_back(start) }
+// Makes a hole of this span and the holes beside it.
+inline fn Heap.release(edit self, start: W, end: W) {
+  if end == @top { return @give_back(start) }
 
   (before, after) = @free_list.release(start, end)
-  var change = @meter.measure_hole(before + (end - start) + after)
-  change.subtract(@meter.measure_hole(before))
-  change.subtract(@meter.measure_hole(after))
-  @usage.add(change)
+  if @meter.has_unusable_holes() {
+    @usage.subtract(@measure_hole(before))
+    @usage.subtract(@measure_hole(after))
+    @usage.add(@measure_hole(before + (end - start) + after))
+  } else {
+    @usage.holes += @meter.bytes(end - start)
+  }
 }
 
+inline fn Heap.measure_hole(self, size: W) -> Usage { @meter.measure_hole(@meter.bytes(size)) }
+
 // Ends the region here, or before the hole that ends here.
-simd fn Heap.give_back(edit self, from: Offset) {
+simd fn Heap.give_back(edit self, from: W) {
   hole = @free_list.hole_before(from)
   if hole.size > 0 { @take_front(hole, hole.size) }
-  @region.set_size(from - hole.size)
+  @set_top(from - hole.size)
 }

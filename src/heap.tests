@@ -1,7 +1,9 @@
 import random
 import ./layout { Layout }
 import ./model { Model }
-import ./region { max_size }
+
+// This is within a narrow address's reach, and no test comes near it.
+const roomy = 1 << 33
 
 const layouts = [
   Layout {},
@@ -16,19 +18,30 @@ fn Heap.payload(self, start: Size, count: Size) -> edit [u8] {
   @region.span(start + @meter.layout.header, count)
 }
 
-// These go by a block's tag in the region, and not by a copy of it.
+// These take and return bytes, and go by a block's tag in the region, not by a copy of it.
 fn Heap.place(edit self, payload: Size) -> Offset? {
   block = @allocate(payload)
   @region.flush()
-  block?.start
+  @meter.bytes((try block).start)
 }
 
-fn Heap.free_at(edit self, start: Size) { @free(@region.block_at(start)) }
+fn Heap.free_at(edit self, start: Size) { @free(@block_at(start)) }
 
 fn Heap.resize_at(edit self, start: Size, payload: Size) -> Offset? {
-  block = @resize(@region.block_at(start), payload)
+  block = @resize(@block_at(start), payload)
   @region.flush()
-  block?.start
+  @meter.bytes((try block).start)
+}
+
+fn Heap.block_at(self, start: Size) -> Block<W> {
+  tag = @region.tag_at(start)
+  parts = @meter.measure_tag(tag.size, tag.payload)
+  Block {
+    start: W.from_int(start >> @unit_shift),
+    size: W.from_int(tag.size >> @unit_shift),
+    rounding: u16(parts.rounding),
+    sliver: u16(parts.slivers),
+  }
 }
 
 // Each payload is filled with its owner's number, so an overlap or a stray tag would show.
@@ -76,16 +89,16 @@ test "every policy agrees with the model, and payloads stay intact" (
   is_tight: Bool,
 ) {
   set_time_limit(120s)
-  check_against_model(policy, layouts[seed % 4], if is_tight { 3000 } else { max_size }, seed)
+  check_against_model(policy, layouts[seed % 4], if is_tight { 3000 } else { roomy }, seed)
 }
 
 test "the largest layout's overhead fits in a tag" {
   layout = Layout { header: each(8, 4096), alignment: each(8, 4096), min_block: 4096 }
-  check_against_model(:best, layout, max_size, 1)
+  check_against_model(:best, layout, roomy, 1)
 }
 
 test "a freed block merges with both neighbors, and the region's end is given back" {
-  var heap = Heap<i32>.new(:first, plain_meter, max_size)
+  var heap = Heap<i32>.new(:first, plain_meter, roomy)
   for start in [0, 32, 64, 96] { expect heap.place(24) == start }
   for start in [0, 64, 32] { heap.free_at(start) }
   expect heap.usage == Usage { payload: 24, headers: 8, holes: 96 }
@@ -95,7 +108,7 @@ test "a freed block merges with both neighbors, and the region's end is given ba
 }
 
 test "the rest of a hole stays in the block if it's too small to split off" {
-  var heap = Heap<i32>.new(:first, plain_meter, max_size)
+  var heap = Heap<i32>.new(:first, plain_meter, roomy)
   expect heap.place(40) == 0 and heap.place(24) == 48
   heap.free_at(0)
   expect heap.place(20) == 0

@@ -54,7 +54,7 @@ simd fn HoleIndex.split(edit self, full: NodeId) {
     rows.splice(edit parent.sizes, lane + 1, 0, rows.largest(high.sizes))
     rows.splice(edit parent.links, lane + 1, 0, i32(high_id))
     if @rule.keeps_ranks() {
-      rank = parent.ranks[lane].plus(W.from_int(low.hole_count()))
+      rank = parent.ranks[lane] + W.from_int(low.hole_count())
       rows.splice(edit parent.ranks, lane + 1, 0, rank)
     }
 

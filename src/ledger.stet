@@ -1,32 +1,33 @@
 // Each slot's block, now and in the recent past. A moment is only known to be the worst once the
 // trace has ended, so the past is kept for as long as a worse one may soon replace it.
+import ./block { Block, no_block }
 import ./ids { Slot }
-import ./region { Block, no_block }
+import ./rows { Word }
 
-data Change { slot: Slot, before: Block }
+data Change<W: Word> { slot: Slot, before: Block<W> }
 
 // Has one change for each event, from the one at this index on.
-data Page { first_event: Size, changes: List<Change> = [] }
+data Page<W: Word> { first_event: Size, changes: List<Change<W>> = [] }
 
-pub type Ledger {
-  blocks: List<Block>,
-  full_pages: List<Page> = [],
-  page: Page = Page { first_event: 0 },
+pub type Ledger<W: Word> {
+  blocks: List<Block<W>>,
+  full_pages: List<Page<W>> = [],
+  page: Page<W> = Page { first_event: 0 },
 }
 
-pub fn Ledger.new(slot_count: Size) -> Ledger {
-  Ledger { blocks: List.filled(slot_count, no_block) }
+pub fn Ledger.new(slot_count: Size) -> Ledger<W> {
+  Ledger { blocks: List.filled(slot_count, no_block<W>()) }
 }
 
-pub inline fn Ledger.get(self, slot: Slot) -> Block? {
+pub inline fn Ledger.get(self, slot: Slot) -> Block<W>? {
   if @blocks[slot].exists() { @blocks[slot] } else { none }
 }
 
 pub inline fn Ledger.prefetch(self, slot: Slot) { @blocks.prefetch(slot) }
 
 // Call this once for each event, even one that changed nothing.
-pub inline fn Ledger.record(edit self, slot: Slot, block: Block?) {
-  before = replace(edit @blocks[slot], block else no_block)
+pub inline fn Ledger.record(edit self, slot: Slot, block: Block<W>?) {
+  before = replace(edit @blocks[slot], block else no_block<W>())
   @page.changes.push(Change { slot, before })
 }
 
@@ -48,7 +49,7 @@ pub fn Ledger.forget_before(edit self, events_done: Size) {
 }
 
 // Visits the blocks that were live after this many events, in no particular order.
-pub fn Ledger.each_block_at(self, events_done: Size, visit: fn(Block)) {
+pub fn Ledger.each_block_at(self, events_done: Size, visit: fn(Block<W>)) {
   require (@full_pages.first()?.first_event else @page.first_event) <= events_done
 
   // A slot's first change since that moment says what it held then.

@@ -1,6 +1,7 @@
 // Draws a region as text, with a character for each equal span of its bytes.
+import ./block { Block }
 import ./ledger { Ledger }
-import ./region { Block }
+import ./rows { Word }
 import ./usage { Meter, Usage }
 
 const columns = 64
@@ -18,15 +19,23 @@ pub const legend = """
 pub data Picture { cell_size: Size, cells: List<Usage> }
 
 // Draws the region as it was after this many events. The last cell may be short.
-pub fn of(ledger: Ledger, events_done: Size, region_size: Size, meter: Meter) -> Picture {
+pub fn of<W: Word>(
+  ledger: Ledger<W>,
+  events_done: Size,
+  region_size: Size,
+  meter: Meter,
+) -> Picture {
   cell_size = max(region_size.ceil_div(columns * max_rows), 1).round_up(4)
   var picture = Picture { cell_size, cells: List.filled(region_size.ceil_div(cell_size), Usage {}) }
   ledger.each_block_at(events_done, block => picture.paint_block(block, meter))
 
   // The gaps between blocks only have to be measured if some may be too small to use.
-  if meter.smallest_usable_hole > meter.smallest_block {
+  if meter.has_unusable_holes() {
     var spans = List<(Size, Size)>(), at = 0
-    ledger.each_block_at(events_done, block => spans.push((block.start, block.end())))
+    ledger.each_block_at(
+      events_done,
+      block => spans.push((meter.bytes(block.start), meter.bytes(block.end()))),
+    )
     spans.sort_by_int(((start, _)) => start)
     for (start, end) in spans {
       gap = meter.measure_hole(start - at)
@@ -48,13 +57,13 @@ pub fn Picture.usage(self) -> Usage {
   sum
 }
 
-inline fn Picture.paint_block(edit self, block: Block, meter: Meter) {
-  parts = meter.measure_block(block.size(), block.payload())
-  index = block.start / @cell_size
-  if block.end() <= (index + 1) * @cell_size { return @cells[index].add(parts) }
+inline fn Picture.paint_block<W: Word>(edit self, block: Block<W>, meter: Meter) {
+  parts = meter.measure(block)
+  var at = meter.bytes(block.start)
+  index = at / @cell_size
+  if meter.bytes(block.end()) <= (index + 1) * @cell_size { return @cells[index].add(parts) }
 
   // This is the order in which the parts lie in a block.
-  var at: Int = block.start
   @paint(edit at, parts.headers, (edit cell, count) => { cell.headers += count })
   @paint(edit at, parts.payload, (edit cell, count) => { cell.payload += count })
   @paint(edit at, parts.rounding, (edit cell, count) => { cell.rounding += count })

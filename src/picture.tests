@@ -1,18 +1,17 @@
 import ./heap { Heap }
 import ./layout { Layout }
-import ./region { max_size }
 
-type Scene { heap: Heap<i32>, ledger: Ledger }
+type Scene { heap: Heap<i32>, ledger: Ledger<i32> }
 
 fn Scene.new(slot_count: Size, smallest_request: Size) -> Scene {
   meter = Meter.new(Layout {}, smallest_request)
-  Scene { heap: Heap<i32>.new(:first, meter, max_size), ledger: Ledger.new(slot_count) }
+  Scene { heap: Heap<i32>.new(:first, meter, 1 << 33), ledger: Ledger<i32>.new(slot_count) }
 }
 
 fn Scene.allocate(edit self, slot: Int, size: Size) -> Size? {
   block = try @heap.allocate(size)
   @ledger.record(u32(slot), block)
-  block.start
+  @heap.meter.bytes(block.start)
 }
 
 fn Scene.free(edit self, slot: Int) {

@@ -12,25 +12,7 @@ pub type Offset = Int where 0 <= it <= max_size
 const size_shift = 16
 const max_overhead = (1 << size_shift) - 1
 
-// A block's start, and a copy of its tag.
-pub type Block { pub readonly start: Offset, tag: u64 }
-
-// This stands for none in a table of blocks, which it keeps to sixteen bytes an item.
-pub const no_block = Block { start: 0, tag: 0 }
-
-pub inline fn Block.new(start: Offset, size: Offset, payload: Size) -> Block {
-  require 0 < size - payload <= max_overhead
-
-  Block { start, tag: (u64(size) << size_shift) | u64(size - payload) }
-}
-
-pub inline fn Block.exists(self) -> Bool { @tag != 0 }
-
-pub inline fn Block.size(self) -> Size { Int(@tag >> size_shift) }
-
-pub inline fn Block.payload(self) -> Size { @size() - Int(@tag & max_overhead) }
-
-pub inline fn Block.end(self) -> Int { @start + @size() }
+pub data Tag { size: Size, payload: Size }
 
 // The bytes are kept in segments, so that growing never copies them. A segment is empty until it's
 // first written to, and reads as zeros till then, so a huge block costs next to nothing.
@@ -39,12 +21,16 @@ const segment_size = 1 << 25
 // Most writes miss the cache. So each is queued while its memory is fetched.
 const max_queued = 128
 
-type Write = tag(Block) | move(from: Offset, to: Offset, count: Offset)
+data Store { at: Offset, word: u64 }
+
+// A move is made after this many of the queued stores.
+data Move { stores_before: Size, from: Offset, to: Offset, count: Offset }
 
 pub type Region {
   pub readonly size: Offset = 0,
   segments: List<List<u8>> = [],
-  queued: List<Write> = [],
+  stores: List<Store> = [],
+  moves: List<Move> = [],
 }
 
 pub fn Region.new() -> Region { Region {} }
@@ -58,12 +44,12 @@ pub inline fn Region.prefetch(self, at: Offset) {
   @segments[at / segment_size].prefetch(at % segment_size)
 }
 
-pub inline fn Region.write_tag(edit self, block: Block) {
-  require block.end() <= @size
+pub inline fn Region.write_tag(edit self, at: Offset, size: Offset, overhead: u16) {
+  require at + size <= @size
 
-  if @queued.size >= max_queued { @flush() }
-  @prefetch(block.start)
-  @queued.push(:tag(block))
+  if @stores.size >= max_queued { @flush() }
+  @prefetch(at)
+  @stores.push(Store { at, word: (u64(size) << size_shift) | overhead })
 }
 
 // The two spans mustn't overlap.
@@ -75,24 +61,30 @@ pub inline fn Region.copy_bytes(edit self, from: Offset, to: Offset, count: Offs
     @prefetch(to + min(at, count))
   }
 
-  @queued.push(:move(from, to, count))
+  @moves.push(Move { stores_before: @stores.size, from, to, count })
 }
 
 // Makes the queued writes, in order. That has to be done before the region is read.
 pub fn Region.flush(edit self) {
   hint.no_inline()
-  for write in @queued {
-    match write {
-      :tag(block) => {
-        edit segment = @segments[block.start / segment_size]
-        make_real(edit segment)
-        segment.store_le64(block.start % segment_size, block.tag)
-      }
-      :move(from, to, count) => move_bytes(edit @segments, from, to, count)
-    }
+  var done: Size = 0
+  for move in @moves {
+    store_all(edit @segments, @stores[done..move.stores_before])
+    move_bytes(edit @segments, move.from, move.to, move.count)
+    done = move.stores_before
   }
 
-  @queued.clear()
+  store_all(edit @segments, @stores[done..])
+  @stores.clear()
+  @moves.clear()
+}
+
+inline fn store_all(edit segments: [List<u8>], stores: [Store]) {
+  for store in stores {
+    edit segment = segments[store.at / segment_size]
+    make_real(edit segment)
+    segment.store_le64(store.at % segment_size, store.word)
+  }
 }
 
 inline fn make_real(edit segment: List<u8>) {
@@ -120,18 +112,21 @@ fn move_bytes(edit segments: [List<u8>], from: Offset, to: Offset, count: Offset
   }
 }
 
-pub fn Region.block_at(self, start: Offset) -> Block {
-  require @queued.is_empty()
+pub fn Region.is_flushed(self) -> Bool { @stores.is_empty() and @moves.is_empty() }
 
-  block = Block { start, tag: @segments[start / segment_size].load_le64(start % segment_size) }
-  if block.size() == 0 or block.end() > @size { panic("the tag at {start} is damaged") }
-  block
+pub fn Region.tag_at(self, start: Offset) -> Tag {
+  require @is_flushed()
+
+  word = @segments[start / segment_size].load_le64(start % segment_size)
+  size = Int(word >> size_shift)
+  if size == 0 or start + size > @size { panic("the tag at {start} is damaged") }
+  Tag { size, payload: size - Int(word & max_overhead) }
 }
 
 // A trace carries no data, so only tests use this, to fill payloads and see that they survive. The
 // span has to lie in one segment, which has been written to.
 pub fn Region.span(self, start: Size, count: Size) -> edit [u8] {
-  require @queued.is_empty(), start + count <= @size
+  require @is_flushed(), start + count <= @size
 
   @segments[start / segment_size][start % segment_size..][..count]
 }

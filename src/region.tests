@@ -1,9 +1,9 @@
 test "a tag holds the largest overhead" {
   var region = Region.new()
   region.set_size(1 << 17)
-  region.write_tag(Block.new(0, 1 << 17, (1 << 17) - max_overhead))
+  region.write_tag(0, 1 << 17, max_overhead)
   region.flush()
-  expect region.block_at(0).payload() == (1 << 17) - max_overhead
+  expect region.tag_at(0).payload == (1 << 17) - max_overhead
 }
 
 fn Region.byte(self, at: Size) -> u8 { @segments[at / segment_size].get(at % segment_size) else 0 }
@@ -42,10 +42,10 @@ test "queued writes are made in order, however many there are" {
   var region = Region.new()
   region.set_size(4096)
   for index in 1..=count {
-    region.write_tag(Block.new(0, 512, index))
+    region.write_tag(0, 512, u16(512 - index))
     region.copy_bytes(0, 8 * index, 8)
   }
 
   region.flush()
-  for index in 1..=count { expect region.block_at(8 * index).payload() == index }
+  for index in 1..=count { expect region.tag_at(8 * index).payload == index }
 }

@@ -49,7 +49,7 @@ const lookahead = 12
 type Replay<W: Word, R: Rule> {
   heap: Heap<W, R>,
   // A live slot has no block if its allocation failed.
-  ledger: Ledger,
+  ledger: Ledger<W>,
   failed_requests: Size = 0,
 }
   claim @heap.unaccounted() == 0
@@ -62,11 +62,11 @@ data Records { stops: List<Int>, timeline: List<Sample> = [], worst: [Record; 4]
 
 fn Replay.new(trace: Trace, setup: Setup, rule: R) -> Replay<W, R> {
   meter = Meter.new(setup.layout, trace.smallest_request else 0)
-  Replay { heap: Heap<W, R>.new(rule, meter, setup.limit), ledger: Ledger.new(trace.slot_count) }
+  Replay { heap: Heap<W, R>.new(rule, meter, setup.limit), ledger: Ledger<W>.new(trace.slot_count) }
 }
 
 fn Replay.sample(self) -> Sample {
-  Sample { events_done: @ledger.events_done(), region_size: @heap.region.size, usage: @heap.usage }
+  Sample { events_done: @ledger.events_done(), region_size: @heap.size(), usage: @heap.usage }
 }
 
 // As in C, freeing a block that was never served does nothing, and resizing one allocates it.

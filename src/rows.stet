@@ -7,24 +7,21 @@ pub const width = 32
 pub type Lane = Int where 0 <= it <= width
 
 // A number that a row can hold. The narrow kind fits twice as many in a vector and in the cache.
-pub trait Word: Plain + Ordered + Equal {
+pub trait Word: Addable + Ordered {
   from_int(n: Int) -> Self
   as_int(self) -> Int
-  plus(self, other: Self) -> Self
   greatest() -> Self
 }
 
 pub i32 is Word {
   fn from_int(n: Int) -> i32 { i32(n) }
   fn as_int(self) -> Int { Int(self) }
-  fn plus(self, other: i32) -> i32 { self + other }
   fn greatest() -> i32 { i32.max_value() }
 }
 
 pub Int is Word {
   fn from_int(n: Int) -> Int { n }
   fn as_int(self) -> Int { self }
-  fn plus(self, other: Int) -> Int { self + other }
   fn greatest() -> Int { Int.max_value() }
 }
 
@@ -93,7 +90,7 @@ pub inline fn remove<W: Word>(edit row: [W; width], lane: Lane) {
 pub inline fn add_after<W: Word>(edit row: [W; width], lane: Lane, change: W) {
   var lanes = copy row
   for k in 0..width {
-    lanes[k] = lanes[k].plus(if i32(k) > i32(lane) { change } else { W.from_int(0) })
+    lanes[k] = lanes[k] + (if i32(k) > i32(lane) { change } else { W.from_int(0) })
   }
 
   for k in 0..width { row[k] = lanes[k] }

@@ -1,5 +1,7 @@
 // What each byte of a region is spent on.
+import ./block { Block }
 import ./layout { Layout }
+import ./rows { Word }
 
 pub data Usage {
   payload: Int = 0,  // what the program asked for
@@ -48,6 +50,11 @@ pub fn Meter.new(layout: Layout, smallest_request: Size) -> Meter {
   }
 }
 
+pub inline fn Meter.bytes<W: Word>(self, units: W) -> Int { units.as_int() * @layout.alignment }
+
+// If this is false, no hole is ever a sliver.
+pub inline fn Meter.has_unusable_holes(self) -> Bool { @smallest_usable_hole > @smallest_block }
+
 pub inline fn Meter.measure_hole(self, size: Size) -> Usage {
   // Every byte of the hole is counted once.
   claim exact_total(result) == size
@@ -56,7 +63,17 @@ pub inline fn Meter.measure_hole(self, size: Size) -> Usage {
   Usage { holes: usable, slivers: size - usable }
 }
 
-pub inline fn Meter.measure_block(self, size: Size, payload: Size) -> Usage {
+pub inline fn Meter.measure<W: Word>(self, block: Block<W>) -> Usage {
+  // Every byte of the block is counted once.
+  claim exact_total(result) == @bytes(block.size)
+
+  (rounding, slivers) = (Int(block.rounding), Int(block.sliver))
+  payload = @bytes(block.size) - (@layout.header + rounding + slivers)
+  Usage { payload, headers: @layout.header, rounding, slivers }
+}
+
+// Works the same out from what a block's tag says.
+pub inline fn Meter.measure_tag(self, size: Size, payload: Size) -> Usage {
   // Every byte of the block is counted once.
   claim exact_total(result) == size
 
@@ -72,8 +89,8 @@ pub inline fn Meter.measure_block(self, size: Size, payload: Size) -> Usage {
 
 test "a used block has a header, rounding and perhaps a sliver" {
   meter = Meter.new(Layout {}, 0)
-  expect meter.measure_block(64, 30) == Usage { payload: 30, headers: 8, rounding: 10, slivers: 16 }
-  expect meter.measure_block(32, 0) == Usage { headers: 8, rounding: 24 }
+  expect meter.measure_tag(64, 30) == Usage { payload: 30, headers: 8, rounding: 10, slivers: 16 }
+  expect meter.measure_tag(32, 0) == Usage { headers: 8, rounding: 24 }
 }
 
 test "a hole is a sliver if the smallest request wouldn't fit in it" {
