@@ -5,7 +5,7 @@
 import ./holes { HoleIndex, NodeId, Place }
 import ./policy { Policy, Rule }
 import ./rows { Word }
-import ./sizes { SizeIndex }
+import ./sizes { Fit, SizeIndex }
 
 // Addresses and sizes are in units of the alignment.
 pub type FreeList<W: Word, R: Rule = Policy> {
@@ -13,12 +13,11 @@ pub type FreeList<W: Word, R: Rule = Policy> {
   pub readonly holes_examined: Int = 0,
   by_address: HoleIndex<W, R>,
   // Only best fit keeps this.
-  by_size: SizeIndex = SizeIndex.new(),
+  by_size: SizeIndex<W> = SizeIndex<W>.new(),
   // The address at which next fit resumes. It's never in the middle of a hole.
-  rover: Int = 0,
-  // Where the last search and the last release were, since the next is often nearby.
-  search_leaf: NodeId = 0,
-  release_leaf: NodeId = 0,
+  rover: W = 0,
+  // The leaf that the rover was last in.
+  rover_leaf: NodeId = 0,
 }
 
 // A hole, which can be taken from until the list changes. A size of 0 means that there's none.
@@ -30,57 +29,54 @@ pub fn FreeList.new(rule: R) -> FreeList<W, R> {
 
 // Returns each hole's start and size, in address order.
 pub fn FreeList.spans(self) -> List<(W, W)> {
-  @by_address.holes().map(hole => (W.from_int(hole.start()), W.from_int(hole.size)))
+  @by_address.holes().map(hole => (hole.start(), hole.size))
 }
 
-// Makes a hole of this span. Returns the sizes of the holes before and after that it swallowed.
-pub inline fn FreeList.release(edit self, start: W, end: W) -> (W, W) {
-  (from, to) = (start.as_int(), end.as_int())
-  place = @by_address.locate(from, @release_leaf)
-  @release_leaf = place.leaf
+pub inline fn FreeList.last_leaf(self) -> NodeId { @by_address.leaf_for(W.greatest()) }
 
-  var size_before = 0, size_after = 0
+pub inline fn FreeList.prefetch(self, leaf: NodeId) { @by_address.prefetch(leaf) }
+
+// Makes a hole of this span. Returns the sizes of the holes before and after that it swallowed.
+pub inline fn FreeList.release(edit self, start: W, end: W, guess: NodeId) -> (W, W) {
+  var size_before: W = 0, size_after: W = 0
   is_best = @rule.policy() is :best
   edit by_size = @by_size
-  @by_address.merge_in(place, from, to, (before, after) => {
+  @by_address.merge_in(guess, start, end, (before, after, leaf) => {
     (size_before, size_after) = (before.size, after.size)
     if not is_best { return 0 }
     if before.size > 0 { by_size.remove(before.size, before.end, before.link) }
     if after.size > 0 { by_size.remove(after.size, after.end, after.link) }
-    by_size.add(before.size + (to - from) + after.size, to + after.size)
+    by_size.add(Fit { size: before.size + (end - start) + after.size, end: end + after.size, leaf })
   })
 
-  if @rule.policy() is :next and (from - size_before < @rover) & (@rover < to + size_after) {
-    @rover = from - size_before
+  if @rule.policy() is :next and (start - size_before < @rover) & (@rover < end + size_after) {
+    @rover = start - size_before
   }
 
-  (W.from_int(size_before), W.from_int(size_after))
+  (size_before, size_after)
 }
 
-pub inline fn FreeList.hole_before(self, end: W) -> Found<W> {
-  place = @by_address.locate(end.as_int(), @release_leaf)
+pub inline fn FreeList.hole_before(self, end: W, guess: NodeId) -> Found<W> {
+  place = @by_address.locate(end, guess)
   hole = @by_address.hole_at(place)
-  size = if hole.end == end.as_int() { W.from_int(hole.size) } else { W.from_int(0) }
+  size: W = if hole.end == end { hole.size } else { 0 }
   Found { place, start: end - size, size }
 }
 
-pub inline fn FreeList.hole_from(self, start: W) -> Found<W> {
-  place = @by_address.locate(start.as_int() + 1, @release_leaf)
+pub inline fn FreeList.hole_from(self, start: W, guess: NodeId) -> Found<W> {
+  place = @by_address.locate(start + W.from_int(1), guess)
   hole = @by_address.hole_at(place)
-  Found {
-    place,
-    start,
-    size: if hole.start() == start.as_int() { W.from_int(hole.size) } else { W.from_int(0) },
-  }
+  Found { place, start, size: if hole.start() == start { hole.size } else { 0 } }
 }
 
 pub inline fn FreeList.take_front(edit self, found: Found<W>, count: W) {
-  rest = (found.size - count).as_int()
+  rest = found.size - count
   if @rule.policy() is :best {
     hole = @by_address.hole_at(found.place)
     @by_size.remove(hole.size, hole.end, hole.link)
     if rest > 0 {
-      @by_address.relink(found.place, @by_size.add(rest, hole.end))
+      link = @by_size.add(Fit { size: rest, end: hole.end, leaf: found.place.leaf })
+      @by_address.relink(found.place, link)
     }
   }
 
@@ -88,8 +84,7 @@ pub inline fn FreeList.take_front(edit self, found: Found<W>, count: W) {
 }
 
 // Returns the hole that the policy picks for a block of this size, if any fits.
-pub inline fn FreeList.choose(edit self, block_size: W) -> Found<W>? {
-  need = block_size.as_int()
+pub inline fn FreeList.choose(edit self, need: W) -> Found<W>? {
   search = match @rule.policy() {
     :first => @first_fit(need)
     :next => @next_fit(need)
@@ -104,9 +99,12 @@ pub inline fn FreeList.choose(edit self, block_size: W) -> Found<W>? {
 
   hole = @by_address.hole_at(place)
   @holes_examined += holes_examined
-  @rover = hole.start() + need
-  @search_leaf = place.leaf
-  Found { place, start: W.from_int(hole.start()), size: W.from_int(hole.size) }
+  if @rule.policy() is :next {
+    @rover = hole.start() + need
+    @rover_leaf = place.leaf
+  }
+
+  Found { place, start: hole.start(), size: hole.size }
 }
 
 // A search that finds nothing examines every hole.
@@ -114,13 +112,13 @@ pub inline fn FreeList.search_in_vain(edit self) { @holes_examined += @by_addres
 
 data Search { place: Place, holes_examined: Int }
 
-inline fn FreeList.first_fit(edit self, need: Int) -> Search? {
+inline fn FreeList.first_fit(edit self, need: W) -> Search? {
   @walk_to(try @by_address.first_fitting(none, need))
 }
 
 // Walks from the rover to the end of the list, and then on from its start.
-inline fn FreeList.next_fit(edit self, need: Int) -> Search? {
-  from = @by_address.locate(@rover + 1, @search_leaf)
+inline fn FreeList.next_fit(edit self, need: W) -> Search? {
+  from = @by_address.locate(@rover + W.from_int(1), @rover_leaf)
   ahead = @by_address.first_fitting(from, need)
   if ahead is some(place) and place.leaf == from.leaf {
     return Search { place, holes_examined: place.lane - from.lane + 1 }
@@ -133,13 +131,13 @@ inline fn FreeList.next_fit(edit self, need: Int) -> Search? {
 }
 
 // Only an exact fit ends the walk early.
-inline fn FreeList.best_fit(self, need: Int) -> Search? {
-  (size, end) = try @by_size.smallest_fitting(need)
-  place = @by_address.locate(end, @search_leaf)
+inline fn FreeList.best_fit(self, need: W) -> Search? {
+  Fit { size, end, leaf } = try @by_size.smallest_fitting(need)
+  place = @by_address.locate(end, leaf)
   if size == need { @walk_to(place) } else { @whole_walk(place) }
 }
 
-inline fn FreeList.worst_fit(edit self, need: Int) -> Search? {
+inline fn FreeList.worst_fit(edit self, need: W) -> Search? {
   @whole_walk(try @by_address.first_fitting(none, max(need, @by_address.largest())))
 }
 

@@ -2,7 +2,7 @@
 fn six_holes(policy: Policy) -> FreeList<i32> {
   var list = FreeList<i32>.new(policy)
   for index, size in [32, 96, 64, 128, 64, 128] {
-    _ = list.release(i32(index * 1000), i32(index * 1000 + size))
+    _ = list.release(i32(index * 1000), i32(index * 1000 + size), 0)
   }
 
   list
@@ -27,9 +27,9 @@ test "a search that finds nothing has examined every hole" {
 test "next fit resumes where it stopped, and wraps around" {
   var list = six_holes(:next)
   expect list.choose(128)?.start == 3000 and list.holes_examined == 4
-  list.take_front(list.hole_from(3000), 128)
+  list.take_front(list.hole_from(3000, 0), 128)
   expect list.choose(64)?.start == 4000 and list.holes_examined == 4 + 1
-  list.take_front(list.hole_from(4000), 64)
-  list.take_front(list.hole_from(5000), 128)
+  list.take_front(list.hole_from(4000, 0), 64)
+  list.take_front(list.hole_from(5000, 0), 128)
   expect list.choose(96)?.start == 1000 and list.holes_examined == 4 + 1 + 2
 }

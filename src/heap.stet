@@ -3,8 +3,10 @@
 //
 // The region grows only when no hole fits. So a limit never changes where a block goes, only
 // whether it's served, and the region's peak size is the least limit under which nothing fails.
+import cpu/simd512
 import ./block { Block }
 import ./free_list { Found, FreeList }
+import ./holes { NodeId }
 import ./policy { Policy, Rule }
 import ./region { Offset, Region }
 import ./rows { Word }
@@ -50,6 +52,9 @@ pub inline fn Heap.size(self) -> Size { @meter.bytes(@top) }
 
 pub fn Heap.holes_examined(self) -> Int { @free_list.holes_examined }
 
+// Call this a little before a block is freed or resized.
+pub inline fn Heap.prefetch(self, block: Block<W>) { @free_list.prefetch(block.leaf) }
+
 // Returns none if there's no room.
 pub inline fn Heap.allocate(edit self, payload: Size) -> Block<W>? {
   claim @unaccounted() == (old self).unaccounted()
@@ -62,7 +67,7 @@ pub inline fn Heap.free(edit self, block: Block<W>) {
   claim @unaccounted() == (old self).unaccounted()
 
   @usage.subtract(@meter.measure(block))
-  @release(block.start, block.end())
+  @release(block.start, block.end(), block.leaf)
 }
 
 // Returns the block, which may have moved. If there's no room, it returns none and leaves the block
@@ -70,16 +75,20 @@ pub inline fn Heap.free(edit self, block: Block<W>) {
 pub simd fn Heap.resize(edit self, block: Block<W>, payload: Size) -> Block<W>? {
   claim @unaccounted() == (old self).unaccounted()
 
+  simd512.enable()
   need = try @need_for(payload)
   parts = @meter.measure(block)
-  after = @free_list.hole_from(block.end())
+  after = @free_list.hole_from(block.end(), block.leaf)
   room = block.size + after.size
   if need.size <= room {
     size = if block.end() == @top { need.size } else { @size_within(room, need.size) }
     @usage.subtract(parts)
     if after.size > 0 { @take_front(after, after.size) }
-    if size < room { @release(block.start + size, block.start + room) }
-    return @make_block(block.start, size, need)
+    if size < room {
+      @release(block.start + size, block.start + room, after.place.leaf)
+    }
+
+    return @make_block(block.start, size, need, after.place.leaf)
   }
 
   in_hole = @place_in_hole(need)
@@ -136,14 +145,14 @@ inline fn Heap.place_in_hole(edit self, need: Need<W>) -> Block<W>? {
   hole = try @free_list.choose(need.size)
   size = @size_within(hole.size, need.size)
   @take_front(hole, size)
-  @make_block(hole.start, size, need)
+  @make_block(hole.start, size, need, hole.place.leaf)
 }
 
 // Grows the region to end with this block, unless it would pass its limit.
 inline fn Heap.place_at_end(edit self, start: W, need: Need<W>) -> Block<W>? {
   if need.size > @limit - start { return none }
   @set_top(start + need.size)
-  @make_block(start, need.size, need)
+  @make_block(start, need.size, need, @free_list.last_leaf())
 }
 
 inline fn Heap.set_top(edit self, top: W) {
@@ -156,9 +165,9 @@ inline fn Heap.size_within(self, room: W, need: W) -> W {
   if room - need >= @smallest_block { need } else { room }
 }
 
-inline fn Heap.make_block(edit self, start: W, size: W, need: Need<W>) -> Block<W> {
+inline fn Heap.make_block(edit self, start: W, size: W, need: Need<W>, leaf: NodeId) -> Block<W> {
   sliver = u16(@meter.bytes(size - need.size))
-  block = Block { start, size, rounding: need.rounding, sliver }
+  block = Block { start, size, rounding: need.rounding, sliver, leaf }
   parts = @meter.measure(block)
   overhead = u16(parts.headers + parts.rounding + parts.slivers)
   @region.write_tag(@meter.bytes(start), @meter.bytes(size), overhead)
@@ -177,10 +186,10 @@ inline fn Heap.take_front(edit self, hole: Found<W>, count: W) {
 }
 
 // Makes a hole of this span and the holes beside it.
-inline fn Heap.release(edit self, start: W, end: W) {
-  if end == @top { return @give_back(start) }
+inline fn Heap.release(edit self, start: W, end: W, guess: NodeId) {
+  if end == @top { return @give_back(start, guess) }
 
-  (before, after) = @free_list.release(start, end)
+  (before, after) = @free_list.release(start, end, guess)
   if @meter.has_unusable_holes() {
     @usage.subtract(@measure_hole(before))
     @usage.subtract(@measure_hole(after))
@@ -193,8 +202,8 @@ inline fn Heap.release(edit self, start: W, end: W) {
 inline fn Heap.measure_hole(self, size: W) -> Usage { @meter.measure_hole(@meter.bytes(size)) }
 
 // Ends the region here, or before the hole that ends here.
-simd fn Heap.give_back(edit self, from: W) {
-  hole = @free_list.hole_before(from)
+simd fn Heap.give_back(edit self, from: W, guess: NodeId) {
+  hole = @free_list.hole_before(from, guess)
   if hole.size > 0 { @take_front(hole, hole.size) }
   @set_top(from - hole.size)
 }

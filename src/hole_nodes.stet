@@ -1,7 +1,7 @@
-// Splits and joins the tree's nodes.
+// Splits and joins the tree's nodes, and moves its fences.
 part of holes
 
-// A node splits while it still has an unused lane, whose rank is the count of all its holes.
+// A node splits while it still has an unused lane.
 const full_length = width - 1
 const split_length = width / 2
 
@@ -9,138 +9,185 @@ const split_length = width / 2
 const least_length = width / 4
 const joined_length = width - least_length / 2
 
-fn empty_node<W: Word>(is_leaf: Bool) -> Node<W> {
-  zeros = [W.from_int(0); width]
-  Node { ends: [W.greatest(); width], sizes: zeros, ranks: zeros, is_leaf }
-}
+// Moves a node's lanes, from this one on, to the end of another.
+inline fn HoleIndex.move_lanes(edit self, source: NodeId, from: Lane, target: NodeId) {
+  (to, at) = (Int(@heads[source].length), Int(@heads[target].length))
+  length = at + to - from
+  @nodes.edit_two(source, target, (giver, taker) => {
+    taker.ends[at..length].copy_from(giver.ends[from..to])
+    taker.sizes[at..length].copy_from(giver.sizes[from..to])
+    giver.ends[from..].fill(W.greatest())
+    giver.sizes[from..].fill(0)
+  })
 
-inline fn Node.hole_count(self) -> Int {
-  if @is_leaf { @length } else { @ranks[@length].as_int() }
-}
-
-inline fn Node.append(edit self, other: Node<W>, from: Lane, to: Lane) {
-  length = @length + to - from
-  @ends[@length..length].copy_from(other.ends[from..to])
-  @sizes[@length..length].copy_from(other.sizes[from..to])
-  @links[@length..length].copy_from(other.links[from..to])
-  if not @is_leaf {
-    offset = @hole_count() - other.ranks[from].as_int()
-    for lane in @length..width {
-      @ranks[lane] = W.from_int(offset + other.ranks[min(from + lane - @length, to)].as_int())
-    }
+  @links.edit_two(source, target, (giver, taker) => taker[at..length].copy_from(giver[from..to]))
+  if not @heads[source].is_leaf {
+    @counts.edit_two(source, target, (giver, taker) => taker[at..length].copy_from(giver[from..to]))
   }
 
-  @length = length
+  @heads[source].length = u8(from)
+  @heads[target].length = u8(length)
+  @adopt_children(target, at)
+}
+
+inline fn HoleIndex.hole_count(self, id: NodeId) -> u32 {
+  head = @heads[id]
+  if head.is_leaf { head.length } else { u32(rows.sum_before(@counts[id], head.length)) }
+}
+
+// Returns the fence after the last leaf that's under this node.
+inline fn HoleIndex.fence_after(self, id: NodeId) -> W {
+  head = @heads[id]
+  if head.is_leaf { head.high } else { @nodes[id].ends[head.length - 1] }
 }
 
 simd fn HoleIndex.split(edit self, full: NodeId) {
   hint.no_inline()
-  var id = full
-  while @nodes[id].length == full_length {
-    if id == @root { @add_root() }
+  var low = full
+  while @heads[low].length == full_length {
+    if low == @root { @add_root() }
 
-    whole = @nodes[id]
-    var low = empty_node<W>(whole.is_leaf), high = empty_node<W>(whole.is_leaf)
-    low.append(whole, 0, split_length)
-    high.append(whole, split_length, full_length)
-    (parent_id, lane) = (whole.parent, whole.lane_in_parent)
-    @nodes[id] = low
-    high_id = @add_node(high)
-    @adopt_children(high_id, 0)
-
-    edit parent = @nodes[parent_id]
-    rows.splice(edit parent.ends, lane, 0, low.ends[split_length - 1])
-    rows.set(edit parent.sizes, lane, rows.largest(low.sizes))
-    rows.splice(edit parent.sizes, lane + 1, 0, rows.largest(high.sizes))
-    rows.splice(edit parent.links, lane + 1, 0, i32(high_id))
-    if @rule.keeps_ranks() {
-      rank = parent.ranks[lane] + W.from_int(low.hole_count())
-      rows.splice(edit parent.ranks, lane + 1, 0, rank)
+    high = @add_node(Head { ..@heads[low], length: 0 })
+    @move_lanes(low, split_length, high)
+    fence = @nodes[low].ends[split_length - 1]
+    if @heads[low].is_leaf {
+      @heads[low].high = fence
+      @heads[high].low = fence
     }
 
-    parent.length += 1
-    @adopt_children(parent_id, lane)
-    id = parent_id
+    (parent, lane) = (@heads[low].parent, Int(@heads[low].lane_in_parent))
+    (low_size, high_size) = (rows.largest(@nodes[low].sizes), rows.largest(@nodes[high].sizes))
+    rows.insert(edit @nodes[parent].ends, lane, fence)
+    rows.set(edit @nodes[parent].sizes, lane, high_size)
+    rows.insert(edit @nodes[parent].sizes, lane, low_size)
+    rows.insert(edit @links[parent], lane + 1, high)
+    if @rule.keeps_ranks() {
+      (low_count, high_count) = (@hole_count(low), @hole_count(high))
+      rows.set(edit @counts[parent], lane, high_count)
+      rows.insert(edit @counts[parent], lane, low_count)
+    }
+
+    @heads[parent].length += 1
+    @adopt_children(parent, lane)
+    low = parent
   }
 }
 
+// The split that follows fills in the new root's sizes and counts.
 fn HoleIndex.add_root(edit self) {
-  var root = empty_node<W>(false)
-  root.length = 1
-  root.links[0] = i32(@root)
-  if @rule.keeps_ranks() { root.ranks[1..].fill(W.from_int(@nodes[@root].hole_count())) }
-  @root = @add_node(root)
+  root = @add_node(Head { length: 1 })
+  @links[root][0] = replace(edit @root, root)
   @height += 1
-  @adopt_children(@root, 0)
+  @adopt_children(root, 0)
 }
 
-// Call this when a leaf has become short, or has lost its last lane.
+// Moves this leaf's upper fence down out of a span, and returns the leaf that then covers the span.
+// A hole that ends where the span starts goes with it.
+simd fn HoleIndex.move_fence(edit self, leaf: NodeId, start: W, end: W) -> NodeId {
+  hint.no_inline()
+  place = @place_in(leaf, start)
+  before = @hole_at(place)
+  if before.end == start { @remove(place) }
+
+  // That may have joined two leaves, and so removed the fence.
+  fenced = @locate(start, leaf).leaf
+  if @heads[fenced].high < end {
+    @set_fence(fenced, @nodes[fenced].ends[@heads[fenced].length - 1])
+    @mend(fenced)
+  }
+
+  if before.end == start { @insert(@locate(start, leaf), before) }
+  @leaf_for(start)
+}
+
+// Lowers the fence after a leaf, which then has to be mended.
+inline fn HoleIndex.set_fence(edit self, leaf: NodeId, fence: W) {
+  next = @leaf_for(@heads[leaf].high + W.from_int(1))
+  @heads[next].low = fence
+  @heads[leaf].high = fence
+}
+
+inline fn HoleIndex.mend_if_short(edit self, leaf: NodeId) {
+  if @heads[leaf].length < least_length and @height > 0 { @mend(leaf) }
+}
+
+// Call this when a leaf has become short, or its fence has moved. No leaf but the last stays empty.
 simd fn HoleIndex.mend(edit self, leaf: NodeId) {
   hint.no_inline()
-  var id = leaf
+  var id = leaf, is_gone = @heads[leaf].length == 0 and @heads[leaf].high != W.greatest()
+  if is_gone { @set_fence(leaf, @heads[leaf].low) }
+
   for _ in 0..@height {
-    (parent, lane, length) = (@nodes[id].parent, @nodes[id].lane_in_parent, @nodes[id].length)
-    if length == 0 {
+    (parent, lane) = (@heads[id].parent, Int(@heads[id].lane_in_parent))
+    if is_gone {
       @remove_child(parent, lane)
     } else {
-      @nodes[parent].ends[lane] = @nodes[id].ends[length - 1]
-      if length < least_length and @nodes[parent].length > 1 { @try_join(parent, max(lane - 1, 0)) }
+      fence = @fence_after(id)
+      @nodes[parent].ends[lane] = fence
+      if @heads[id].length < least_length and @heads[parent].length > 1 {
+        @try_join(parent, max(lane - 1, 0))
+      }
     }
 
     id = parent
+    is_gone = @heads[id].length == 0
   }
 
-  while @height > 0 and @nodes[@root].length == 1 {
+  while @height > 0 and @heads[@root].length == 1 {
     @spare_nodes.push(@root)
-    @root = @nodes[@root].links[0]
+    @root = @links[@root][0]
     @height -= 1
   }
 }
 
 // Joins the child in this lane with the next.
-inline fn HoleIndex.try_join(edit self, parent_id: NodeId, lane: Lane) {
-  (low, high) = (@nodes[parent_id].links[lane], @nodes[parent_id].links[lane + 1])
-  low_length = @nodes[low].length
-  if low_length + @nodes[high].length > joined_length { return }
+inline fn HoleIndex.try_join(edit self, parent: NodeId, lane: Lane) {
+  (low, high) = (@links[parent][lane], @links[parent][lane + 1])
+  if @heads[low].length + @heads[high].length > joined_length { return }
 
-  @nodes.edit_two(low, high, (kept, dropped) => kept.append(dropped, 0, dropped.length))
-  @adopt_children(low, low_length)
-  edit parent = @nodes[parent_id]
-  parent.ends[lane] = parent.ends[lane + 1]
-  parent.sizes[lane] = max(parent.sizes[lane], parent.sizes[lane + 1])
-  @remove_child(parent_id, lane + 1)
+  @move_lanes(high, 0, low)
+  @heads[low].high = @heads[high].high
+  edit node = @nodes[parent]
+  node.ends[lane] = node.ends[lane + 1]
+  node.sizes[lane] = max(node.sizes[lane], node.sizes[lane + 1])
+  if @rule.keeps_ranks() { @counts[parent][lane] += @counts[parent][lane + 1] }
+  @remove_child(parent, lane + 1)
 }
 
-inline fn HoleIndex.remove_child(edit self, parent_id: NodeId, lane: Lane) {
-  child = @nodes[parent_id].links[lane]
-  @nodes[child].is_leaf = false  // It may still be given as a guess.
+inline fn HoleIndex.remove_child(edit self, parent: NodeId, lane: Lane) {
+  child = @links[parent][lane]
+  @heads[child] = Head {}  // It may still be given as a guess.
   @spare_nodes.push(child)
 
-  edit parent = @nodes[parent_id]
-  rows.remove(edit parent.ends, lane)
-  rows.remove(edit parent.sizes, lane)
-  rows.remove(edit parent.links, lane)
-  rows.remove(edit parent.ranks, lane)
-  parent.length -= 1
-  @adopt_children(parent_id, lane)
+  rows.remove(edit @nodes[parent].ends, lane)
+  rows.remove(edit @nodes[parent].sizes, lane)
+  rows.remove(edit @links[parent], lane)
+  rows.remove(edit @counts[parent], lane)
+  @heads[parent].length -= 1
+  @adopt_children(parent, lane)
 }
 
-fn HoleIndex.add_node(edit self, node: Node<W>) -> NodeId {
+fn HoleIndex.add_node(edit self, head: Head<W>) -> NodeId {
+  empty = Node { ends: [W.greatest(); width], sizes: [W.from_int(0); width] }
   id = @spare_nodes.pop() else {
-    @nodes.push(node)
-    return @nodes.size - 1
+    @nodes.push(empty)
+    @heads.push(head)
+    @links.push([0; width])
+    @counts.push([0; width])
+    return u32(@nodes.size - 1)
   }
 
-  @nodes[id] = node
+  @nodes[id] = empty
+  @heads[id] = head
   id
 }
 
 // Tells a node's children, from this lane on, where they are.
 fn HoleIndex.adopt_children(edit self, id: NodeId, from: Lane) {
-  if @nodes[id].is_leaf { return }
-  for lane in from..@nodes[id].length {
-    edit child = @nodes[@nodes[id].links[lane]]
+  if @heads[id].is_leaf { return }
+  for lane in from..Int(@heads[id].length) {
+    edit child = @heads[@links[id][lane]]
     child.parent = id
-    child.lane_in_parent = lane
+    child.lane_in_parent = u8(lane)
   }
 }

@@ -1,45 +1,53 @@
 // An index of a region's holes by address. It finds what a walk along an address-ordered list would
 // find, and says how long that walk would be, in time that grows with the log of their number.
 //
-// It's a B-tree. Each lane of a leaf is a hole, and each lane of another node sums up a child.
-// Holes are ordered by their ends, which don't move when a block takes a hole's front. After the
-// last comes an empty one at the greatest address, so a search by address always finds a place.
+// It's a B-tree. Each lane of a leaf is a hole, and each lane of a branch sums up a child. Holes
+// are ordered by their ends, which don't move when a block takes a hole's front.
+//
+// Between each leaf and the next is a fence, which is an address that's in no hole. So a block with
+// no fence in it has both its neighbors in one leaf, and a guess at that leaf is quick to check.
 part hole_nodes
 
 import hint
 import ./policy { Policy, Rule }
 import ./rows { Lane, Word, width }
 
-pub type NodeId = Int where 0 <= it < 1 << 31
+pub type NodeId = u32
 
 data Node<W: Word> {
-  // The end of the hole, or of the last one under the child. In unused lanes it's the greatest W.
+  // The end of the hole, or the fence after the child. In unused lanes it's the greatest W.
   ends: [W; width],
   // The size of the hole, or at least that of the largest under the child. In unused lanes it's 0.
   sizes: [W; width],
-  length: Lane = 0,
+}
+
+data Head<W: Word> {
+  // The fences around a leaf. In any other node they're equal, so that it's never a right guess.
+  low: W = 0,
+  high: W = 0,
   parent: NodeId = 0,
-  lane_in_parent: Lane = 0,
-  is_leaf: Bool,
-  // This keeps each row to whole cache lines.
-  padding: [Int; 4] = [0; 4],
-  // The child, or whatever the caller keeps with the hole.
-  links: [i32; width] = [0; width],
-  // The number of holes under the children before this lane. A leaf doesn't use it.
-  ranks: [W; width],
+  lane_in_parent: u8 = 0,
+  length: u8 = 0,
+  is_leaf: Bool = false,
 }
 
 // Where a hole is in the tree, until the tree changes.
 pub data Place { leaf: NodeId, lane: Lane }
 
-pub data Hole { end: Int, size: Int, link: i32 }
+pub data Hole<W: Word> { end: W, size: W, link: u32 }
 
-pub inline fn Hole.start(self) -> Int { @end - @size }
+pub inline fn Hole.start(self) -> W { @end - @size }
 
+// A node has an item in each of the first four lists, so that what isn't used isn't fetched.
 pub type HoleIndex<W: Word, R: Rule = Policy> {
+  nodes: List<Node<W>> = [],
+  heads: List<Head<W>> = [],
+  // The child, or whatever the caller keeps with the hole.
+  links: List<[u32; width]> = [],
+  // The number of holes under the child. A leaf doesn't use it.
+  counts: List<[u32; width]> = [],
   pub readonly count: Int = 0,
   rule: R,
-  nodes: List<Node<W>>,
   root: NodeId = 0,
   // The number of levels above the leaves.
   height: Size = 0,
@@ -47,177 +55,228 @@ pub type HoleIndex<W: Word, R: Rule = Policy> {
 }
 
 pub fn HoleIndex.new(rule: R) -> HoleIndex<W, R> {
-  HoleIndex { rule, nodes: [Node { ..empty_node<W>(true), length: 1 }] }
+  var index = HoleIndex<W, R> { rule }
+  index.root = index.add_node(Head { low: W.from_int(-1), high: W.greatest(), is_leaf: true })
+  index
 }
 
-pub inline fn HoleIndex.hole_at(self, place: Place) -> Hole {
+pub inline fn HoleIndex.hole_at(self, place: Place) -> Hole<W> {
   leaf = @nodes[place.leaf]
-  lane = place.lane
-  Hole { end: leaf.ends[lane].as_int(), size: leaf.sizes[lane].as_int(), link: leaf.links[lane] }
+  link = if @rule.keeps_links() { @links[place.leaf][place.lane] } else { 0 }
+  Hole { end: leaf.ends[place.lane], size: leaf.sizes[place.lane], link }
 }
 
-// Finds the first hole that ends at this address or above. `guess` is the node to try first.
-pub inline fn HoleIndex.locate(self, address: Int, guess: NodeId) -> Place {
-  key = W.from_int(address)
-  guessed = @nodes[guess]
-  lane = rows.at_least(guessed.ends, key).trailing_zeros()
-  if guessed.is_leaf and 0 < lane < guessed.length { return Place { leaf: guess, lane } }
+// Whether this node is the leaf for a span, and no fence is in that span.
+pub inline fn HoleIndex.covers(self, id: NodeId, start: W, end: W) -> Bool {
+  head = @heads[id]
+  head.low < start and end <= head.high
+}
 
+pub inline fn HoleIndex.leaf_for(self, address: W) -> NodeId {
   var id = @root
   for _ in 0..@height {
-    id = @nodes[id].links[rows.at_least(@nodes[id].ends, key).trailing_zeros()]
+    id = @links[id][rows.at_least(@nodes[id].ends, address).trailing_zeros()]
   }
 
-  Place { leaf: id, lane: rows.at_least(@nodes[id].ends, key).trailing_zeros() }
+  id
 }
 
-// Returns the number of holes before this one.
+pub inline fn HoleIndex.prefetch(self, leaf: NodeId) { @nodes.prefetch(leaf) }
+
+// Finds the first hole that ends at this address or above, unless a fence comes first. In that case
+// the place holds an empty hole at the greatest address. `guess` is the node to try first.
+pub inline fn HoleIndex.locate(self, address: W, guess: NodeId) -> Place {
+  @place_in(if @covers(guess, address, address) { guess } else { @leaf_for(address) }, address)
+}
+
+inline fn HoleIndex.place_in(self, leaf: NodeId, address: W) -> Place {
+  Place { leaf, lane: rows.at_least(@nodes[leaf].ends, address).trailing_zeros() }
+}
+
+// Returns the number of holes before this place.
 pub inline fn HoleIndex.rank(self, place: Place) -> Int {
   var rank: Int = place.lane, id = place.leaf
   for _ in 0..@height {
-    lane = @nodes[id].lane_in_parent
-    id = @nodes[id].parent
-    rank += @nodes[id].ranks[lane].as_int()
+    head = @heads[id]
+    rank += rows.sum_before(@counts[head.parent], head.lane_in_parent)
+    id = head.parent
   }
 
   rank
 }
 
 // If sizes are exact, this is the size of the largest hole, or 0 if there's none.
-pub inline fn HoleIndex.largest(self) -> Int { rows.largest(@nodes[@root].sizes).as_int() }
+pub inline fn HoleIndex.largest(self) -> W { rows.largest(@nodes[@root].sizes) }
 
 // Finds the lowest hole that has at least this size, from a place on or else among them all.
-pub inline fn HoleIndex.first_fitting(edit self, from: Place?, need: Int) -> Place? {
-  if need > W.greatest().as_int() { return none }
+pub inline fn HoleIndex.first_fitting(edit self, from: Place?, need: W) -> Place? {
+  if from is none and @rule.keeps_exact_sizes() { return @descend_to(need) }
 
-  least = W.from_int(need)
   var id = from?.leaf else @root, lanes = u32.max_value() <<% (from?.lane else 0)
   loop {
-    node = @nodes[id]
-    fitting = rows.at_least(node.sizes, least) & lanes
+    fitting = rows.at_least(@nodes[id].sizes, need) & lanes
+    head = @heads[id]
     if fitting != 0 {
-      if node.is_leaf { return Place { leaf: id, lane: fitting.trailing_zeros() } }
-      id = node.links[fitting.trailing_zeros()]
+      if head.is_leaf { return Place { leaf: id, lane: fitting.trailing_zeros() } }
+      id = @links[id][fitting.trailing_zeros()]
       lanes = u32.max_value()
     } else {
       if id == @root { return none }
-      (lane, largest) = (node.lane_in_parent, rows.largest(node.sizes))
-      id = node.parent
-      rows.set(edit @nodes[id].sizes, lane, largest)
-      lanes = (u32.max_value() - 1) <<% lane
+      largest = rows.largest(@nodes[id].sizes)
+      id = head.parent
+      rows.set(edit @nodes[id].sizes, head.lane_in_parent, largest)
+      lanes = (u32.max_value() - 1) <<% head.lane_in_parent
     }
   }
 }
 
+inline fn HoleIndex.descend_to(self, need: W) -> Place? {
+  var id = @root, lane = rows.at_least(@nodes[id].sizes, need).trailing_zeros()
+  if lane == width { return none }
+  for _ in 0..@height {
+    id = @links[id][lane]
+    lane = rows.at_least(@nodes[id].sizes, need).trailing_zeros()
+  }
+
+  Place { leaf: id, lane }
+}
+
 // Takes the front of a hole, and leaves this much of it.
-pub inline fn HoleIndex.shrink(edit self, place: Place, size: Int) {
-  rows.set(edit @nodes[place.leaf].sizes, place.lane, W.from_int(size))
+pub inline fn HoleIndex.shrink(edit self, place: Place, size: W) {
+  rows.set(edit @nodes[place.leaf].sizes, place.lane, size)
   if @rule.keeps_exact_sizes() { @lower_sizes(place.leaf) }
 }
 
-pub inline fn HoleIndex.relink(edit self, place: Place, link: i32) {
-  edit links = @nodes[place.leaf].links
-  if links[place.lane] != link { rows.set(edit links, place.lane, link) }
+pub inline fn HoleIndex.relink(edit self, place: Place, link: u32) {
+  if @rule.keeps_links() { @links[place.leaf][place.lane] = link }
 }
 
 pub inline fn HoleIndex.remove(edit self, place: Place) {
+  @remove_lane(place)
+  if @rule.keeps_exact_sizes() { @lower_sizes(place.leaf) }
+  @mend_if_short(place.leaf)
+}
+
+// Makes a hole of `start..end` and any holes that touch it. `join` is passed the holes before and
+// after, which have size 0 if there are none, and the leaf. It returns the new hole's link.
+pub inline fn HoleIndex.merge_in(
+  edit self,
+  guess: NodeId,
+  start: W,
+  end: W,
+  join: fn(Hole<W>, Hole<W>, NodeId) -> u32,
+) {
+  leaf = if @covers(guess, start, end) { guess } else { @clear_span(start, end) }
+  place = @place_in(leaf, start)
+  first = @hole_at(place)
+  absent = Hole<W> { end: 0, size: 0, link: 0 }
+  var size = end - start
+  if first.end != start {
+    if first.start() != end {
+      return @insert(place, Hole { end, size, link: join(absent, absent, leaf) })
+    }
+
+    size += first.size
+    @relink(place, join(absent, first, leaf))
+    rows.set(edit @nodes[leaf].sizes, place.lane, size)
+    return @raise_sizes(leaf, size)
+  }
+
+  second_place = Place { leaf, lane: place.lane + 1 }
+  second = @hole_at(second_place)
+  size += first.size
+  if second.start() != end {
+    @relink(place, join(first, absent, leaf))
+    rows.set(edit @nodes[leaf].sizes, place.lane, size)
+    rows.substitute(edit @nodes[leaf].ends, start, end)
+    return @raise_sizes(leaf, size)
+  }
+
+  size += second.size
+  @relink(second_place, join(first, second, leaf))
+  rows.set(edit @nodes[leaf].sizes, second_place.lane, size)
+  @remove_lane(place)
+  @raise_sizes(leaf, size)
+  @mend_if_short(leaf)
+}
+
+// Returns the leaf for a span that's about to be a hole, and moves any fence out of the span.
+inline fn HoleIndex.clear_span(edit self, start: W, end: W) -> NodeId {
+  leaf = @leaf_for(start)
+  if end <= @heads[leaf].high { leaf } else { @move_fence(leaf, start, end) }
+}
+
+inline fn HoleIndex.insert(edit self, place: Place, hole: Hole<W>) {
+  edit leaf = @nodes[place.leaf]
+  rows.insert(edit leaf.ends, place.lane, hole.end)
+  rows.insert(edit leaf.sizes, place.lane, hole.size)
+  if @rule.keeps_links() { rows.insert(edit @links[place.leaf], place.lane, hole.link) }
+  @heads[place.leaf].length += 1
+  @count += 1
+  if @rule.keeps_ranks() {
+    @each_count(place.leaf, (edit count) => { count += 1 })
+  }
+
+  @raise_sizes(place.leaf, hole.size)
+  if @heads[place.leaf].length == full_length { @split(place.leaf) }
+}
+
+inline fn HoleIndex.remove_lane(edit self, place: Place) {
   edit leaf = @nodes[place.leaf]
   rows.remove(edit leaf.ends, place.lane)
   rows.remove(edit leaf.sizes, place.lane)
-  if @rule.keeps_links() { rows.remove(edit leaf.links, place.lane) }
-  leaf.length -= 1
-  length = leaf.length
-  @change_count(place.leaf, -1)
-  if @rule.keeps_exact_sizes() { @lower_sizes(place.leaf) }
-  if place.lane == length or length < least_length { @mend(place.leaf) }
-}
-
-// Makes a hole of `start..end` and any holes that touch it. `place` is what `locate` gives for
-// `start`. `join` is passed the holes before and after, which have size 0 if there are none, and
-// returns the new hole's link.
-pub inline fn HoleIndex.merge_in(
-  edit self,
-  place: Place,
-  start: Int,
-  end: Int,
-  join: fn(Hole, Hole) -> i32,
-) {
-  var at = place, before = @hole_at(place)
-  var replaced = Int(before.end == start)
-  before.size *= replaced
-  if at.lane + replaced == @nodes[at.leaf].length {
-    at = @remove_and_locate(place, end)
-    replaced = 0
+  if @rule.keeps_links() { rows.remove(edit @links[place.leaf], place.lane) }
+  @heads[place.leaf].length -= 1
+  @count -= 1
+  if @rule.keeps_ranks() {
+    @each_count(place.leaf, (edit count) => { count -= 1 })
   }
-
-  var after = @hole_at(Place { ..at, lane: at.lane + replaced })
-  touches = Int(after.start() == end)
-  after.size *= touches
-  replaced += touches
-
-  link = join(before, after)
-  size = W.from_int(before.size + (end - start) + after.size)
-  edit leaf = @nodes[at.leaf]
-  rows.splice(edit leaf.ends, at.lane, replaced, W.from_int(end + after.size))
-  rows.splice(edit leaf.sizes, at.lane, replaced, size)
-  if @rule.keeps_links() { rows.splice(edit leaf.links, at.lane, replaced, link) }
-  leaf.length += 1 - replaced
-  is_full = leaf.length == full_length
-  @change_count(at.leaf, 1 - replaced)
-  if @rule.keeps_sizes() { @raise_sizes(at.leaf, size) }
-  if is_full { @split(at.leaf) }
-}
-
-// A hole that's the last of its leaf moves to the next leaf if it grows at its end.
-simd fn HoleIndex.remove_and_locate(edit self, place: Place, address: Int) -> Place {
-  hint.no_inline()
-  @remove(place)
-  @locate(address, @root)
 }
 
 // Returns them in address order.
-pub fn HoleIndex.holes(self) -> List<Hole> {
-  var level: List<NodeId> = [@root], holes = List<Hole>()
+pub fn HoleIndex.holes(self) -> List<Hole<W>> {
+  var level: List<NodeId> = [@root], holes = List<Hole<W>>()
   for _ in 0..@height {
-    level = level.flat_map(id => @nodes[id].links[..@nodes[id].length].map(link => NodeId(link)))
+    level = level.flat_map(id => copy @links[id][..@heads[id].length])
   }
 
   for leaf in level {
-    for lane in 0..@nodes[leaf].length { holes.push(@hole_at(Place { leaf, lane })) }
+    for lane in 0..Int(@heads[leaf].length) { holes.push(@hole_at(Place { leaf, lane })) }
   }
 
-  holes.pop()
   holes
 }
 
-inline fn HoleIndex.each_ancestor(edit self, leaf: NodeId, visit: fn(edit Node<W>, Lane)) {
-  var id = @nodes[leaf].parent, lane = @nodes[leaf].lane_in_parent
+// Visits the counts that include this leaf.
+inline fn HoleIndex.each_count(edit self, leaf: NodeId, visit: fn(edit u32)) {
+  var id = leaf
   for _ in 0..@height {
-    edit node = @nodes[id]
-    visit(edit node, lane)
-    (id, lane) = (node.parent, node.lane_in_parent)
+    Head { parent, lane_in_parent, .. } = @heads[id]
+    visit(edit @counts[parent][lane_in_parent])
+    id = parent
   }
 }
 
-inline fn HoleIndex.change_count(edit self, leaf: NodeId, change: Int) {
-  @count += change
-  if not @rule.keeps_ranks() { return }
-  step = W.from_int(change)
-  @each_ancestor(leaf, (edit node, lane) => rows.add_after(edit node.ranks, lane, step))
-}
-
 inline fn HoleIndex.raise_sizes(edit self, leaf: NodeId, size: W) {
-  @each_ancestor(
-    leaf,
-    (edit node, lane) => rows.set(edit node.sizes, lane, max(node.sizes[lane], size)),
-  )
+  if not @rule.keeps_sizes() { return }
+  var id = leaf
+  for _ in 0..@height {
+    Head { parent, lane_in_parent, .. } = @heads[id]
+    edit sizes = @nodes[parent].sizes
+    if sizes[lane_in_parent] >= size { break }
+    rows.set(edit sizes, lane_in_parent, size)
+    id = parent
+  }
 }
 
 inline fn HoleIndex.lower_sizes(edit self, leaf: NodeId) {
-  var largest = rows.largest(@nodes[leaf].sizes)
-  @each_ancestor(leaf, (edit node, lane) => {
-    others = rows.largest_except(node.sizes, lane)
-    rows.set(edit node.sizes, lane, largest)
+  var id = leaf, largest = rows.largest(@nodes[leaf].sizes)
+  for _ in 0..@height {
+    Head { parent, lane_in_parent, .. } = @heads[id]
+    edit sizes = @nodes[parent].sizes
+    others = rows.largest_except(sizes, lane_in_parent)
+    rows.set(edit sizes, lane_in_parent, largest)
     largest = max(largest, others)
-  })
+    id = parent
+  }
 }

@@ -23,6 +23,9 @@ pub inline fn Ledger.get(self, slot: Slot) -> Block<W>? {
   if @blocks[slot].exists() { @blocks[slot] } else { none }
 }
 
+// This is for a prefetch, so the slot may be a wrong guess.
+pub inline fn Ledger.peek(self, slot: Slot) -> Block<W> { @blocks.get(slot) else no_block<W>() }
+
 pub inline fn Ledger.prefetch(self, slot: Slot) { @blocks.prefetch(slot) }
 
 // Call this once for each event, even one that changed nothing.

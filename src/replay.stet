@@ -1,4 +1,5 @@
 // Replays a trace under a policy, and samples the region after every event.
+import cpu/simd512
 import ./batch { Batch, Event }
 import ./heap { Heap, Limit }
 import ./layout { Layout }
@@ -43,8 +44,8 @@ pub data Outcome {
   worst_moments: List<WorstMoment>,
 }
 
-// How many events ahead a slot is fetched.
-const lookahead = 12
+// How many events ahead a slot is fetched. Its block's leaf is fetched half as far ahead.
+const lookahead = 24
 
 type Replay<W: Word, R: Rule> {
   heap: Heap<W, R>,
@@ -112,8 +113,13 @@ simd fn Replay.play(edit self, events: Batch, edit records: Records) {
 
   claim Replay.apply.calls.size == events.size()
 
+  simd512.enable()
   for index in 0..events.size() {
-    if index + lookahead < events.size() { @ledger.prefetch(events.likely_slot(index + lookahead)) }
+    if index + lookahead < events.size() {
+      @ledger.prefetch(events.likely_slot(index + lookahead))
+      @heap.prefetch(@ledger.peek(events.likely_slot(index + lookahead / 2)))
+    }
+
     @apply(events.event(index), edit records)
     if records.stops.get(records.timeline.size) == @ledger.events_done() {
       records.timeline.push(@sample())

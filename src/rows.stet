@@ -7,7 +7,7 @@ pub const width = 32
 pub type Lane = Int where 0 <= it <= width
 
 // A number that a row can hold. The narrow kind fits twice as many in a vector and in the cache.
-pub trait Word: Addable + Ordered {
+pub trait Word: Addable + Ordered + Key {
   from_int(n: Int) -> Self
   as_int(self) -> Int
   greatest() -> Self
@@ -45,7 +45,7 @@ pub inline fn largest_except<W: Word>(row: [W; width], lane: Lane) -> W {
   most
 }
 
-pub inline fn set<W: Word>(edit row: [W; width], lane: Lane, value: W) {
+pub inline fn set<T: Plain>(edit row: [T; width], lane: Lane, value: T) {
   var lanes = copy row
   for k in 0..width {
     lanes[k] = if i32(k) == i32(lane) { value } else { lanes[k] }
@@ -54,20 +54,21 @@ pub inline fn set<W: Word>(edit row: [W; width], lane: Lane, value: W) {
   for k in 0..width { row[k] = lanes[k] }
 }
 
-// Puts a value in place of 0, 1 or 2 lanes, and moves the later ones to suit. The last lane has to
-// be unused, and fills any that's left empty.
-pub inline fn splice<W: Word>(edit row: [W; width], lane: Lane, replaced: Int, value: W) {
-  var lanes = copy row, raised = copy row, lowered = copy row
-  raise_from = i32(lane + width * Int(replaced != 0))
-  lower_from = i32(lane + width * Int(replaced != 2))
-  for k in 0..width { raised[k] = lanes[(k + width - 1) % width] }
-  for k in 0..width { lowered[k] = lanes[min(k + 1, width - 1)] }
+pub inline fn substitute<W: Word>(edit row: [W; width], before: W, after: W) {
+  var lanes = copy row
   for k in 0..width {
-    lanes[k] = if i32(k) > raise_from { raised[k] } else { lanes[k] }
+    lanes[k] = if lanes[k] == before { after } else { lanes[k] }
   }
 
+  for k in 0..width { row[k] = lanes[k] }
+}
+
+// The last lane is lost.
+pub inline fn insert<T: Plain>(edit row: [T; width], lane: Lane, value: T) {
+  var lanes = copy row, raised = copy row
+  for k in 0..width { raised[k] = lanes[(k + width - 1) % width] }
   for k in 0..width {
-    lanes[k] = if i32(k) > lower_from { lowered[k] } else { lanes[k] }
+    lanes[k] = if i32(k) > i32(lane) { raised[k] } else { lanes[k] }
   }
 
   for k in 0..width {
@@ -77,7 +78,8 @@ pub inline fn splice<W: Word>(edit row: [W; width], lane: Lane, replaced: Int, v
   for k in 0..width { row[k] = lanes[k] }
 }
 
-pub inline fn remove<W: Word>(edit row: [W; width], lane: Lane) {
+// The last lane has to be unused, and fills the one that's left empty.
+pub inline fn remove<T: Plain>(edit row: [T; width], lane: Lane) {
   var lanes = copy row, lowered = copy row
   for k in 0..width { lowered[k] = lanes[min(k + 1, width - 1)] }
   for k in 0..width {
@@ -87,11 +89,12 @@ pub inline fn remove<W: Word>(edit row: [W; width], lane: Lane) {
   for k in 0..width { row[k] = lanes[k] }
 }
 
-pub inline fn add_after<W: Word>(edit row: [W; width], lane: Lane, change: W) {
-  var lanes = copy row
+pub inline fn sum_before(row: [u32; width], lane: Lane) -> Int {
+  var lanes = copy row, sum = 0
   for k in 0..width {
-    lanes[k] = lanes[k] + (if i32(k) > i32(lane) { change } else { W.from_int(0) })
+    lanes[k] = if i32(k) < i32(lane) { lanes[k] } else { 0 }
   }
 
-  for k in 0..width { row[k] = lanes[k] }
+  for k in 0..width { sum += Int(lanes[k]) }
+  sum
 }

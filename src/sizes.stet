@@ -5,22 +5,28 @@
 // which bins have any holes. Larger holes are few, and go in a sorted set.
 import hint
 import sorted { SortedSet }
+import ./holes { NodeId }
+import ./rows { Word }
 
 const bin_count = 64 * 64
 
 // Names a small hole's entry. Entry 0 stands for none, and may be written to, which saves a test.
-pub type Link = i32
+pub type Link = u32
 
-data Entry {
-  end: Int = 0,
+// A hole, with a guess at its leaf in the index by address.
+pub data Fit<W: Word> { size: W, end: W, leaf: NodeId }
+
+data Entry<W: Word> {
+  end: W = 0,
+  leaf: NodeId = 0,
   child: Link = 0,
   next: Link = 0,
   // The sibling before it, or the parent of a first child.
   previous: Link = 0,
 }
 
-pub type SizeIndex {
-  entries: List<Entry> = [Entry {}],
+pub type SizeIndex<W: Word> {
+  entries: List<Entry<W>> = [Entry {}],
   // The first of the unused entries, which are chained by `next`.
   spare: Link = 0,
   tops: List<Link> = List.filled(bin_count, Link(0)),
@@ -28,17 +34,21 @@ pub type SizeIndex {
   used_bins: [u64; 64] = [0; 64],
   used_words: u64 = 0,
   // Each has a size and an end. The newest is kept apart, as it's likely to be the next to change.
-  large: SortedSet<(Int, Int)> = SortedSet.new(),
-  newest_large: (Int, Int)? = none,
-  least_large: (Int, Int)? = none,
+  large: SortedSet<(W, W)> = SortedSet.new(),
+  newest_large: (W, W)? = none,
+  least_large: (W, W)? = none,
+  // The newest one's leaf, which is the guess for them all.
+  large_leaf: NodeId = 0,
 }
 
-pub fn SizeIndex.new() -> SizeIndex { SizeIndex {} }
+pub fn SizeIndex.new() -> SizeIndex<W> { SizeIndex {} }
 
 // Returns the link that's needed to remove the hole.
-pub inline fn SizeIndex.add(edit self, size: Int, end: Int) -> Link {
+pub inline fn SizeIndex.add(edit self, hole: Fit<W>) -> Link {
+  size = hole.size.as_int()
   if size >= bin_count {
-    if replace(edit @newest_large, (size, end)) is some(older) { @add_large(older) }
+    @large_leaf = hole.leaf
+    if replace(edit @newest_large, (hole.size, hole.end)) is some(older) { @add_large(older) }
     return 0
   }
 
@@ -49,16 +59,22 @@ pub inline fn SizeIndex.add(edit self, size: Int, end: Int) -> Link {
 
   link = @spare
   @spare = @entries[link].next
-  @entries[link] = Entry { end }
+  @entries[link] = Entry { end: hole.end, leaf: hole.leaf }
   @tops[size] = if @tops[size] == 0 { link } else { meld(edit @entries, @tops[size], link) }
   @used_bins[size >> 6] |= u64(1) << (size & 63)
   @used_words |= u64(1) << (size >> 6)
   link
 }
 
-pub inline fn SizeIndex.remove(edit self, size: Int, end: Int, link: Link) {
+pub inline fn SizeIndex.remove(edit self, hole_size: W, end: W, link: Link) {
+  size = hole_size.as_int()
   if size >= bin_count {
-    if @newest_large == (size, end) { @newest_large = none } else { @remove_large((size, end)) }
+    if @newest_large == (hole_size, end) {
+      @newest_large = none
+    } else {
+      @remove_large((hole_size, end))
+    }
+
     return
   }
 
@@ -83,9 +99,9 @@ pub inline fn SizeIndex.remove(edit self, size: Int, end: Int, link: Link) {
   if before.child == link { before.child = follower } else { before.next = follower }
 }
 
-// Returns the size and end of the smallest hole that has this size or more, and the lowest of
-// equals.
-pub inline fn SizeIndex.smallest_fitting(self, need: Int) -> (Int, Int)? {
+// Returns the smallest hole that has this size or more, and the lowest of equals.
+pub inline fn SizeIndex.smallest_fitting(self, least_size: W) -> Fit<W>? {
+  need = least_size.as_int()
   if need < bin_count {
     var word = need >> 6, bins = @used_bins[word] & (u64.max_value() <<% (need & 63))
     if bins == 0 {
@@ -95,10 +111,16 @@ pub inline fn SizeIndex.smallest_fitting(self, need: Int) -> (Int, Int)? {
 
     if bins != 0 {
       size = 64 * word + bins.trailing_zeros()
-      return (size, @entries[@tops[size]].end)
+      top = @entries[@tops[size]]
+      return Fit { size: W.from_int(size), end: top.end, leaf: top.leaf }
     }
   }
 
+  (size, end) = try @smallest_large(least_size)
+  Fit { size, end, leaf: @large_leaf }
+}
+
+inline fn SizeIndex.smallest_large(self, need: W) -> (W, W)? {
   older = if @least_large is some(least) and least.0 < need {
     @search_large(need)
   } else {
@@ -109,26 +131,26 @@ pub inline fn SizeIndex.smallest_fitting(self, need: Int) -> (Int, Int)? {
   if newest.0 < need or (older is some(other) and other < newest) { older } else { newest }
 }
 
-fn SizeIndex.search_large(self, need: Int) -> (Int, Int)? {
+fn SizeIndex.search_large(self, need: W) -> (W, W)? {
   hint.no_inline()
   var fitting = @large.iter().at_least((need, 0))
   fitting.next()
 }
 
-fn SizeIndex.add_large(edit self, hole: (Int, Int)) {
+fn SizeIndex.add_large(edit self, hole: (W, W)) {
   hint.no_inline()
   _ = @large.add(hole)
   if not (@least_large is some(least) and least < hole) { @least_large = hole }
 }
 
-fn SizeIndex.remove_large(edit self, hole: (Int, Int)) {
+fn SizeIndex.remove_large(edit self, hole: (W, W)) {
   hint.no_inline()
   _ = @large.remove(hole)
   if @least_large == hole { @least_large = @search_large(0) }
 }
 
 // Joins two heaps, and returns the top. A top's `next` and `previous` mean nothing.
-inline fn meld(edit entries: [Entry], a: Link, b: Link) -> Link {
+inline fn meld<W: Word>(edit entries: [Entry<W>], a: Link, b: Link) -> Link {
   low = if entries[a].end < entries[b].end { a } else { b }
   high = a ^ b ^ low
   first_child = replace(edit entries[low].child, high)
@@ -139,7 +161,7 @@ inline fn meld(edit entries: [Entry], a: Link, b: Link) -> Link {
 }
 
 // Joins siblings in pairs, and then joins the pairs from last to first.
-fn meld_all(edit entries: [Entry], first: Link) -> Link {
+fn meld_all<W: Word>(edit entries: [Entry<W>], first: Link) -> Link {
   hint.no_inline()
   var rest = first, pairs = Link(0)
   while rest != 0 {
