@@ -11,7 +11,7 @@ import ./sizes { Fit, SizeIndex }
 pub type FreeList<W: Word, R: Rule = Policy> {
   rule: R,
   pub readonly holes_examined: Int = 0,
-  by_address: HoleIndex<W, R>,
+  pub readonly by_address: HoleIndex<W, R>,
   // Only best fit keeps this.
   by_size: SizeIndex<W> = SizeIndex<W>.new(),
   // The address at which next fit resumes. It's never in the middle of a hole.
@@ -31,10 +31,6 @@ pub fn FreeList.new(rule: R) -> FreeList<W, R> {
 pub fn FreeList.spans(self) -> List<(W, W)> {
   @by_address.holes().map(hole => (hole.start(), hole.size))
 }
-
-pub inline fn FreeList.last_leaf(self) -> NodeId { @by_address.leaf_for(W.greatest()) }
-
-pub inline fn FreeList.prefetch(self, leaf: NodeId) { @by_address.prefetch(leaf) }
 
 // Makes a hole of this span. Returns the sizes of the holes before and after that it swallowed.
 pub inline fn FreeList.release(edit self, start: W, end: W, guess: NodeId) -> (W, W) {

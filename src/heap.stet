@@ -52,8 +52,18 @@ pub inline fn Heap.size(self) -> Size { @meter.bytes(@top) }
 
 pub fn Heap.holes_examined(self) -> Int { @free_list.holes_examined }
 
-// Call this a little before a block is freed or resized.
-pub inline fn Heap.prefetch(self, block: Block<W>) { @free_list.prefetch(block.leaf) }
+// If this is true, the leaves of the index of holes may not stay in the cache.
+pub inline fn Heap.has_many_holes(self) -> Bool { @free_list.by_address.count > 5000 }
+
+pub inline fn Heap.knows_leaf(self, block: Block<W>) -> Bool {
+  @free_list.by_address.covers(block.leaf, block.start, block.start)
+}
+
+pub inline fn Heap.leaf_for(self, block: Block<W>) -> NodeId {
+  @free_list.by_address.leaf_for(block.start)
+}
+
+pub inline fn Heap.prefetch(self, leaf: NodeId) { @free_list.by_address.prefetch(leaf) }
 
 // Returns none if there's no room.
 pub inline fn Heap.allocate(edit self, payload: Size) -> Block<W>? {
@@ -152,7 +162,7 @@ inline fn Heap.place_in_hole(edit self, need: Need<W>) -> Block<W>? {
 inline fn Heap.place_at_end(edit self, start: W, need: Need<W>) -> Block<W>? {
   if need.size > @limit - start { return none }
   @set_top(start + need.size)
-  @make_block(start, need.size, need, @free_list.last_leaf())
+  @make_block(start, need.size, need, @free_list.by_address.leaf_for(start))
 }
 
 inline fn Heap.set_top(edit self, top: W) {

@@ -69,7 +69,7 @@ pub inline fn HoleIndex.hole_at(self, place: Place) -> Hole<W> {
 // Whether this node is the leaf for a span, and no fence is in that span.
 pub inline fn HoleIndex.covers(self, id: NodeId, start: W, end: W) -> Bool {
   head = @heads[id]
-  head.low < start and end <= head.high
+  (head.low < start) & (end <= head.high)
 }
 
 pub inline fn HoleIndex.leaf_for(self, address: W) -> NodeId {

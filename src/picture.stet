@@ -18,6 +18,9 @@ pub const legend = """
 
 pub data Picture { cell_size: Size, cells: List<Usage> }
 
+// The picture of an empty region.
+pub const blank = Picture { cell_size: 4, cells: [] }
+
 // Draws the region as it was after this many events. The last cell may be short.
 pub fn of<W: Word>(
   ledger: Ledger<W>,

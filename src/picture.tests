@@ -1,3 +1,4 @@
+import ./block { no_block }
 import ./heap { Heap }
 import ./layout { Layout }
 
@@ -15,12 +16,14 @@ fn Scene.allocate(edit self, slot: Int, size: Size) -> Size? {
 }
 
 fn Scene.free(edit self, slot: Int) {
-  if @ledger.get(u32(slot)) is some(block) { @heap.free(block) }
-  @ledger.record(u32(slot), none)
+  if @ledger.get(u32(slot)).exists() { @heap.free(@ledger.get(u32(slot))) }
+  @ledger.record(u32(slot), no_block<i32>())
 }
 
-fn Scene.picture(self) -> Picture {
-  of(@ledger, @ledger.events_done(), @heap.region.size, @heap.meter)
+// No change has been kept, so the ledger takes whatever moment it's given to be now.
+fn Scene.picture(edit self) -> Picture {
+  @ledger.watch(0)
+  of(@ledger, 0, @heap.region.size, @heap.meter)
 }
 
 test "a small region is drawn part by part" {

@@ -1,7 +1,10 @@
 // Replays a trace under a policy, and samples the region after every event.
+import hint
 import cpu/simd512
 import ./batch { Batch, Event }
+import ./block { no_block }
 import ./heap { Heap, Limit }
+import ./ids { Slot }
 import ./layout { Layout }
 import ./ledger { Ledger }
 import ./picture { Picture }
@@ -44,8 +47,11 @@ pub data Outcome {
   worst_moments: List<WorstMoment>,
 }
 
-// How many events ahead a slot is fetched. Its block's leaf is fetched half as far ahead.
-const lookahead = 24
+// Events are played in runs. Before each, its blocks' leaves are looked up and fetched.
+const run_length = 32
+
+// How many events ahead a slot is fetched.
+const lookahead = 2 * run_length
 
 type Replay<W: Word, R: Rule> {
   heap: Heap<W, R>,
@@ -55,111 +61,144 @@ type Replay<W: Word, R: Rule> {
 }
   claim @heap.unaccounted() == 0
 
-// The worst moment of one kind so far. It isn't drawn until it has stood for a while.
-data Record { badness: Int = 0, sample: Sample, picture: Picture? = none }
+// The worst moment of one kind so far.
+data Record { badness: Int = 0, sample: Sample }
 
-// The samples that a replay has kept so far. `worst` has a record for each of `Worst.all`.
-data Records { stops: List<Int>, timeline: List<Sample> = [], worst: [Record; 4] }
+// The samples that a replay has kept so far. The arrays have an item for each of `Worst.all`.
+data Records {
+  stops: List<Int>,
+  timeline: List<Sample> = [],
+  worst: [Record; 4],
+  // A record isn't drawn until it has stood for a while, so this may be one that it has beaten.
+  drawn: List<WorstMoment>,
+}
 
 fn Replay.new(trace: Trace, setup: Setup, rule: R) -> Replay<W, R> {
   meter = Meter.new(setup.layout, trace.smallest_request else 0)
   Replay { heap: Heap<W, R>.new(rule, meter, setup.limit), ledger: Ledger<W>.new(trace.slot_count) }
 }
 
-fn Replay.sample(self) -> Sample {
-  Sample { events_done: @ledger.events_done(), region_size: @heap.size(), usage: @heap.usage }
+fn Replay.sample(self, events_done: Size) -> Sample {
+  Sample { events_done, region_size: @heap.size(), usage: @heap.usage }
 }
 
 // As in C, freeing a block that was never served does nothing, and resizing one allocates it.
-inline fn Replay.apply(edit self, event: Event, edit records: Records) {
+inline fn Replay.apply(edit self, event: Event, events_before: Size, edit records: Records) {
   match event {
     :request(slot, size) => {
       (size_before, holes_before) = (@heap.region.size, @heap.usage.holes)
       had = @ledger.get(slot)
-      placed = if had is some(block) { @heap.resize(block, size) } else { @heap.allocate(size) }
+      placed = if had.exists() { @heap.resize(had, size) } else { @heap.allocate(size) }
 
       if placed is some(block) {
         @ledger.record(slot, block)
       } else {
-        @ledger.record(slot, had)
+        @ledger.record(slot, @ledger.get(slot))
         @failed_requests += 1
-        @challenge(edit records, :first_failure, 1)
+        @challenge(edit records, :first_failure, 1, events_before)
       }
 
-      @challenge(edit records, :most_waste, @heap.region.size - @heap.usage.payload)
+      @challenge(edit records, :most_waste, @heap.region.size - @heap.usage.payload, events_before)
       if @heap.region.size > size_before {
-        @challenge(edit records, :peak, @heap.region.size)
-        @challenge(edit records, :worst_growth, holes_before)
+        @challenge(edit records, :peak, @heap.region.size, events_before)
+        @challenge(edit records, :worst_growth, holes_before, events_before)
       }
     }
     :free(slot) => {
-      if @ledger.get(slot) is some(block) { @heap.free(block) }
-      @ledger.record(slot, none)
+      block = @ledger.get(slot)
+      @ledger.record(slot, no_block<W>())
+      if block.exists() { @heap.free(block) }
     }
   }
 }
 
 // Makes this moment the worst of its kind, if it beats the record.
-inline fn Replay.challenge(self, edit records: Records, kind: Worst, badness: Int) {
-  edit record = records.worst[Int(kind)]
-  if badness > record.badness { record = Record { badness, sample: @sample() } }
+inline fn Replay.challenge(
+  edit self,
+  edit records: Records,
+  kind: Worst,
+  badness: Int,
+  events_before: Size,
+) {
+  if badness <= records.worst[Int(kind)].badness { return }
+  records.worst[Int(kind)] = Record { badness, sample: @sample(events_before + 1) }
+  @ledger.watch(events_before + 1)
 }
 
-simd fn Replay.play(edit self, events: Batch, edit records: Records) {
+// Takes the number of events in the batches before this one.
+simd fn Replay.play(edit self, events: Batch, first: Size, edit records: Records) {
   // Each of the batch's events is applied once, in order.
-  claim before Replay.apply(_, event, _) {
+  claim before Replay.apply(_, event, _, _) {
     Replay.apply.calls.size < events.size() and events.event(Replay.apply.calls.size) == event
   }
 
   claim Replay.apply.calls.size == events.size()
 
   simd512.enable()
-  for index in 0..events.size() {
-    if index + lookahead < events.size() {
-      @ledger.prefetch(events.likely_slot(index + lookahead))
-      @heap.prefetch(@ledger.peek(events.likely_slot(index + lookahead / 2)))
+  var from: Size = 0
+  while from < events.size() {
+    stop = records.stops.get(records.timeline.size) else Int.max_value()
+    to = min(min(from + run_length, events.size()), stop - first)
+    if @heap.has_many_holes() { @look_ahead(events, from, to) }
+    for index in from..to {
+      if index + lookahead < events.size() {
+        @ledger.prefetch(events.likely_slot(index + lookahead))
+      }
+
+      @apply(events.event(index), first + index, edit records)
     }
 
-    @apply(events.event(index), edit records)
-    if records.stops.get(records.timeline.size) == @ledger.events_done() {
-      records.timeline.push(@sample())
-    }
+    if first + to == stop { records.timeline.push(@sample(stop)) }
+    from = to
   }
 }
 
-// A picture takes a step for each slot. So a record is drawn once it has stood for that many
-// events, which bounds both the time spent on drawing and the past that the ledger has to keep.
-fn Replay.draw_old_records(edit self, edit records: Records, slot_count: Size) {
-  var oldest = @ledger.events_done()
-  for edit record in records.worst {
-    if record.picture is not none { continue }
-    if record.badness == 0 or @ledger.events_done() - record.sample.events_done > slot_count {
-      record.picture = @draw(record.sample)
-    } else {
-      oldest = min(oldest, record.sample.events_done)
+// Puts right the guesses of the blocks that a run will free or resize, and fetches their leaves.
+// These searches don't depend on each other, so they overlap, as they couldn't during the run.
+simd fn Replay.look_ahead(edit self, events: Batch, from: Size, to: Size) {
+  hint.no_inline()
+  simd512.enable()
+  var lost = [Slot(0); run_length], lost_count: Size = 0
+  for index in from..to {
+    slot = events.likely_slot(index)
+    block = @ledger.peek(slot)
+    @heap.prefetch(block.leaf)
+    lost[lost_count] = slot
+    lost_count += Int(block.exists() & (not @heap.knows_leaf(block)))
+  }
+
+  for slot in lost[..lost_count] {
+    leaf = @heap.leaf_for(@ledger.get(slot))
+    @heap.prefetch(leaf)
+    @ledger.set_leaf(slot, leaf)
+  }
+}
+
+// Draws each record that has stood for this many events.
+fn Replay.draw_records(edit self, edit records: Records, now: Size, least_age: Size) {
+  var oldest: Size? = none
+  for index, record in records.worst {
+    sample = record.sample
+    edit drawn = records.drawn[index]
+    if drawn.sample == sample { continue }
+    if now - sample.events_done < least_age {
+      oldest = min(oldest else now, sample.events_done)
+      continue
     }
+
+    map = picture.of(@ledger, sample.events_done, sample.region_size, @heap.meter)
+    if map.usage() != sample.usage { panic("the running total disagrees with the live blocks") }
+    drawn = WorstMoment { kind: drawn.kind, sample, picture: map }
   }
 
   @ledger.forget_before(oldest)
 }
 
-fn Replay.draw(self, sample: Sample) -> Picture {
-  drawn = picture.of(@ledger, sample.events_done, sample.region_size, @heap.meter)
-  if drawn.usage() != sample.usage { panic("the running total disagrees with the live blocks") }
-  drawn
-}
-
 // There's always a peak and a moment of most waste, even if the region stayed empty.
-fn Replay.worst_moments(self, records: Records) -> List<WorstMoment> {
-  var moments = List<WorstMoment>()
-  for kind in Worst.all {
-    record = records.worst[Int(kind)]
-    if record.badness == 0 and kind is :worst_growth | :first_failure { continue }
-    sample = record.sample
-    moments.push(WorstMoment { kind, sample, picture: record.picture else @draw(sample) })
-  }
-
-  moments.sorted_by(moment => moment.sample.events_done)
+fn Records.worst_moments(self) -> List<WorstMoment> {
+  @drawn
+    .filter(moment => moment.sample.events_done > 0 or moment.kind is :peak | :most_waste)
+    .sorted_by(moment => moment.sample.events_done)
 }
 
 // Addresses of 32 bits are quicker, and reach at least 16 GiB. A limit that no request meets
@@ -184,18 +223,31 @@ fn run_with<W: Word, R: Rule>(trace: Trace, setup: Setup, rule: R) -> Outcome {
   claim result.policy == rule.policy()
 
   // Whatever the policy, it's given each of the trace's batches once, in order.
-  claim before Replay.play(_, events, _) { trace.batches.get(Replay.play.calls.size) == events }
+  claim before Replay.play(_, events, _, _) { trace.batches.get(Replay.play.calls.size) == events }
   claim Replay.play.calls.size == trace.batches.size
 
   var replay = Replay<W, R>.new(trace, setup, rule)
-  start = Record { sample: replay.sample() }
-  stops = timeline_stops(trace.event_count, setup.timeline_size)
-  var records = Records { stops, worst: [start, start, start, start] }
-  for events in trace.batches {
-    replay.draw_old_records(edit records, trace.slot_count)
-    replay.play(events, edit records)
+  start = Record { sample: replay.sample(0) }
+  var records = Records {
+    stops: timeline_stops(trace.event_count, setup.timeline_size),
+    worst: [start, start, start, start],
+    drawn: Worst.all.map(kind => WorstMoment {
+      kind,
+      sample: start.sample,
+      picture: picture.blank,
+    }),
   }
 
+  // A picture takes a step for each slot. So a record is drawn once it has stood for that many
+  // events, which bounds both the time spent on drawing and the past that the ledger has to keep.
+  var events_done: Size = 0
+  for events in trace.batches {
+    replay.play(events, events_done, edit records)
+    events_done += events.size()
+    replay.draw_records(edit records, events_done, trace.slot_count)
+  }
+
+  replay.draw_records(edit records, events_done, 0)
   if replay.heap.recount() != replay.heap.usage {
     panic("the running total disagrees with the region's tags")
   }
@@ -206,7 +258,7 @@ fn run_with<W: Word, R: Rule>(trace: Trace, setup: Setup, rule: R) -> Outcome {
     holes_examined: replay.heap.holes_examined(),
     timeline: records.timeline,
     peak: records.worst[Int(Worst.peak)].sample,
-    worst_moments: replay.worst_moments(records),
+    worst_moments: records.worst_moments(),
   }
 }
 
