@@ -3,7 +3,6 @@
 //
 // The region grows only when no hole fits. So a limit never changes where a block goes, only
 // whether it's served, and the region's peak size is the least limit under which nothing fails.
-import cpu/simd512
 import ./block { Block }
 import ./free_list { Found, FreeList }
 import ./holes { NodeId }
@@ -85,7 +84,7 @@ pub inline fn Heap.free(edit self, block: Block<W>) {
 pub simd fn Heap.resize(edit self, block: Block<W>, payload: Size) -> Block<W>? {
   claim @unaccounted() == (old self).unaccounted()
 
-  simd512.enable()
+  rows.use_widest_vectors()
   need = try @need_for(payload)
   parts = @meter.measure(block)
   after = @free_list.hole_from(block.end(), block.leaf)

@@ -16,7 +16,7 @@ pub trait Rule: Plain {
   // too high is put right when it misleads a search.
   keeps_ranks(self) -> Bool { @policy() is not :worst }
   keeps_sizes(self) -> Bool { @policy() is not :best }
-  keeps_exact_sizes(self) -> Bool { @policy() is :worst }
+  keeps_exact_sizes(self) -> Bool { @policy() is :first | :worst }
   keeps_links(self) -> Bool { @policy() is :best }
 }
 

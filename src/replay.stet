@@ -1,6 +1,5 @@
 // Replays a trace under a policy, and samples the region after every event.
 import hint
-import cpu/simd512
 import ./batch { Batch, Event }
 import ./block { no_block }
 import ./heap { Heap, Limit }
@@ -134,7 +133,7 @@ simd fn Replay.play(edit self, events: Batch, first: Size, edit records: Records
 
   claim Replay.apply.calls.size == events.size()
 
-  simd512.enable()
+  rows.use_widest_vectors()
   var from: Size = 0
   while from < events.size() {
     stop = records.stops.get(records.timeline.size) else Int.max_value()
@@ -157,7 +156,7 @@ simd fn Replay.play(edit self, events: Batch, first: Size, edit records: Records
 // These searches don't depend on each other, so they overlap, as they couldn't during the run.
 simd fn Replay.look_ahead(edit self, events: Batch, from: Size, to: Size) {
   hint.no_inline()
-  simd512.enable()
+  rows.use_widest_vectors()
   var lost = [Slot(0); run_length], lost_count: Size = 0
   for index in from..to {
     slot = events.likely_slot(index)

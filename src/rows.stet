@@ -1,6 +1,7 @@
 // Rows of numbers that are searched and edited whole, as vectors and with no branch. A row is also
 // stored whole, because loading a vector just after storing one lane of it stalls the processor.
 import masks
+import cpu/simd512
 
 pub const width = 32
 
@@ -23,6 +24,14 @@ pub Int is Word {
   fn from_int(n: Int) -> Int { n }
   fn as_int(self) -> Int { self }
   fn greatest() -> Int { Int.max_value() }
+}
+
+// Gives the `simd` function that calls this a version for AVX-512. Without the test, the compiler
+// judges that best fit's isn't worth having, but it's a sixth faster.
+pub inline fn use_widest_vectors() {
+  claim never panics
+
+  if has_avx512() { simd512.enable() }
 }
 
 // Returns a bit for each lane.
