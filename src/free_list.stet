@@ -133,8 +133,8 @@ inline fn FreeList.best_fit(self, need: W) -> Search? {
   if size == need { @walk_to(place) } else { @whole_walk(place) }
 }
 
-inline fn FreeList.worst_fit(edit self, need: W) -> Search? {
-  @whole_walk(try @by_address.first_fitting(none, max(need, @by_address.largest())))
+inline fn FreeList.worst_fit(self, need: W) -> Search? {
+  @whole_walk(try @by_address.largest(need))
 }
 
 inline fn FreeList.walk_to(self, place: Place) -> Search {

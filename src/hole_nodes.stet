@@ -69,7 +69,15 @@ simd fn HoleIndex.split(edit self, full: NodeId) {
 
     @heads[parent].length += 1
     @adopt_children(parent, lane)
+    @choose_champion(low)
+    @choose_champion(high)
     low = parent
+  }
+
+  @choose_champion(low)
+  while low != @root {
+    low = @heads[low].parent
+    @choose_champion(low)
   }
 }
 
@@ -130,6 +138,7 @@ simd fn HoleIndex.mend(edit self, leaf: NodeId) {
     }
 
     id = parent
+    @choose_champion(id)
     is_gone = @heads[id].length == 0
   }
 
@@ -147,6 +156,7 @@ inline fn HoleIndex.try_join(edit self, parent: NodeId, lane: Lane) {
 
   @move_lanes(high, 0, low)
   @heads[low].high = @heads[high].high
+  @choose_champion(low)
   edit node = @nodes[parent]
   node.ends[lane] = node.ends[lane + 1]
   node.sizes[lane] = max(node.sizes[lane], node.sizes[lane + 1])
@@ -174,12 +184,20 @@ fn HoleIndex.add_node(edit self, head: Head<W>) -> NodeId {
     @heads.push(head)
     @links.push([0; width])
     @counts.push([0; width])
+    @champions.push(u32(@champions.size))
     return u32(@nodes.size - 1)
   }
 
   @nodes[id] = empty
   @heads[id] = head
+  @champions[id] = id
   id
+}
+
+inline fn HoleIndex.choose_champion(edit self, id: NodeId) {
+  if not @rule.keeps_largest() or @heads[id].is_leaf { return }
+  lane = rows.at_least(@nodes[id].sizes, rows.largest(@nodes[id].sizes)).trailing_zeros()
+  @champions[id] = @champions[@links[id][lane]]
 }
 
 // Tells a node's children, from this lane on, where they are.

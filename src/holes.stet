@@ -38,7 +38,7 @@ pub data Hole<W: Word> { end: W, size: W, link: u32 }
 
 pub inline fn Hole.start(self) -> W { @end - @size }
 
-// A node has an item in each of the first four lists, so that what isn't used isn't fetched.
+// A node has an item in each of the first five lists, so that what isn't used isn't fetched.
 pub type HoleIndex<W: Word, R: Rule = Policy> {
   nodes: List<Node<W>> = [],
   heads: List<Head<W>> = [],
@@ -46,6 +46,9 @@ pub type HoleIndex<W: Word, R: Rule = Policy> {
   links: List<[u32; width]> = [],
   // The number of holes under the child. A leaf doesn't use it.
   counts: List<[u32; width]> = [],
+  // The leaf that has the largest hole under the node, or the lowest of equals.
+  champions: List<NodeId> = [],
+  largest_size: W = 0,
   pub readonly count: Int = 0,
   rule: R,
   root: NodeId = 0,
@@ -105,8 +108,12 @@ pub inline fn HoleIndex.rank(self, place: Place) -> Int {
   rank
 }
 
-// If sizes are exact, this is the size of the largest hole, or 0 if there's none.
-pub inline fn HoleIndex.largest(self) -> W { rows.largest(@nodes[@root].sizes) }
+// Finds the largest hole, or the lowest of equals, if it has at least this size.
+pub inline fn HoleIndex.largest(self, need: W) -> Place? {
+  if @largest_size < need { return none }
+  leaf = @champions[@root]
+  Place { leaf, lane: rows.at_least(@nodes[leaf].sizes, @largest_size).trailing_zeros() }
+}
 
 // Finds the lowest hole that has at least this size, from a place on or else among them all.
 pub inline fn HoleIndex.first_fitting(edit self, from: Place?, need: W) -> Place? {
@@ -262,21 +269,42 @@ inline fn HoleIndex.raise_sizes(edit self, leaf: NodeId, size: W) {
   var id = leaf
   for _ in 0..@height {
     Head { parent, lane_in_parent, .. } = @heads[id]
-    edit sizes = @nodes[parent].sizes
-    if sizes[lane_in_parent] >= size { break }
-    rows.set(edit sizes, lane_in_parent, size)
+    if not @takes_over(id, @nodes[parent].sizes[lane_in_parent], leaf, size) { return }
+    rows.set(edit @nodes[parent].sizes, lane_in_parent, size)
     id = parent
   }
+
+  if @rule.keeps_largest() and @takes_over(id, @largest_size, leaf, size) { @largest_size = size }
 }
 
+// Whether a hole of this size in this leaf is now the largest under a node, in place of the old.
+inline fn HoleIndex.takes_over(edit self, id: NodeId, old_size: W, leaf: NodeId, size: W) -> Bool {
+  if not @rule.keeps_largest() { return size > old_size }
+  if size < old_size { return false }
+  if size == old_size and @heads[@champions[id]].high <= @heads[leaf].high { return false }
+  @champions[id] = leaf
+  true
+}
+
+// Each level's best rival doesn't depend on the levels below, so they're all found at once.
 inline fn HoleIndex.lower_sizes(edit self, leaf: NodeId) {
-  var id = leaf, largest = rows.largest(@nodes[leaf].sizes)
+  var id = leaf, champion = leaf, largest = rows.largest(@nodes[leaf].sizes)
   for _ in 0..@height {
-    Head { parent, lane_in_parent, .. } = @heads[id]
+    (parent, lane) = (@heads[id].parent, @heads[id].lane_in_parent)
     edit sizes = @nodes[parent].sizes
-    others = rows.largest_except(sizes, lane_in_parent)
-    rows.set(edit sizes, lane_in_parent, largest)
+    others = rows.largest_except(sizes, lane)
+    if @rule.keeps_largest() {
+      rival_lane = (rows.at_least(sizes, others) & ~(u32(1) << lane)).trailing_zeros()
+      rival = @champions[@links[parent][rival_lane]]
+      is_beaten = largest.as_int() - Int(rival_lane < lane) < others.as_int()
+      champion = if is_beaten { rival } else { champion }
+      @champions[parent] = champion
+    }
+
+    rows.set(edit sizes, lane, largest)
     largest = max(largest, others)
     id = parent
   }
+
+  if @rule.keeps_largest() { @largest_size = largest }
 }

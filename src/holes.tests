@@ -5,6 +5,7 @@ data KeepAll { exact_sizes: Bool }
 KeepAll is Rule {
   fn policy(self) -> Policy { :first }
   fn keeps_exact_sizes(self) -> Bool { @exact_sizes }
+  fn keeps_largest(self) -> Bool { @exact_sizes }
   fn keeps_links(self) -> Bool { true }
 }
 
@@ -65,7 +66,8 @@ fn search_and_take<W: Word>(
   edit rng: random.Rng,
 ) {
   if index.rule.exact_sizes {
-    expect plain.max_by(hole => hole.size)?.size == index.largest()
+    largest = index.largest(W.from_int(1)).map(place => index.rank(place))
+    expect largest == plain.find_min_by(hole => -hole.size.as_int())
   }
 
   skipped = rng.below(2) * rng.below(plain.size)
@@ -108,11 +110,12 @@ test "whole nodes can empty while their neighbors stay full" {
   while not plain.is_empty() {
     at = (plain.size - 1) * quarters / 4
     place = index.locate(plain[at].end, 0)
-    expect index.rank(place) == at and index.largest() == 1
+    expect index.rank(place) == at and index.largest(2) is none
+    expect index.largest(1).map(found => index.rank(found)) == 0
     expect index.hole_at(place) == plain.remove(at)
     index.remove(place)
     if plain.size % 100 == 0 { index.check_fences() }
   }
 
-  expect index.largest() == 0 and index.count == 0 and index.height == 0
+  expect index.largest(1) is none and index.count == 0 and index.height == 0
 }

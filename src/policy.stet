@@ -17,6 +17,7 @@ pub trait Rule: Plain {
   keeps_ranks(self) -> Bool { @policy() is not :worst }
   keeps_sizes(self) -> Bool { @policy() is not :best }
   keeps_exact_sizes(self) -> Bool { @policy() is :first | :worst }
+  keeps_largest(self) -> Bool { @policy() is :worst }
   keeps_links(self) -> Bool { @policy() is :best }
 }
 

@@ -30,6 +30,7 @@ pub Int is Word {
 // judges that best fit's isn't worth having, but it's a sixth faster.
 pub inline fn use_widest_vectors() {
   claim never panics
+  claim terminates
 
   if has_avx512() { simd512.enable() }
 }
