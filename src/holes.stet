@@ -52,6 +52,8 @@ pub type HoleIndex<W: Word, R: Rule = Policy> {
   pub readonly count: Int = 0,
   rule: R,
   root: NodeId = 0,
+  // Neighbors are often freed together, so this is the next guess after a wrong one.
+  last_found: NodeId = 0,
   // The number of levels above the leaves.
   height: Size = 0,
   spare_nodes: List<NodeId> = [],
@@ -209,8 +211,12 @@ pub inline fn HoleIndex.merge_in(
 
 // Returns the leaf for a span that's about to be a hole, and moves any fence out of the span.
 inline fn HoleIndex.clear_span(edit self, start: W, end: W) -> NodeId {
-  leaf = @leaf_for(start)
-  if end <= @heads[leaf].high { leaf } else { @move_fence(leaf, start, end) }
+  if not @covers(@last_found, start, end) {
+    leaf = @leaf_for(start)
+    @last_found = if end <= @heads[leaf].high { leaf } else { @move_fence(leaf, start, end) }
+  }
+
+  @last_found
 }
 
 inline fn HoleIndex.insert(edit self, place: Place, hole: Hole<W>) {

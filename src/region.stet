@@ -82,12 +82,13 @@ pub fn Region.flush(edit self) {
 inline fn store_all(edit segments: [List<u8>], stores: [Store]) {
   for store in stores {
     edit segment = segments[store.at / segment_size]
-    make_real(edit segment)
+    if segment.is_empty() { make_real(edit segment) }
     segment.store_le64(store.at % segment_size, store.word)
   }
 }
 
-inline fn make_real(edit segment: List<u8>) {
+fn make_real(edit segment: List<u8>) {
+  hint.no_inline()
   if segment.is_empty() { segment = List.filled(segment_size, u8(0)) }
 }
 
@@ -98,10 +99,12 @@ fn move_bytes(edit segments: [List<u8>], from: Offset, to: Offset, count: Offset
     (target, target_at) = ((to + done) / segment_size, (to + done) % segment_size)
     step = min(count - done, segment_size - max(source_at, target_at))
     done += step
-    if segments[source].is_empty() and segments[target].is_empty() { continue }
+    if segments[source].is_empty() or segments[target].is_empty() {
+      if segments[source].is_empty() and segments[target].is_empty() { continue }
+      make_real(edit segments[source])
+      make_real(edit segments[target])
+    }
 
-    make_real(edit segments[source])
-    make_real(edit segments[target])
     if source == target {
       segments[source].copy_items(source_at, target_at, step)
     } else {
