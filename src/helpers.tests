@@ -16,9 +16,14 @@ pub fn events_of(trace: Trace) -> List<Event> {
   trace.batches.flat_map(events => List.filled_by(events.size(), index => events.event(index)))
 }
 
-// Returns a valid trace in which up to 25 blocks are live at once.
-pub fn random_trace(seed: Int, event_count: Size, least_size: Size = 0) -> Text {
-  var rng = random.new(seed), is_live = [false; 25], text = ""
+// Returns a valid trace in which up to `id_count` blocks are live at once.
+pub fn random_trace(
+  seed: Int,
+  event_count: Size,
+  least_size: Size = 0,
+  id_count: Size = 25,
+) -> Text {
+  var rng = random.new(seed), is_live = List.filled(id_count, false), text = ""
   for _ in 0..event_count {
     id = rng.below(is_live.size)
     size = least_size + rng.below(if rng.chance(0.1) { 900 } else { 120 })

@@ -6,27 +6,22 @@ fn Outcome.worst(self, kind: Worst) -> Sample? {
 }
 
 // The model reads the trace's text for itself, so this also tests the ids and the events' order.
-test "every sample, worst moment and map agrees with the model" (
-  seed: u32,
-  policy: Policy,
-  is_tight: Bool,
-) {
-  set_time_limit(120s)
-  text = random_trace(seed, 150, least_size: seed % 3 * 30)
-  setup = Setup { limit: if is_tight { 2000 } else { max_size }, timeline_size: 150 }
-  outcome = run(parse(text, 1 + seed % 40), setup, policy)
+fn check_against_model(text: Str, lines_per_piece: Size, limit: Limit, policy: Policy) {
+  setup = Setup { limit, timeline_size: text.lines().size }
+  outcome = run(parse(text, lines_per_piece), setup, policy)
 
   rows = text.lines().map(line => line.words().list())
   smallest_request = rows.filter_map(row => (try row.get(2)).to_int()).min() else 0
   var model = Model { policy, layout: Layout {}, limit: setup.limit }
-  var requests = List<Sample>(), failures = List<Sample>()
+  var owners = Map<Text, Int>(), requests = List<Sample>(), failures = List<Sample>()
   var growths = List<(Int, Sample)>()  // Each has the bytes that were in holes before it.
   for index, row in rows {
     sample = outcome.timeline[index]
-    id = row[1].to_int() else panic("ids are decimal")
+    id = owners.swap_remove(row[1]) else index
     if row[0] == "f" {
       model.free(id)
     } else {
+      owners[row.get(3) else row[1]] = id
       requests.push(sample)
       size = row[2].to_int() else panic("sizes are decimal")
       (size_before, holes_before) = (model.size(), model.usage(smallest_request).holes)
@@ -52,6 +47,29 @@ test "every sample, worst moment and map agrees with the model" (
   expect outcome.timeline.min_by(sample => -sample.region_size) == outcome.peak
   expect requests.min_by(sample => sample.usage.payload - sample.region_size)
     == outcome.worst(:most_waste)
+}
+
+test "every sample, worst moment and map agrees with the model" (
+  seed: u32,
+  policy: Policy,
+  is_tight: Bool,
+) {
+  set_time_limit(120s)
+  text = random_trace(seed, 150, least_size: seed % 3 * 30)
+  check_against_model(text, 1 + seed % 40, if is_tight { 2000 } else { max_size }, policy)
+}
+
+test "a replay with too many holes for one leaf agrees with the model" {
+  set_time_limit(120s)
+  text = random_trace(1, 2500, least_size: each(0, 60), id_count: 500)
+  check_against_model(text, 100, max_size, each(Policy.all))
+}
+
+const python_trace: [u8] = embed "../examples/python.trace"
+
+test "a replay of part of a real program's trace agrees with the model" {
+  set_time_limit(120s)
+  check_against_model(python_trace.utf8_lossy(), 100, max_size, each(Policy.all))
 }
 
 test "the peak is the least limit under which nothing fails" (seed: u32, policy: Policy) {

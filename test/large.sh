@@ -28,6 +28,27 @@ replay 3000000 random
 replay 3000000 random --limit 20M
 grep -q '^No policy served every request' report
 
+# A long-running server's trace, with enough holes that leaves are looked up ahead. The checksums
+# are of the reports of the plain version, from before the program was tuned.
+awk 'function below(n) { seed = seed * 48271 % 2147483647; return seed % n }
+function size(kind) { kind = below(200); return 8 + below(kind < 180 ? 249 : kind < 199 ? 4000 : 65000) }
+BEGIN {
+  seed = 1
+  for (i = 0; i < 2000000; i++) {
+    if (count > 0 && below(20) == 0) {
+      at = below(count); bytes = size()
+      print "r", live[at], bytes, i; live[at] = i
+    } else if (count < 64 || below(10) < (count < 150000 ? 6 : 4)) {
+      print "a", i, size(); live[count + 0] = i; count++
+    } else {
+      at = below(10) < 7 ? count - 1 - below(64) : below(count)
+      print "f", live[at]; count--; live[at] = live[count]
+    }
+  }
+}' > server
+test "$("$PROGRAM" server | cksum)" = "1583093759 9538"
+test "$("$PROGRAM" server --align 8 --min-block 16 --limit 90M | cksum)" = "895328536 9306"
+
 # Half a million holes, and then half a million requests that fit none of them. An allocator that
 # really walked its list would take many minutes.
 awk 'BEGIN {
