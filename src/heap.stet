@@ -34,6 +34,12 @@ data Need<W: Word> { size: W, rounding: u16 }
 // operation.
 pub spec fn Heap.unaccounted(self) -> Int { @meter.bytes(@top) - exact_total(@usage) }
 
+// Says that a step has left this many more units in no category.
+spec fn Heap.has_opened(self, before: Heap<W, R>, units: Int) -> Bool {
+  identical(@meter, before.meter)
+    and @unaccounted() == before.unaccounted() + units * @meter.layout.alignment
+}
+
 pub fn Heap.new(rule: R, meter: Meter, limit: Limit) -> Heap<W, R> {
   claim result.unaccounted() == 0
 
@@ -92,7 +98,7 @@ pub simd fn Heap.resize(edit self, block: Block<W>, payload: Size) -> Block<W>? 
   if need.size <= room {
     size = if block.end() == @top { need.size } else { @size_within(room, need.size) }
     @usage.subtract(parts)
-    if after.size > 0 { @take_front(after, after.size) }
+    if after.size != 0 { @take_front(after, after.size) }
     if size < room {
       @release(block.start + size, block.start + room, after.place.leaf)
     }
@@ -151,6 +157,8 @@ inline fn Heap.need_for(edit self, payload: Size) -> Need<W>? {
 }
 
 inline fn Heap.place_in_hole(edit self, need: Need<W>) -> Block<W>? {
+  claim @has_opened(old self, 0) and @top == old @top
+
   hole = try @free_list.choose(need.size)
   size = @size_within(hole.size, need.size)
   @take_front(hole, size)
@@ -159,6 +167,8 @@ inline fn Heap.place_in_hole(edit self, need: Need<W>) -> Block<W>? {
 
 // Grows the region to end with this block, unless it would pass its limit.
 inline fn Heap.place_at_end(edit self, start: W, need: Need<W>) -> Block<W>? {
+  claim @has_opened(old self, if result is none { 0 } else { start.as_int() - (old @top).as_int() })
+
   if need.size > @limit - start { return none }
   @set_top(start + need.size)
   @make_block(start, need.size, need, @free_list.by_address.leaf_for(start))
@@ -175,6 +185,8 @@ inline fn Heap.size_within(self, room: W, need: W) -> W {
 }
 
 inline fn Heap.make_block(edit self, start: W, size: W, need: Need<W>, leaf: NodeId) -> Block<W> {
+  claim @has_opened(old self, -size.as_int()) and @top == old @top
+
   sliver = u16(@meter.bytes(size - need.size))
   block = Block { start, size, rounding: need.rounding, sliver, leaf }
   parts = @meter.measure(block)
@@ -185,6 +197,8 @@ inline fn Heap.make_block(edit self, start: W, size: W, need: Need<W>, leaf: Nod
 }
 
 inline fn Heap.take_front(edit self, hole: Found<W>, count: W) {
+  claim @has_opened(old self, count.as_int()) and @top == old @top
+
   @free_list.take_front(hole, count)
   if @meter.has_unusable_holes() {
     @usage.subtract(@measure_hole(hole.size))
@@ -196,6 +210,8 @@ inline fn Heap.take_front(edit self, hole: Found<W>, count: W) {
 
 // Makes a hole of this span and the holes beside it.
 inline fn Heap.release(edit self, start: W, end: W, guess: NodeId) {
+  claim @has_opened(old self, start.as_int() - end.as_int())
+
   if end == @top { return @give_back(start, guess) }
 
   (before, after) = @free_list.release(start, end, guess)
@@ -212,7 +228,9 @@ inline fn Heap.measure_hole(self, size: W) -> Usage { @meter.measure_hole(@meter
 
 // Ends the region here, or before the hole that ends here.
 simd fn Heap.give_back(edit self, from: W, guess: NodeId) {
+  claim @has_opened(old self, from.as_int() - (old @top).as_int())
+
   hole = @free_list.hole_before(from, guess)
-  if hole.size > 0 { @take_front(hole, hole.size) }
+  if hole.size != 0 { @take_front(hole, hole.size) }
   @set_top(from - hole.size)
 }

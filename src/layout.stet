@@ -1,7 +1,7 @@
 // The shape of a block, which is the same under every policy.
 
-// The least values leave room for the tags that region.stet writes: a word in a used block, and two
-// in a hole. The greatest is a page, which keeps a block's overhead within its field of the tag.
+// The least header has room for the tag that region.stet writes. The greatest values are a page,
+// which keeps a block's overhead within its field of the tag.
 pub type Header = Int where 8 <= it <= 4096
 pub type MinBlock = Int where 16 <= it <= 4096
 

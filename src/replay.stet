@@ -136,10 +136,14 @@ simd fn Replay.play(edit self, events: Batch, first: Size, edit records: Records
   rows.use_widest_vectors()
   var from: Size = 0
   while from < events.size() {
+    invariant Replay.apply.calls.size == from and from <= events.size()
+
     stop = records.stops.get(records.timeline.size) else Int.max_value()
-    to = min(min(from + run_length, events.size()), stop - first)
+    to = from + Size(min(min(run_length, events.size() - from), stop - first - from))
     if @heap.has_many_holes() { @look_ahead(events, from, to) }
     for index in from..to {
+      invariant Replay.apply.calls.size == index
+
       if index + lookahead < events.size() {
         @ledger.prefetch(events.likely_slot(index + lookahead))
       }
@@ -204,6 +208,11 @@ fn Records.worst_moments(self) -> List<WorstMoment> {
 // changes nothing, so they're tried first, under the limit that they set.
 pub fn run(trace: Trace, setup: Setup, policy: Policy) -> Outcome {
   claim result.policy == policy
+
+  // Whichever copy of the replay runs, it's given this trace and this layout.
+  claim before run_with(given, its_setup, _) {
+    identical(given, trace) and its_setup.layout == setup.layout
+  }
 
   reach = (Int(i32.max_value()) - 1) * setup.layout.alignment
   near = Setup { ..setup, limit: min(setup.limit, reach) }
