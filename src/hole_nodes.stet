@@ -42,7 +42,6 @@ inline fn HoleIndex.fence_after(self, id: NodeId) -> W {
 }
 
 simd fn HoleIndex.split(edit self, full: NodeId) {
-  hint.no_inline()
   var low = full
   while @heads[low].length == full_length {
     if low == @root { @add_root() }
@@ -92,7 +91,6 @@ fn HoleIndex.add_root(edit self) {
 // Moves this leaf's upper fence down out of a span, and returns the leaf that then covers the span.
 // A hole that ends where the span starts goes with it.
 simd fn HoleIndex.move_fence(edit self, leaf: NodeId, start: W, end: W) -> NodeId {
-  hint.no_inline()
   place = @place_in(leaf, start)
   before = @hole_at(place)
   if before.end == start { @remove(place) }
@@ -121,7 +119,6 @@ inline fn HoleIndex.mend_if_short(edit self, leaf: NodeId) {
 
 // Call this when a leaf has become short, or its fence has moved. No leaf but the last stays empty.
 simd fn HoleIndex.mend(edit self, leaf: NodeId) {
-  hint.no_inline()
   var id = leaf, is_gone = @heads[leaf].length == 0 and @heads[leaf].high != W.greatest()
   if is_gone { @set_fence(leaf, @heads[leaf].low) }
 

@@ -8,7 +8,6 @@
 // no fence in it has both its neighbors in one leaf, and a guess at that leaf is quick to check.
 part hole_nodes
 
-import hint
 import ./policy { Policy, Rule }
 import ./rows { Lane, Word, width }
 

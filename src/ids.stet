@@ -1,6 +1,5 @@
 // Gives each live id a slot. This is the one part of reading that has to go in order, so it has a
 // hash table of its own, in which a step usually takes one cache line and no unpredictable branch.
-import hint
 import masks
 import ./lines { Problem, Steps }
 
@@ -90,7 +89,6 @@ inline fn IdTable.toggle(edit self, id: u64, begins: Bool, spare: Slot) -> Slot?
 }
 
 fn IdTable.toggle_spilled(edit self, id: u64, begins: Bool, spare: Slot) -> Slot? {
-  hint.no_inline()
   edit bucket = @buckets[@home(id)]
   if begins {
     @spilled[id] = spare

@@ -1,7 +1,6 @@
 // A region of real bytes. Each block begins with a 64-bit tag, which has its size in the high 48
 // bits, and in the low 16 its overhead, which is the size less the payload. The bytes between
 // blocks are holes. The region never ends with one, because it gives those bytes back.
-import hint
 
 // This is all of a 64-bit process's address space.
 pub const max_size = 1 << 47
@@ -66,7 +65,6 @@ pub inline fn Region.copy_bytes(edit self, from: Offset, to: Offset, count: Offs
 
 // Makes the queued writes, in order. That has to be done before the region is read.
 pub fn Region.flush(edit self) {
-  hint.no_inline()
   var done: Size = 0
   for move in @moves {
     store_all(edit @segments, @stores[done..move.stores_before])
@@ -88,7 +86,6 @@ inline fn store_all(edit segments: [List<u8>], stores: [Store]) {
 }
 
 fn make_real(edit segment: List<u8>) {
-  hint.no_inline()
   if segment.is_empty() { segment = List.filled(segment_size, u8(0)) }
 }
 

@@ -1,5 +1,4 @@
 // Replays a trace under a policy, and samples the region after every event.
-import hint
 import ./batch { Batch, Event }
 import ./block { no_block }
 import ./heap { Heap, Limit }
@@ -159,7 +158,6 @@ simd fn Replay.play(edit self, events: Batch, first: Size, edit records: Records
 // Puts right the guesses of the blocks that a run will free or resize, and fetches their leaves.
 // These searches don't depend on each other, so they overlap, as they couldn't during the run.
 simd fn Replay.look_ahead(edit self, events: Batch, from: Size, to: Size) {
-  hint.no_inline()
   rows.use_widest_vectors()
   var lost = [Slot(0); run_length], lost_count: Size = 0
   for index in from..to {

@@ -3,7 +3,6 @@
 // Each small size has a bin, which is a pairing heap with its lowest hole on top. Most holes are
 // gone again soon after they're made, and such a heap does almost no work for those. A bitmap says
 // which bins have any holes. Larger holes are few, and go in a sorted set.
-import hint
 import sorted { SortedSet }
 import ./holes { NodeId }
 import ./rows { Word }
@@ -132,19 +131,16 @@ inline fn SizeIndex.smallest_large(self, need: W) -> (W, W)? {
 }
 
 fn SizeIndex.search_large(self, need: W) -> (W, W)? {
-  hint.no_inline()
   var fitting = @large.iter().at_least((need, 0))
   fitting.next()
 }
 
 fn SizeIndex.add_large(edit self, hole: (W, W)) {
-  hint.no_inline()
   _ = @large.add(hole)
   if not (@least_large is some(least) and least < hole) { @least_large = hole }
 }
 
 fn SizeIndex.remove_large(edit self, hole: (W, W)) {
-  hint.no_inline()
   _ = @large.remove(hole)
   if @least_large == hole { @least_large = @search_large(0) }
 }
@@ -162,7 +158,6 @@ inline fn meld<W: Word>(edit entries: [Entry<W>], a: Link, b: Link) -> Link {
 
 // Joins siblings in pairs, and then joins the pairs from last to first.
 fn meld_all<W: Word>(edit entries: [Entry<W>], first: Link) -> Link {
-  hint.no_inline()
   var rest = first, pairs = Link(0)
   while rest != 0 {
     var pair = rest
