@@ -26,6 +26,8 @@ pub type Heap<W: Word, R: Rule = Policy> {
   // A running total, which changes as each block or hole is made or unmade.
   pub readonly usage: Usage = Usage {},
 }
+  claim @meter.layout.alignment == 1 << @unit_shift
+  claim @top >= 0
 
 // A request, as the block that it needs.
 data Need<W: Word> { size: W, rounding: u16 }
@@ -34,14 +36,29 @@ data Need<W: Word> { size: W, rounding: u16 }
 // operation.
 pub spec fn Heap.unaccounted(self) -> Int { @meter.bytes(@top) - exact_total(@usage) }
 
+// Whether this is the heap's limit, in bytes. A part of a unit is of no use to any block.
+pub spec fn Heap.has_limit(self, limit: Int) -> Bool {
+  0 <= limit - @limit.as_int() * @meter.layout.alignment < @meter.layout.alignment
+}
+
+pub spec fn Heap.is_set_up_like(self, other: Heap<W, R>) -> Bool {
+  identical(@meter, other.meter) and @limit == other.limit and @unit_shift == other.unit_shift
+}
+
+// Whether a block for this payload would pass the limit, if it began here.
+spec fn Heap.would_pass_limit(self, start: W, payload: Size) -> Bool {
+  @meter.layout.block_size(payload) > (@limit.as_int() - start.as_int()) * @meter.layout.alignment
+}
+
 // Says that a step has left this many more units in no category.
 spec fn Heap.has_opened(self, before: Heap<W, R>, units: Int) -> Bool {
-  identical(@meter, before.meter)
+  @is_set_up_like(before)
     and @unaccounted() == before.unaccounted() + units * @meter.layout.alignment
 }
 
 pub fn Heap.new(rule: R, meter: Meter, limit: Limit) -> Heap<W, R> {
   claim result.unaccounted() == 0
+  claim identical(result.meter, meter) and result.has_limit(limit)
 
   unit_shift = meter.layout.alignment.trailing_zeros()
   Heap {
@@ -72,14 +89,18 @@ pub inline fn Heap.prefetch(self, leaf: NodeId) { @free_list.by_address.prefetch
 
 // Returns none if there's no room.
 pub inline fn Heap.allocate(edit self, payload: Size) -> Block<W>? {
-  claim @unaccounted() == (old self).unaccounted()
+  claim @unaccounted() == (old self).unaccounted() and @is_set_up_like(old self)
+
+  // Only the limit can fail a request, and a request never takes the region past it.
+  claim if result is none { @would_pass_limit(@top, payload) }
+  claim @top <= max(old @top, @limit)
 
   need = try @need_for(payload)
   @place_in_hole(need) else @place_at_end(@top, need)
 }
 
 pub inline fn Heap.free(edit self, block: Block<W>) {
-  claim @unaccounted() == (old self).unaccounted()
+  claim @unaccounted() == (old self).unaccounted() and @is_set_up_like(old self)
 
   @usage.subtract(@meter.measure(block))
   @release(block.start, block.end(), block.leaf)
@@ -88,7 +109,10 @@ pub inline fn Heap.free(edit self, block: Block<W>) {
 // Returns the block, which may have moved. If there's no room, it returns none and leaves the block
 // as it was.
 pub simd fn Heap.resize(edit self, block: Block<W>, payload: Size) -> Block<W>? {
-  claim @unaccounted() == (old self).unaccounted()
+  claim @unaccounted() == (old self).unaccounted() and @is_set_up_like(old self)
+  claim if result is none and block.start >= 0 {
+    @would_pass_limit(if block.end() == @top { block.start } else { @top }, payload)
+  }
 
   rows.use_widest_vectors()
   need = try @need_for(payload)
@@ -146,6 +170,10 @@ pub fn Heap.recount(edit self) -> Usage {
 
 // Returns none if the block alone would pass the limit, and so may be too large for a W.
 inline fn Heap.need_for(edit self, payload: Size) -> Need<W>? {
+  claim @has_opened(old self, 0) and @top == old @top
+  claim (result is none) == @would_pass_limit(0, payload)
+  claim if result is some(need) { @meter.bytes(need.size) == @meter.layout.block_size(payload) }
+
   bytes = @meter.layout.block_size(payload)
   size = bytes >> @unit_shift
   if size > @limit.as_int() {
@@ -168,6 +196,8 @@ inline fn Heap.place_in_hole(edit self, need: Need<W>) -> Block<W>? {
 // Grows the region to end with this block, unless it would pass its limit.
 inline fn Heap.place_at_end(edit self, start: W, need: Need<W>) -> Block<W>? {
   claim @has_opened(old self, if result is none { 0 } else { start.as_int() - (old @top).as_int() })
+  claim (result is none) == (start.as_int() + need.size.as_int() > @limit.as_int())
+  claim @top == if result is none { old @top } else { start + need.size }
 
   if need.size > @limit - start { return none }
   @set_top(start + need.size)
@@ -175,8 +205,8 @@ inline fn Heap.place_at_end(edit self, start: W, need: Need<W>) -> Block<W>? {
 }
 
 inline fn Heap.set_top(edit self, top: W) {
+  @region.set_size(@meter.bytes(top))
   @top = top
-  @region.set_size(@size())
 }
 
 // If the rest of the room is too small to be a hole, it stays in the block as a sliver.

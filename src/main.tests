@@ -84,6 +84,14 @@ test "a policy that failed ranks last, and is never named as the least" with sce
   })
 }
 
+test "a limit of more than 32 GiB applies to every policy" with scenarios {
+  with_tool(() => {
+    output = run_command("--limit 40G", input: "a 1 50000000000\n").stdout
+    expect output.count("\nfirst failure ") == 4
+    expect output.ends_with("No policy served every request.\n")
+  })
+}
+
 test "an empty trace is a tie" with scenarios {
   with_tool(() => {
     result = run_command("", input: "# nothing\n")

@@ -131,6 +131,7 @@ simd fn Replay.play(edit self, events: Batch, first: Size, edit records: Records
   }
 
   claim Replay.apply.calls.size == events.size()
+  claim @heap.is_set_up_like(old @heap)
 
   rows.use_widest_vectors()
   var from: Size = 0
@@ -207,9 +208,17 @@ fn Records.worst_moments(self) -> List<WorstMoment> {
 pub fn run(trace: Trace, setup: Setup, policy: Policy) -> Outcome {
   claim result.policy == policy
 
-  // Whichever copy of the replay runs, it's given this trace and this layout.
+  // Whichever copy of the replay runs, it's given this trace and this setup, but for a limit that
+  // may be lower.
   claim before run_with(given, its_setup, _) {
-    identical(given, trace) and its_setup.layout == setup.layout
+    identical(given, trace)
+      and its_setup.limit <= setup.limit
+      and its_setup == Setup { ..setup, limit: its_setup.limit }
+  }
+
+  // No request that's reported as failed was failed by a lower limit.
+  claim any run_with(_, its_setup, _) returned outcome {
+    outcome == result and (its_setup.limit == setup.limit or outcome.failed_requests == 0)
   }
 
   reach = (Int(i32.max_value()) - 1) * setup.layout.alignment
@@ -231,6 +240,11 @@ fn run_with<W: Word, R: Rule>(trace: Trace, setup: Setup, rule: R) -> Outcome {
   // Whatever the policy, it's given each of the trace's batches once, in order.
   claim before Replay.play(_, events, _, _) { trace.batches.get(Replay.play.calls.size) == events }
   claim Replay.play.calls.size == trace.batches.size
+
+  // The heap has this layout and this limit throughout.
+  claim before Replay<W, R>.play(playing, _, _, _) {
+    playing.heap.meter.layout == setup.layout and playing.heap.has_limit(setup.limit)
+  }
 
   var replay = Replay<W, R>.new(trace, setup, rule)
   start = Record { sample: replay.sample(0) }

@@ -85,6 +85,15 @@ test "wide addresses give the same outcome as narrow ones" (seed: u32, policy: P
   expect run_with<Int, Policy>(trace, Setup {}, policy) == run(trace, Setup {}, policy)
 }
 
+test "a limit that narrow addresses can't reach still holds, to the byte" {
+  (trace, policy) = (parse("a 1 50000000000"), each(Policy.all))
+  refused = run(trace, Setup { limit: each(40 << 30, 50_000_000_015) }, policy)
+  expect refused.failed_requests == 1 and refused.peak.region_size == 0
+
+  served = run(trace, Setup { limit: 50_000_000_016 }, policy)
+  expect served.failed_requests == 0 and served.peak.region_size == 50_000_000_016
+}
+
 test "a block that wasn't served can still be resized and freed" {
   trace = parse("a 1 500\nf 1\na 2 500\nr 2 10\nr 2 500\nf 2")
   outcome = run(trace, Setup { limit: 100, timeline_size: 6 }, each(Policy.all))
