@@ -74,8 +74,7 @@ pub inline fn Heap.size(self) -> Size { @meter.bytes(@top) }
 
 pub fn Heap.holes_examined(self) -> Int { @free_list.holes_examined }
 
-// If this is true, the leaves of the index of holes may not stay in the cache.
-pub inline fn Heap.has_many_holes(self) -> Bool { @free_list.by_address.count > 5000 }
+pub inline fn Heap.hole_count(self) -> Int { @free_list.by_address.count }
 
 pub inline fn Heap.knows_leaf(self, block: Block<W>) -> Bool {
   @free_list.by_address.covers(block.leaf, block.start, block.start)

@@ -12,7 +12,14 @@ import ./rows { Word }
 import ./trace { Trace }
 import ./usage { Meter, Usage, exact_total }
 
-pub data Setup { layout: Layout = Layout {}, limit: Limit = max_size, timeline_size: Size = 0 }
+pub data Setup {
+  layout: Layout = Layout {},
+  limit: Limit = max_size,
+  timeline_size: Size = 0,
+  // With more holes than this, the index's leaves may not stay in the cache, so they're looked up
+  // ahead. That only affects speed.
+  many_holes: Size = 5000,
+}
 
 // The state of a region after its first `events_done` events.
 pub type Sample {
@@ -55,6 +62,7 @@ type Replay<W: Word, R: Rule> {
   heap: Heap<W, R>,
   // A live slot has no block if its allocation failed.
   ledger: Ledger<W>,
+  many_holes: Size,
   failed_requests: Size = 0,
 }
   claim @heap.unaccounted() == 0
@@ -73,7 +81,11 @@ data Records {
 
 fn Replay.new(trace: Trace, setup: Setup, rule: R) -> Replay<W, R> {
   meter = Meter.new(setup.layout, trace.smallest_request else 0)
-  Replay { heap: Heap<W, R>.new(rule, meter, setup.limit), ledger: Ledger<W>.new(trace.slot_count) }
+  Replay {
+    heap: Heap<W, R>.new(rule, meter, setup.limit),
+    ledger: Ledger<W>.new(trace.slot_count),
+    many_holes: setup.many_holes,
+  }
 }
 
 fn Replay.sample(self, events_done: Size) -> Sample {
@@ -140,7 +152,7 @@ simd fn Replay.play(edit self, events: Batch, first: Size, edit records: Records
 
     stop = records.stops.get(records.timeline.size) else Int.max_value()
     to = from + Size(min(min(run_length, events.size() - from), stop - first - from))
-    if @heap.has_many_holes() { @look_ahead(events, from, to) }
+    if @heap.hole_count() > @many_holes { @look_ahead(events, from, to) }
     for index in from..to {
       invariant Replay.apply.calls.size == index
 

@@ -1,4 +1,5 @@
 import ./helpers { parse, random_trace }
+import ./layout { Header, MinBlock }
 import ./model { Model }
 
 fn Outcome.worst(self, kind: Worst) -> Sample? {
@@ -6,13 +7,22 @@ fn Outcome.worst(self, kind: Worst) -> Sample? {
 }
 
 // The model reads the trace's text for itself, so this also tests the ids and the events' order.
-fn check_against_model(text: Str, lines_per_piece: Size, limit: Limit, policy: Policy) {
-  setup = Setup { limit, timeline_size: text.lines().size }
-  outcome = run(parse(text, lines_per_piece), setup, policy)
+fn check_against_model(text: Str, lines_per_piece: Size, setup: Setup, policy: Policy) {
+  trace = parse(text, lines_per_piece)
+  outcome = run(trace, Setup { ..setup, timeline_size: trace.event_count }, policy)
+
+  // With fewer samples, events are played in longer runs, which mustn't change anything else.
+  count = min(setup.timeline_size, trace.event_count)
+  timeline =
+    List.filled_by(count, index => outcome.timeline[(index + 1) * trace.event_count / count - 1])
+  expect run(trace, setup, policy) == Outcome { ..outcome, timeline }
+
+  // Leaves are usually only looked up ahead among more holes than the model could walk.
+  expect run(trace, Setup { ..setup, many_holes: 0 }, policy) == Outcome { ..outcome, timeline }
 
   rows = text.lines().map(line => line.words().list())
   smallest_request = rows.filter_map(row => (try row.get(2)).to_int()).min() else 0
-  var model = Model { policy, layout: Layout {}, limit: setup.limit }
+  var model = Model { policy, layout: setup.layout, limit: setup.limit }
   var owners = Map<Text, Int>(), requests = List<Sample>(), failures = List<Sample>()
   var growths = List<(Int, Sample)>()  // Each has the bytes that were in holes before it.
   for index, row in rows {
@@ -34,6 +44,7 @@ fn check_against_model(text: Str, lines_per_piece: Size, limit: Limit, policy: P
     expect sample.usage.total() == sample.region_size
     for moment in outcome.worst_moments.filter(moment => moment.sample == sample) {
       width = moment.picture.cell_size
+      expect moment.picture.cells.size == model.size().ceil_div(width)
       for at, cell in moment.picture.cells {
         expect cell == model.usage_between(at * width, (at + 1) * width, smallest_request)
       }
@@ -45,6 +56,7 @@ fn check_against_model(text: Str, lines_per_piece: Size, limit: Limit, policy: P
   expect growths.min_by(growth => -growth.0).map(growth => growth.1) == outcome.worst(:worst_growth)
   expect outcome.holes_examined == model.holes_examined
   expect outcome.timeline.min_by(sample => -sample.region_size) == outcome.peak
+  expect outcome.worst(:peak) == outcome.peak
   expect requests.min_by(sample => sample.usage.payload - sample.region_size)
     == outcome.worst(:most_waste)
 }
@@ -56,20 +68,54 @@ test "every sample, worst moment and map agrees with the model" (
 ) {
   set_time_limit(120s)
   text = random_trace(seed, 150, least_size: seed % 3 * 30)
-  check_against_model(text, 1 + seed % 40, if is_tight { 2000 } else { max_size }, policy)
+  setup = Setup { limit: if is_tight { 2000 } else { max_size }, timeline_size: seed % 7 }
+  check_against_model(text, 1 + seed % 40, setup, policy)
+}
+
+test "a replay agrees with the model in any layout" (
+  seed: u32,
+  policy: Policy,
+  header: Header,
+  min_block: MinBlock,
+  doublings: u8,
+  is_tight: Bool,
+) {
+  set_time_limit(120s)
+  layout = Layout { header, alignment: 8 << (doublings % 10), min_block }
+  limit = if is_tight { 8 * layout.block_size(150) + seed % 100 } else { max_size }
+  text = random_trace(seed, 100, least_size: seed % 3 * 30)
+  check_against_model(
+    text,
+    1 + seed % 101,
+    Setup { layout, limit, timeline_size: seed % 7 },
+    policy,
+  )
 }
 
 test "a replay with too many holes for one leaf agrees with the model" {
   set_time_limit(120s)
   text = random_trace(1, 2500, least_size: each(0, 60), id_count: 500)
-  check_against_model(text, 100, max_size, each(Policy.all))
+  check_against_model(text, 100, Setup { timeline_size: 5 }, each(Policy.all))
+}
+
+test "a replay that outgrows narrow addresses agrees with the model" {
+  text = "a 100 34359738000\n" + random_trace(2, 150) + "f 100\na 100 8\n"
+  limit = each(max_size, (32 << 30) + 1500)
+  check_against_model(text, 20, Setup { limit, timeline_size: 3 }, each(Policy.all))
+}
+
+// Where a slot would be, a large event has its index among the large events, and there are more of
+// those here than there are slots.
+test "looking ahead isn't misled by events that are too large for a word" {
+  text = "a 1 8\na 2 8\nf 1\n" + "a 1 3000000000\nf 1\n".repeat(40)
+  check_against_model(text, 100, Setup {}, each(Policy.all))
 }
 
 const python_trace: [u8] = embed "../examples/python.trace"
 
 test "a replay of part of a real program's trace agrees with the model" {
   set_time_limit(120s)
-  check_against_model(python_trace.utf8_lossy(), 100, max_size, each(Policy.all))
+  check_against_model(python_trace.utf8_lossy(), 100, Setup {}, each(Policy.all))
 }
 
 test "the peak is the least limit under which nothing fails" (seed: u32, policy: Policy) {
