@@ -35,6 +35,8 @@ pub fn IdTable.new() -> IdTable { IdTable {} }
 // Sets `slots` to each step's slot, as far as the first step that's wrong. The slot that was given
 // up last is the first to be used again, so a resized block keeps its slot.
 pub simd fn IdTable.resolve(edit self, steps: Steps, edit slots: List<Slot>) -> Problem? {
+  claim if result is none { slots.size == steps.ids.size <= steps.sizes.size }
+
   ids = steps.ids[..]
   sizes = steps.sizes[..ids.size]
   @make_room(ids.size)

@@ -48,6 +48,13 @@ fn Options.setup(self) -> Setup {
 }
 
 fn main() -> u8 {
+  // Nothing is replayed or reported unless the trace was read without a failure.
+  claim before comparison.compare(given, _) {
+    any input.read_trace(_, _) returned whole { identical(given, whole) }
+  }
+
+  claim if input.read_trace failed _ { result != 0 and report.write never called }
+
   options = cli.read<Options>("fits") catch e { return cli.report(e) }
   recorded = input.read_trace(io.reader_or_stdin(options.file?.path())) catch e {
     return match e {

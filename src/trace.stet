@@ -30,6 +30,17 @@ pub fn Parser.new() -> Parser { Parser {} }
 
 // Takes the trace's pieces in order.
 pub fn Parser.add(edit self, piece: Piece) {
+  // A piece is refused if one of its lines is wrong, or if it misuses an id.
+  claim fails == (piece.problem is not none or IdTable.resolve returned some(_))
+  claim if fails { identical(@trace.batches, old @trace.batches) }
+
+  // Otherwise its events are added after the others, in order, with the slots that their ids have.
+  claim if succeeds {
+    @trace.batches.last() is some(added)
+      and @trace.batches == old @trace.batches + [added]
+      and added.holds(@scratch_slots, piece.steps.sizes[..piece.steps.ids.size])
+  }
+
   for events_before in piece.skipped_lines {
     @trace.skipped_lines.push(@trace.event_count + events_before)
   }
