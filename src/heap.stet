@@ -50,6 +50,22 @@ spec fn Heap.would_pass_limit(self, start: W, payload: Size) -> Bool {
   @meter.layout.block_size(payload) > (@limit.as_int() - start.as_int()) * @meter.layout.alignment
 }
 
+spec fn Heap.payload_since(self, before: Heap<W, R>) -> Int {
+  @usage.payload - before.usage.payload
+}
+
+// The payload of a block that's made for this need, whatever sliver it keeps.
+spec fn Heap.payload_for(self, need: Need<W>) -> Int {
+  need.size.as_int() * @meter.layout.alignment - @meter.layout.header - need.rounding
+}
+
+// Says that a step has made a block for this need, and added just its payload to the total.
+spec fn Heap.has_met(self, before: Heap<W, R>, need: Need<W>, block: Block<W>) -> Bool {
+  block.rounding == need.rounding
+    and @meter.payload_of(block) == @payload_for(need)
+    and @payload_since(before) == @payload_for(need)
+}
+
 // Says that a step has left this many more units in no category.
 spec fn Heap.has_opened(self, before: Heap<W, R>, units: Int) -> Bool {
   @is_set_up_like(before)
@@ -94,12 +110,17 @@ pub inline fn Heap.allocate(edit self, payload: Size) -> Block<W>? {
   claim if result is none { @would_pass_limit(@top, payload) }
   claim @top <= max(old @top, @limit)
 
+  // The payload that's counted is the size that was asked for.
+  claim if result is some(placed) { @meter.serves(placed, payload) }
+  claim @payload_since(old self) == if result is none { 0 } else { payload }
+
   need = try @need_for(payload)
   @place_in_hole(need) else @place_at_end(@top, need)
 }
 
 pub inline fn Heap.free(edit self, block: Block<W>) {
   claim @unaccounted() == (old self).unaccounted() and @is_set_up_like(old self)
+  claim @payload_since(old self) == -@meter.payload_of(block)
 
   @usage.subtract(@meter.measure(block))
   @release(block.start, block.end(), block.leaf)
@@ -112,6 +133,10 @@ pub simd fn Heap.resize(edit self, block: Block<W>, payload: Size) -> Block<W>? 
   claim if result is none and block.start >= 0 {
     @would_pass_limit(if block.end() == @top { block.start } else { @top }, payload)
   }
+
+  claim if result is some(placed) { @meter.serves(placed, payload) }
+  claim @payload_since(old self)
+    == if result is none { 0 } else { payload - @meter.payload_of(block) }
 
   rows.use_widest_vectors()
   need = try @need_for(payload)
@@ -172,6 +197,8 @@ inline fn Heap.need_for(edit self, payload: Size) -> Need<W>? {
   claim @has_opened(old self, 0) and @top == old @top
   claim (result is none) == @would_pass_limit(0, payload)
   claim if result is some(need) { @meter.bytes(need.size) == @meter.layout.block_size(payload) }
+  claim if result is some(need) { @payload_for(need) == payload }
+  claim @usage == old @usage
 
   bytes = @meter.layout.block_size(payload)
   size = bytes >> @unit_shift
@@ -185,6 +212,7 @@ inline fn Heap.need_for(edit self, payload: Size) -> Need<W>? {
 
 inline fn Heap.place_in_hole(edit self, need: Need<W>) -> Block<W>? {
   claim @has_opened(old self, 0) and @top == old @top
+  claim if result is some(made) { @has_met(old self, need, made) } else { @usage == old @usage }
 
   hole = try @free_list.choose(need.size)
   size = @size_within(hole.size, need.size)
@@ -197,6 +225,7 @@ inline fn Heap.place_at_end(edit self, start: W, need: Need<W>) -> Block<W>? {
   claim @has_opened(old self, if result is none { 0 } else { start.as_int() - (old @top).as_int() })
   claim (result is none) == (start.as_int() + need.size.as_int() > @limit.as_int())
   claim @top == if result is none { old @top } else { start + need.size }
+  claim if result is some(made) { @has_met(old self, need, made) } else { @usage == old @usage }
 
   if need.size > @limit - start { return none }
   @set_top(start + need.size)
@@ -215,6 +244,7 @@ inline fn Heap.size_within(self, room: W, need: W) -> W {
 
 inline fn Heap.make_block(edit self, start: W, size: W, need: Need<W>, leaf: NodeId) -> Block<W> {
   claim @has_opened(old self, -size.as_int()) and @top == old @top
+  claim @has_met(old self, need, result)
 
   sliver = u16(@meter.bytes(size - need.size))
   block = Block { start, size, rounding: need.rounding, sliver, leaf }
@@ -227,6 +257,7 @@ inline fn Heap.make_block(edit self, start: W, size: W, need: Need<W>, leaf: Nod
 
 inline fn Heap.take_front(edit self, hole: Found<W>, count: W) {
   claim @has_opened(old self, count.as_int()) and @top == old @top
+  claim @payload_since(old self) == 0
 
   @free_list.take_front(hole, count)
   if @meter.has_unusable_holes() {
@@ -240,6 +271,7 @@ inline fn Heap.take_front(edit self, hole: Found<W>, count: W) {
 // Makes a hole of this span and the holes beside it.
 inline fn Heap.release(edit self, start: W, end: W, guess: NodeId) {
   claim @has_opened(old self, start.as_int() - end.as_int())
+  claim @payload_since(old self) == 0
 
   if end == @top { return @give_back(start, guess) }
 
@@ -258,6 +290,7 @@ inline fn Heap.measure_hole(self, size: W) -> Usage { @meter.measure_hole(@meter
 // Ends the region here, or before the hole that ends here.
 simd fn Heap.give_back(edit self, from: W, guess: NodeId) {
   claim @has_opened(old self, from.as_int() - (old @top).as_int())
+  claim @payload_since(old self) == 0
 
   hole = @free_list.hole_before(from, guess)
   if hole.size != 0 { @take_front(hole, hole.size) }

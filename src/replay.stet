@@ -29,6 +29,7 @@ pub type Sample {
 }
   // Payload and the waste categories add up exactly to the region's size.
   claim exact_total(@usage) == @region_size
+  claim @usage.has_no_negative_part()
 
 // Frees are passed over, or the most waste would nearly always be the last few blocks before the
 // exit. The worst growth is the request that made the region grow while the most bytes lay in
@@ -89,6 +90,7 @@ fn Replay.new(trace: Trace, setup: Setup, rule: R) -> Replay<W, R> {
 }
 
 fn Replay.sample(self, events_done: Size) -> Sample {
+  if not @heap.usage.has_no_negative_part() { panic("a category has fewer than no bytes") }
   Sample { events_done, region_size: @heap.size(), usage: @heap.usage }
 }
 

@@ -15,6 +15,12 @@ pub spec fn exact_total(usage: Usage) -> Int {
   usage.payload + usage.headers + usage.rounding + usage.slivers + usage.holes
 }
 
+pub inline fn Usage.has_no_negative_part(self) -> Bool {
+  claim result == (min(min(@payload, @headers), min(@rounding, min(@slivers, @holes))) >= 0)
+
+  (@payload | @headers | @rounding | @slivers | @holes) >= 0
+}
+
 pub fn Usage.waste(self) -> Int { @headers + @rounding + @slivers + @holes }
 
 pub fn Usage.total(self) -> Int { @payload + @waste() }
@@ -66,10 +72,22 @@ pub inline fn Meter.measure_hole(self, size: Size) -> Usage {
 pub inline fn Meter.measure<W: Word>(self, block: Block<W>) -> Usage {
   // Every byte of the block is counted once.
   claim exact_total(result) == @bytes(block.size)
+  claim result.payload == @payload_of(block) and result.holes == 0
+  claim result.headers == @layout.header and result.rounding == block.rounding
 
   (rounding, slivers) = (Int(block.rounding), Int(block.sliver))
   payload = @bytes(block.size) - (@layout.header + rounding + slivers)
   Usage { payload, headers: @layout.header, rounding, slivers }
+}
+
+// Whether a block counts as exactly the payload that was asked for, with the least rounding.
+pub spec fn Meter.serves<W: Word>(self, block: Block<W>, payload: Size) -> Bool {
+  needed = @layout.block_size(payload)
+  @payload_of(block) == payload and @layout.header + payload + block.rounding == needed
+}
+
+pub spec fn Meter.payload_of<W: Word>(self, block: Block<W>) -> Int {
+  block.size.as_int() * @layout.alignment - @layout.header - block.rounding - block.sliver
 }
 
 // Works the same out from what a block's tag says.
