@@ -7,7 +7,7 @@ import ./block { Block }
 import ./free_list { Found, FreeList }
 import ./holes { NodeId }
 import ./policy { Policy, Rule }
-import ./region { Offset, Region }
+import ./region { Mark, Offset, Region }
 import ./rows { Word }
 import ./usage { Meter, Usage, exact_total }
 
@@ -187,6 +187,32 @@ pub fn Heap.recount(edit self) -> Usage {
     if at > start { panic("the hole at {start} overlaps what's before it") }
     usage.add(@meter.measure_hole(size))
     at += size
+  }
+
+  usage
+}
+
+// Keeps the region's bytes as they are now, until `catch_up`.
+pub inline fn Heap.hold(edit self) -> Mark { @region.hold() }
+
+// Brings the region's bytes up to a mark, or else up to date.
+pub fn Heap.catch_up(edit self, mark: Mark?) {
+  claim @has_opened(old self, 0)
+
+  if mark is some(then) { @region.write_up_to(then) } else { @region.flush() }
+}
+
+// Walks the tags as they were at the mark that was last caught up with. It takes the region's size
+// then, and its blocks' starts in order, and gets all else from the bytes.
+pub fn Heap.recount_then(self, size: Size, starts: [Int]) -> Usage {
+  var usage = Usage {}, at = 0
+  for index, start in starts {
+    if starts.get(index + 24) is some(later) { @region.prefetch(later) }
+    if start < at { panic("the block at {start} overlaps the one before it") }
+    tag = @region.tag_as_written(start, size)
+    usage.add(@meter.measure_hole(start - at))
+    usage.add(@meter.measure_tag(tag.size, tag.payload))
+    at = start + tag.size
   }
 
   usage

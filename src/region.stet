@@ -25,11 +25,19 @@ data Store { at: Offset, word: u64 }
 // A move is made after this many of the queued stores.
 data Move { stores_before: Size, from: Offset, to: Offset, count: Offset }
 
+// A point in the order of a region's writes, as the number of each kind before it.
+pub data Mark { stores: Size = 0, moves: Size = 0 }
+
 pub type Region {
   pub readonly size: Offset = 0,
   segments: List<List<u8>> = [],
   stores: List<Store> = [],
   moves: List<Move> = [],
+  // The writes before `dropped` have left the queues, and those before `made` are in the bytes.
+  dropped: Mark = Mark {},
+  made: Mark = Mark {},
+  // While this is set, writes stay queued, so that the bytes can be read as they were at a mark.
+  is_held: Bool = false,
 }
 
 pub fn Region.new() -> Region { Region {} }
@@ -46,8 +54,11 @@ pub inline fn Region.prefetch(self, at: Offset) {
 pub inline fn Region.write_tag(edit self, at: Offset, size: Offset, overhead: u16) {
   require at + size <= @size
 
-  if @stores.size >= max_queued { @flush() }
-  @prefetch(at)
+  if not @is_held {
+    if @stores.size >= max_queued { @flush() }
+    @prefetch(at)
+  }
+
   @stores.push(Store { at, word: (u64(size) << size_shift) | overhead })
 }
 
@@ -60,26 +71,56 @@ pub inline fn Region.copy_bytes(edit self, from: Offset, to: Offset, count: Offs
     @prefetch(to + min(at, count))
   }
 
-  @moves.push(Move { stores_before: @stores.size, from, to, count })
+  @moves.push(Move { stores_before: @dropped.stores + @stores.size, from, to, count })
 }
 
 // Makes the queued writes, in order. That has to be done before the region is read.
 pub fn Region.flush(edit self) {
-  var done: Size = 0
-  for move in @moves {
-    store_all(edit @segments, @stores[done..move.stores_before])
-    move_bytes(edit @segments, move.from, move.to, move.count)
-    done = move.stores_before
-  }
-
-  store_all(edit @segments, @stores[done..])
-  @stores.clear()
-  @moves.clear()
+  @write_up_to(@mark())
+  @is_held = false
 }
 
-inline fn store_all(edit segments: [List<u8>], stores: [Store]) {
-  for store in stores {
-    edit segment = segments[store.at / segment_size]
+inline fn Region.mark(self) -> Mark {
+  Mark { stores: @dropped.stores + @stores.size, moves: @dropped.moves + @moves.size }
+}
+
+// Returns the present mark, and makes no later write until it's asked to.
+pub inline fn Region.hold(edit self) -> Mark {
+  @is_held = true
+  @mark()
+}
+
+// Leaves the bytes as they were at this mark.
+pub fn Region.write_up_to(edit self, mark: Mark) {
+  require @made.stores <= mark.stores and @made.moves <= mark.moves
+
+  var done = @made.stores - @dropped.stores
+  for index in @made.moves - @dropped.moves..mark.moves - @dropped.moves {
+    if @is_held and @moves.get(index + 4) is some(later) {
+      @prefetch(later.from)
+      @prefetch(later.to)
+    }
+
+    move = @moves[index]
+    @store_between(done, move.stores_before - @dropped.stores)
+    move_bytes(edit @segments, move.from, move.to, move.count)
+    done = move.stores_before - @dropped.stores
+  }
+
+  @store_between(done, mark.stores - @dropped.stores)
+  @made = mark
+  if 2 * (mark.stores - @dropped.stores) >= @stores.size {
+    @stores.remove_range(0, mark.stores - @dropped.stores)
+    @moves.remove_range(0, mark.moves - @dropped.moves)
+    @dropped = mark
+  }
+}
+
+inline fn Region.store_between(edit self, from: Size, to: Size) {
+  for index in from..to {
+    if @is_held and @stores.get(index + 32) is some(later) { @prefetch(later.at) }
+    store = @stores[index]
+    edit segment = @segments[store.at / segment_size]
     if segment.is_empty() { make_real(edit segment) }
     segment.store_le64(store.at % segment_size, store.word)
   }
@@ -117,9 +158,14 @@ pub fn Region.is_flushed(self) -> Bool { @stores.is_empty() and @moves.is_empty(
 pub fn Region.tag_at(self, start: Offset) -> Tag {
   require @is_flushed()
 
+  @tag_as_written(start, @size)
+}
+
+// Reads a tag as it was at the last mark that was written up to, when the region had this size.
+pub inline fn Region.tag_as_written(self, start: Offset, size_then: Size) -> Tag {
   word = @segments[start / segment_size].load_le64(start % segment_size)
   size = Int(word >> size_shift)
-  if size == 0 or start + size > @size { panic("the tag at {start} is damaged") }
+  if size == 0 or start + size > size_then { panic("the tag at {start} is damaged") }
   Tag { size, payload: size - Int(word & max_overhead) }
 }
 

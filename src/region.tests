@@ -49,3 +49,21 @@ test "queued writes are made in order, however many there are" {
   region.flush()
   for index in 1..=count { expect region.tag_at(8 * index).payload == index }
 }
+
+test "a region that's held can be read as it was at each mark" {
+  var region = Region.new(), marks = List<Mark>()
+  region.set_size(4096)
+  for index in 1..=3 * max_queued {
+    region.write_tag(0, 512, u16(512 - index))
+    region.copy_bytes(0, 512, 8)
+    marks.push(region.hold())
+  }
+
+  for index in 0..marks.size by each(1, 7, 300) {
+    region.write_up_to(marks[index])
+    for at in [0, 512] { expect region.tag_as_written(at, 4096).payload == index + 1 }
+  }
+
+  region.flush()
+  expect region.tag_at(512).payload == marks.size
+}

@@ -7,7 +7,7 @@ import ./layout { Layout }
 import ./ledger { Ledger }
 import ./picture { Picture }
 import ./policy { BestFit, FirstFit, NextFit, Policy, Rule, WorstFit }
-import ./region { max_size }
+import ./region { Mark, max_size }
 import ./rows { Word }
 import ./trace { Trace }
 import ./usage { Meter, Usage, exact_total }
@@ -69,7 +69,7 @@ type Replay<W: Word, R: Rule> {
   claim @heap.unaccounted() == 0
 
 // The worst moment of one kind so far.
-data Record { badness: Int = 0, sample: Sample }
+data Record { badness: Int = 0, sample: Sample, mark: Mark = Mark {} }
 
 // The samples that a replay has kept so far. The arrays have an item for each of `Worst.all`.
 data Records {
@@ -133,7 +133,8 @@ inline fn Replay.challenge(
   events_before: Size,
 ) {
   if badness <= records.worst[Int(kind)].badness { return }
-  records.worst[Int(kind)] = Record { badness, sample: @sample(events_before + 1) }
+  mark = @heap.hold()
+  records.worst[Int(kind)] = Record { badness, sample: @sample(events_before + 1), mark }
   @ledger.watch(events_before + 1)
 }
 
@@ -190,24 +191,47 @@ simd fn Replay.look_ahead(edit self, events: Batch, from: Size, to: Size) {
   }
 }
 
-// Draws each record that has stood for this many events.
+// Checks and draws each record that has stood for this many events. The region's writes have been
+// held back since the oldest, so they're taken in the order in which they happened.
 fn Replay.draw_records(edit self, edit records: Records, now: Size, least_age: Size) {
-  var oldest: Size? = none
-  for index, record in records.worst {
+  claim @heap.is_set_up_like(old @heap)
+
+  var oldest: Record? = none
+  for kind in Worst.all.sorted_by(other => records.worst[Int(other)].sample.events_done) {
+    record = records.worst[Int(kind)]
     sample = record.sample
-    edit drawn = records.drawn[index]
-    if drawn.sample == sample { continue }
+    if records.drawn[Int(kind)].sample == sample { continue }
     if now - sample.events_done < least_age {
-      oldest = min(oldest else now, sample.events_done)
-      continue
+      oldest = record
+      break
     }
 
-    map = picture.of(@ledger, sample.events_done, sample.region_size, @heap.meter)
-    if map.usage() != sample.usage { panic("the running total disagrees with the live blocks") }
-    drawn = WorstMoment { kind: drawn.kind, sample, picture: map }
+    @heap.catch_up(record.mark)
+    map = if records.drawn.first_where(moment => moment.sample == sample) is some(same) {
+      copy same.picture
+    } else {
+      @checked_picture(sample)
+    }
+
+    records.drawn[Int(kind)] = WorstMoment { kind, sample, picture: map }
   }
 
-  @ledger.forget_before(oldest)
+  @ledger.forget_before(oldest?.sample.events_done)
+  @heap.catch_up(oldest?.mark)
+}
+
+// The region's bytes have to be as they were at this sample.
+fn Replay.checked_picture(self, sample: Sample) -> Picture {
+  var starts = List<Int>()
+  @ledger.each_block_at(sample.events_done, block => starts.push(@heap.meter.bytes(block.start)))
+  starts.sort_by_int(start => start)
+  if @heap.recount_then(sample.region_size, starts) != sample.usage {
+    panic("the running total disagrees with the region's tags")
+  }
+
+  map = picture.of(@ledger, sample.events_done, sample.region_size, @heap.meter)
+  if map.usage() != sample.usage { panic("the running total disagrees with the live blocks") }
+  map
 }
 
 // There's always a peak and a moment of most waste, even if the region stayed empty.
