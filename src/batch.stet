@@ -70,6 +70,8 @@ pub simd fn Batch.new(slots: [Slot], sizes: [Int], slot_count: Size) -> Batch {
   var words = List.filled(slots.size, u32(0)), large = List<Event>(), count: Size = 0
   for index, slot in slots {
     invariant count == event_count(sizes[..index]) and words.size == slots.size
+
+    // Each earlier event is in a word below `count`, so writing that word leaves it alone.
     invariant every step in 0..index {
       if sizes[step] != lines.resized {
         event_count(sizes[..step]) < count
