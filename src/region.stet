@@ -153,6 +153,9 @@ fn move_bytes(edit segments: [List<u8>], from: Offset, to: Offset, count: Offset
   }
 }
 
+// Returns the bytes of memory that stand behind the region.
+pub fn Region.real_size(self) -> Int { @segments.sum(segment => segment.size) }
+
 pub fn Region.is_flushed(self) -> Bool { @stores.is_empty() and @moves.is_empty() }
 
 pub fn Region.tag_at(self, start: Offset) -> Tag {

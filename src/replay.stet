@@ -80,6 +80,15 @@ data Records {
   drawn: List<WorstMoment>,
 }
 
+fn Records.new(stops: List<Int>, start: Sample) -> Records {
+  record = Record { sample: start }
+  Records {
+    stops,
+    worst: [record, record, record, record],
+    drawn: Worst.all.map(kind => WorstMoment { kind, sample: start, picture: picture.blank }),
+  }
+}
+
 fn Replay.new(trace: Trace, setup: Setup, rule: R) -> Replay<W, R> {
   meter = Meter.new(setup.layout, trace.smallest_request else 0)
   Replay {
@@ -285,16 +294,8 @@ fn run_with<W: Word, R: Rule>(trace: Trace, setup: Setup, rule: R) -> Outcome {
   }
 
   var replay = Replay<W, R>.new(trace, setup, rule)
-  start = Record { sample: replay.sample(0) }
-  var records = Records {
-    stops: timeline_stops(trace.event_count, setup.timeline_size),
-    worst: [start, start, start, start],
-    drawn: Worst.all.map(kind => WorstMoment {
-      kind,
-      sample: start.sample,
-      picture: picture.blank,
-    }),
-  }
+  stops = timeline_stops(trace.event_count, setup.timeline_size)
+  var records = Records.new(stops, replay.sample(0))
 
   // A picture takes a step for each slot. So a record is drawn once it has stood for that many
   // events, which bounds both the time spent on drawing and the past that the ledger has to keep.

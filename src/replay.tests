@@ -147,6 +147,20 @@ test "a block that wasn't served can still be resized and freed" {
   expect outcome.timeline.map(sample => sample.usage.payload) == [0, 0, 0, 10, 10, 0]
 }
 
+test "moving a huge block takes no more memory than allocating it there" {
+  moved = memory_after("a 1 200000000\na 2 8\nr 1 300000000")
+  expect moved == memory_after("a 1 200000000\na 2 8\na 3 300000000")
+}
+
+fn memory_after(text: Str) -> Int {
+  trace = parse(text)
+  var replay = Replay<Int, Policy>.new(trace, Setup {}, :first)
+  var records = Records.new([], replay.sample(0))
+  replay.play(trace.batches[0], 0, edit records)
+  replay.heap.catch_up(none)
+  replay.heap.region.real_size()
+}
+
 expect timeline_stops(10, 4) == [2, 5, 7, 10]
 expect timeline_stops(2, 5) == [1, 2]
 expect timeline_stops(0, 5).is_empty() and timeline_stops(10, 0).is_empty()

@@ -59,6 +59,18 @@ awk 'BEGIN {
 replay 2000000 comb
 test "$(grep -cE '^1\. .* 88000000 +0\.0% +250000000000 ' report)" = 4
 
+# A server that doubles a buffer up to 16 MiB for each request. Copying all of the buffer at each
+# move would take minutes.
+awk 'BEGIN {
+  for (request = 0; request < 80000; request++) {
+    print "a", 1, 4096
+    for (k = 13; k <= 24; k++) { print "a", k, 2 ^ (k - 1); print "r", 1, 2 ^ k }
+    print "f", 1
+    for (k = 13; k <= 24; k++) print "f", k
+  }
+}' > doubling
+replay 3040000 doubling
+
 # Blocks and offsets past 32 bits.
 printf 'a 1 5000000000\na 2 8\nf 1\na 3 4500000000\n' | "$PROGRAM" > report
 test "$(grep -cE '^1\. .* 5,000,000,048 ' report)" = 4
