@@ -7,7 +7,7 @@ import ./layout { Layout }
 import ./ledger { Ledger }
 import ./picture { Picture }
 import ./policy { BestFit, FirstFit, NextFit, Policy, Rule, WorstFit }
-import ./region { Mark, max_size }
+import ./region { Mark, Region, max_size }
 import ./rows { Word }
 import ./trace { Trace }
 import ./usage { Meter, Usage, exact_total }
@@ -267,6 +267,9 @@ pub fn run(trace: Trace, setup: Setup, policy: Policy) -> Outcome {
   claim any run_with(_, its_setup, _) returned outcome {
     outcome == result and (its_setup.limit == setup.limit or outcome.failed_requests == 0)
   }
+
+  // However large its block, no event copies more than a page.
+  claim before Region.copy_bytes(_, _, _, count) { count <= 4096 }
 
   reach = (Int(i32.max_value()) - 1) * setup.layout.alignment
   near = Setup { ..setup, limit: min(setup.limit, reach) }
