@@ -7,6 +7,9 @@
   a Unix heap does. `--limit` caps it, which is how a request comes to fail.
 - **Which counts for more, space or search work?** Space. Search work breaks ties, and the ranking
   also names the policy that searched least.
+- **How much of a block has to be real?** A trace carries no data, so a replay takes a block's
+  contents to be its first 4 KiB, and a move copies only those. Copying the rest would change no
+  report, and would take minutes on a trace that resizes large buffers.
 
 ## Rules that must always hold
 1. At every sample, payload and the waste categories add up exactly to the region's size.
@@ -14,7 +17,8 @@
 3. Every policy sees the same events in the same order.
 4. Each policy takes the hole that its name promises, and is charged for the holes that a plain
    list would have examined to find it.
-5. No two live blocks share a byte, and a block keeps its contents until it's freed.
+5. No two live blocks share a byte, and a block keeps its contents, as defined above, until
+   it's freed.
 6. A trace with a mistake in it is refused, with the line's number, and is never half replayed.
 
 ## Other rules

@@ -127,8 +127,8 @@ pub inline fn Heap.free(edit self, block: Block<W>) {
 }
 
 // Returns the block, which may have moved. If there's no room, it returns none and leaves the block
-// as it was.
-pub simd fn Heap.resize(edit self, block: Block<W>, payload: Size) -> Block<W>? {
+// as it was. `filled` is how far into the payload its contents may reach, and a move carries those.
+pub simd fn Heap.resize(edit self, block: Block<W>, payload: Size, filled: Size) -> Block<W>? {
   claim @unaccounted() == (old self).unaccounted() and @is_set_up_like(old self)
   claim if result is none and block.start >= 0 {
     @would_pass_limit(if block.end() == @top { block.start } else { @top }, payload)
@@ -163,7 +163,7 @@ pub simd fn Heap.resize(edit self, block: Block<W>, payload: Size) -> Block<W>? 
 
   moved = try (in_hole else @place_at_end(@top, need))
   (from, to) = (@meter.bytes(block.start), @meter.bytes(moved.start))
-  @region.copy_bytes(from + parts.headers, to + parts.headers, parts.payload)
+  @region.copy_bytes(from + parts.headers, to + parts.headers, min(parts.payload, filled))
   @free(block)
   moved
 }

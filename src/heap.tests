@@ -28,7 +28,7 @@ fn Heap.place(edit self, payload: Size) -> Offset? {
 fn Heap.free_at(edit self, start: Size) { @free(@block_at(start)) }
 
 fn Heap.resize_at(edit self, start: Size, payload: Size) -> Offset? {
-  block = @resize(@block_at(start), payload)
+  block = @resize(@block_at(start), payload, filled: @region.tag_at(start).payload)
   @region.flush()
   @meter.bytes((try block).start)
 }
@@ -113,6 +113,17 @@ test "the rest of a hole stays in the block if it's too small to split off" {
   heap.free_at(0)
   expect heap.place(20) == 0
   expect heap.usage == Usage { payload: 44, headers: 16, rounding: 4, slivers: 16 }
+}
+
+test "a move carries all that was filled, however much that is" {
+  filled = each(0, 1, 4097, 100_000)
+  var heap = Heap<i32>.new(:first, plain_meter, roomy)
+  expect heap.place(100_000) == 0 and heap.place(24) == 100_016
+  heap.payload(0, filled).fill(7)
+  expect heap.resize(heap.block_at(0), 200_000, filled) is not none
+
+  heap.region.flush()
+  expect heap.payload(100_048, filled).all(byte => byte == 7)
 }
 
 test "a region fills to its limit exactly, and a failed resize changes nothing" {

@@ -59,6 +59,10 @@ const run_length = 32
 // How many events ahead a slot is fetched.
 const lookahead = 2 * run_length
 
+// A trace doesn't say what its program wrote, so a replay takes each block to be filled this far.
+// Moving all of a large block would take its size in time and memory, and change no result.
+const filled_size = 4096
+
 type Replay<W: Word, R: Rule> {
   heap: Heap<W, R>,
   // A live slot has no block if its allocation failed.
@@ -109,7 +113,11 @@ inline fn Replay.apply(edit self, event: Event, events_before: Size, edit record
     :request(slot, size) => {
       (size_before, holes_before) = (@heap.region.size, @heap.usage.holes)
       had = @ledger.get(slot)
-      placed = if had.exists() { @heap.resize(had, size) } else { @heap.allocate(size) }
+      placed = if had.exists() {
+        @heap.resize(had, size, filled_size)
+      } else {
+        @heap.allocate(size)
+      }
 
       if placed is some(block) {
         @ledger.record(slot, block)
