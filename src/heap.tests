@@ -115,6 +115,19 @@ test "the rest of a hole stays in the block if it's too small to split off" {
   expect heap.usage == Usage { payload: 44, headers: 16, rounding: 4, slivers: 16 }
 }
 
+test "next fit resumes where its last search ended, whatever was freed since" {
+  var heap = Heap<i32>.new(:next, plain_meter, roomy)
+  starts: List<Size> = [0, 32, 64, 96, 128]
+  for start in starts { expect heap.place(24) == start }
+  heap.free_at(64)
+  expect heap.place(24) == 64  // This search ends at 96.
+
+  for start in each(starts.reversed(), starts) { heap.free_at(start) }
+  for start in starts { expect heap.place(24) == start }
+  for start in [0, 96] { heap.free_at(start) }
+  expect heap.place(24) == 96
+}
+
 test "a move carries all that was filled, however much that is" {
   filled = each(0, 1, 4097, 100_000)
   var heap = Heap<i32>.new(:first, plain_meter, roomy)
