@@ -22,6 +22,7 @@ pub fn random_trace(
   event_count: Size,
   least_size: Size = 0,
   id_count: Size = 25,
+  frees_all: Bool = false,
 ) -> Text {
   var rng = random.new(seed), is_live = List.filled(id_count, false), text = ""
   for _ in 0..event_count {
@@ -36,6 +37,10 @@ pub fn random_trace(
       text.add("f {id}\n")
       is_live[id] = false
     }
+  }
+
+  for id in 0..id_count {
+    if frees_all and is_live[id] { text.add("f {id}\n") }
   }
 
   text

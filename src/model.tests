@@ -11,7 +11,7 @@ pub data Model {
   layout: Layout,
   limit: Int,
   pieces: List<Piece> = [],
-  rover: Int = 0,
+  last_search_end: Int = 0,
   holes_examined: Int = 0,
 }
 
@@ -62,17 +62,16 @@ pub fn Model.free(edit self, owner: Int) {
 }
 
 fn Model.search(edit self, need: Int) -> Int? {
-  var holes = List<Int>(), before_rover = List<Int>(), offset = 0
+  var holes = List<Int>(), passed = List<Int>(), end = 0
   for at, piece in @pieces {
+    end += piece.size
     if piece.owner is none {
-      if @policy is :next and offset < @rover { before_rover.push(at) } else { holes.push(at) }
+      if @policy is :next and end <= @last_search_end { passed.push(at) } else { holes.push(at) }
     }
-
-    offset += piece.size
   }
 
   var chosen: Int? = none
-  for at in holes + before_rover {
+  for at in holes + passed {
     @holes_examined += 1
     size = @pieces[at].size
     if size < need { continue }
@@ -84,7 +83,7 @@ fn Model.search(edit self, need: Int) -> Int? {
     if @policy is :first | :next or (@policy is :best and size == need) { break }
   }
 
-  if chosen is some(at) { @rover = @offset(at) + need }
+  if chosen is some(at) { @last_search_end = @offset(at) + need }
   chosen
 }
 
@@ -100,7 +99,7 @@ fn Model.occupy(edit self, at: Int, owner: Int, payload: Int) {
   @tidy()
 }
 
-// Merges neighboring holes, drops one at the end, and moves the rover to the start of its hole.
+// Merges neighboring holes, and drops one at the end.
 fn Model.tidy(edit self) {
   for at in reverse 1..@pieces.size {
     if @pieces[at].owner is none and @pieces[at - 1].owner is none {
@@ -109,12 +108,6 @@ fn Model.tidy(edit self) {
   }
 
   if @pieces.last() is some(last) and last.owner is none { _ = @pieces.pop() }
-
-  var offset = 0
-  for piece in @pieces {
-    if piece.owner is none and offset < @rover < offset + piece.size { @rover = offset }
-    offset += piece.size
-  }
 }
 
 pub fn Model.usage(self, smallest_request: Int) -> Usage {

@@ -92,6 +92,13 @@ test "a replay agrees with the model in any layout" (
   )
 }
 
+test "a replay whose region keeps emptying and growing again agrees with the model" (seed: u32) {
+  set_time_limit(120s)
+  rounds =
+    List.filled_by(12, round => random_trace(seed + round, 25, id_count: 10, frees_all: true))
+  for policy in Policy.all { check_against_model(rounds.join(""), 50, Setup {}, policy) }
+}
+
 test "a replay with too many holes for one leaf agrees with the model" {
   set_time_limit(120s)
   text = random_trace(1, 2500, least_size: each(0, 60), id_count: 500)
