@@ -14,7 +14,7 @@ pub type FreeList<W: Word, R: Rule = Policy> {
   pub readonly by_address: HoleIndex<W, R>,
   // Only best fit keeps this.
   by_size: SizeIndex<W> = SizeIndex<W>.new(),
-  // The address at which next fit resumes. It's never in the middle of a hole.
+  // Where next fit's last successful search ended. It resumes at the first hole that ends above it.
   rover: W = 0,
   // The leaf that the rover was last in.
   rover_leaf: NodeId = 0,
@@ -44,10 +44,6 @@ pub inline fn FreeList.release(edit self, start: W, end: W, guess: NodeId) -> (W
     if after.size > 0 { by_size.remove(after.size, after.end, after.link) }
     by_size.add(Fit { size: before.size + (end - start) + after.size, end: end + after.size, leaf })
   })
-
-  if @rule.policy() is :next and (start - size_before < @rover) & (@rover < end + size_after) {
-    @rover = start - size_before
-  }
 
   (size_before, size_after)
 }
