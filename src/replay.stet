@@ -107,8 +107,15 @@ fn Replay.sample(self, events_done: Size) -> Sample {
   Sample { events_done, region_size: @heap.size(), usage: @heap.usage }
 }
 
+// Whether the heap has refused any request.
+spec fn was_refused<W: Word, R: Rule>() -> Bool {
+  Heap<W, R>.allocate returned none or Heap<W, R>.resize returned none
+}
+
 // As in C, freeing a block that was never served does nothing, and resizing one allocates it.
 inline fn Replay.apply(edit self, event: Event, events_before: Size, edit records: Records) {
+  claim @failed_requests == old @failed_requests + Int(was_refused<W, R>())
+
   match event {
     :request(slot, size) => {
       (size_before, holes_before) = (@heap.region.size, @heap.usage.holes)
@@ -163,18 +170,21 @@ simd fn Replay.play(edit self, events: Batch, first: Size, edit records: Records
   }
 
   claim Replay.apply.calls.size == events.size()
+  claim (@failed_requests > 0) == (old @failed_requests > 0 or was_refused<W, R>())
   claim @heap.is_set_up_like(old @heap)
 
   rows.use_widest_vectors()
   var from: Size = 0
   while from < events.size() {
     invariant Replay.apply.calls.size == from and from <= events.size()
+    invariant (@failed_requests > 0) == (old @failed_requests > 0 or was_refused<W, R>())
 
     stop = records.stops.get(records.timeline.size) else Int.max_value()
     to = from + Size(min(min(run_length, events.size() - from), stop - first - from))
     if @heap.hole_count() > @many_holes { @look_ahead(events, from, to) }
     for index in from..to {
       invariant Replay.apply.calls.size == index
+      invariant (@failed_requests > 0) == (old @failed_requests > 0 or was_refused<W, R>())
 
       if index + lookahead < events.size() {
         @ledger.prefetch(events.likely_slot(index + lookahead))
@@ -295,6 +305,9 @@ pub fn run(trace: Trace, setup: Setup, policy: Policy) -> Outcome {
 fn run_with<W: Word, R: Rule>(trace: Trace, setup: Setup, rule: R) -> Outcome {
   claim result.policy == rule.policy()
 
+  // A policy is reported to have failed just if its heap refused a request.
+  claim (result.failed_requests > 0) == was_refused<W, R>()
+
   // Whatever the policy, it's given each of the trace's batches once, in order.
   claim before Replay.play(_, events, _, _) { trace.batches.get(Replay.play.calls.size) == events }
   claim Replay.play.calls.size == trace.batches.size
@@ -312,6 +325,8 @@ fn run_with<W: Word, R: Rule>(trace: Trace, setup: Setup, rule: R) -> Outcome {
   // events, which bounds both the time spent on drawing and the past that the ledger has to keep.
   var events_done: Size = 0
   for events in trace.batches {
+    invariant (replay.failed_requests > 0) == was_refused<W, R>()
+
     replay.play(events, events_done, edit records)
     events_done += events.size()
     replay.draw_records(edit records, events_done, trace.slot_count)
