@@ -27,7 +27,8 @@ pub type Heap<W: Word, R: Rule = Policy> {
   pub readonly usage: Usage = Usage {},
 }
   claim @meter.layout.alignment == 1 << @unit_shift
-  claim @top >= 0
+  // No operation takes the region past its limit.
+  claim 0 <= @top <= @limit
 
 // A request, as the block that it needs.
 data Need<W: Word> { size: W, rounding: u16 }
@@ -259,6 +260,8 @@ inline fn Heap.place_at_end(edit self, start: W, need: Need<W>) -> Block<W>? {
 }
 
 inline fn Heap.set_top(edit self, top: W) {
+  require top <= @limit
+
   @region.set_size(@meter.bytes(top))
   @top = top
 }
