@@ -10,6 +10,11 @@
 - **How much of a block has to be real?** A trace carries no data, so a replay takes a block's
   contents to be its first 4 KiB, and a move copies only those. Copying the rest would change no
   report, and would take minutes on a trace that resizes large buffers.
+- **Must a heap that's over a quarter of the machine's memory replay?** The regions are real, and
+  all four are held at once, so 2,000 live blocks of 1 MB take 7 GB. Replaying the policies in turn
+  would need about a quarter of that, but would use only one core.
+- **Is a last line with no newline a mistake?** It's accepted, as in a trace that's typed by hand.
+  So if a recorder dies in the middle of `a 1 4096`, what's left may be read as `a 1 40`.
 
 ## Rules that must always hold
 1. At every sample, payload and the waste categories add up exactly to the region's size.
