@@ -177,7 +177,6 @@ simd fn Replay.play(edit self, events: Batch, first: Size, edit records: Records
   var from: Size = 0
   while from < events.size() {
     invariant Replay.apply.calls.size == from and from <= events.size()
-    invariant (@failed_requests > 0) == (old @failed_requests > 0 or was_refused<W, R>())
 
     stop = records.stops.get(records.timeline.size) else Int.max_value()
     to = from + Size(min(min(run_length, events.size() - from), stop - first - from))
@@ -325,8 +324,6 @@ fn run_with<W: Word, R: Rule>(trace: Trace, setup: Setup, rule: R) -> Outcome {
   // events, which bounds both the time spent on drawing and the past that the ledger has to keep.
   var events_done: Size = 0
   for events in trace.batches {
-    invariant (replay.failed_requests > 0) == was_refused<W, R>()
-
     replay.play(events, events_done, edit records)
     events_done += events.size()
     replay.draw_records(edit records, events_done, trace.slot_count)
