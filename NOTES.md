@@ -1,20 +1,7 @@
 # Notes
 
 ## Open questions about the spec
-- **How large is a region?** The spec gives no size. In a region of fixed size, next fit and worst
-  fit wander over all of it, so the result would say more about the size than about the policy. So
-  a region starts empty, grows only when no hole fits, and gives back the free bytes at its end, as
-  a Unix heap does. `--limit` caps it, which is how a request comes to fail.
-- **Which counts for more, space or search work?** Space. Search work breaks ties, and the ranking
-  also names the policy that searched least.
-- **How much of a block has to be real?** A trace carries no data, so a replay takes a block's
-  contents to be its first 4 KiB, and a move copies only those. Copying the rest would change no
-  report, and would take minutes on a trace that resizes large buffers.
-- **Must a heap that's over a quarter of the machine's memory replay?** The regions are real, and
-  all four are held at once, so 2,000 live blocks of 1 MB take 7 GB. Replaying the policies in turn
-  would need about a quarter of that, but would use only one core.
-- **Is a last line with no newline a mistake?** It's accepted, as in a trace that's typed by hand.
-  So if a recorder dies in the middle of `a 1 4096`, what's left may be read as `a 1 40`.
+None.
 
 ## Rules that must always hold
 1. At every sample, payload and the waste categories add up exactly to the region's size.
@@ -22,11 +9,20 @@
 3. Every policy sees the same events in the same order.
 4. Each policy takes the hole that its name promises, and is charged for the holes that a plain
    list would have examined to find it.
-5. No two live blocks share a byte, and a block keeps its contents, as defined above, until
+5. No two live blocks share a byte, and a block keeps its contents, as defined below, until
    it's freed.
-6. A trace with a mistake in it is refused, with the line's number, and is never half replayed.
+6. A trace is either refused or replayed whole. One with a mistake in it is refused, with the
+   line's number.
+7. The report is the same, byte for byte, whatever `--jobs` is.
+8. No more than `--jobs` regions take memory at any time.
 
 ## Other rules
+- A region starts empty and grows on demand, up to `--limit`.
+- Space comes before search work, which only breaks ties.
+- A block's contents are its first 4 KiB, and a move carries only those.
+- A last line with no newline is accepted.
+- `--jobs` is a whole number of at least 1, and is 4 by default. More than 4 acts as 4, however many
+  digits it has.
 - A failed resize leaves its block as it was. If an allocation failed, freeing that id does nothing,
   and resizing it tries to allocate again, as in C.
 - A size of 0 gets the smallest block. A resize to 0 doesn't free.
