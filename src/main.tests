@@ -27,6 +27,26 @@ test "a trace that's wrong or missing prints no report" with scenarios {
   })
 }
 
+test "events don't vanish into a comment after a bare carriage return" with scenarios {
+  (input, line) =
+    each(("# recorded\ra 1 100\rf 1\r", 1), ("a 1 100\n\na 2 20 # second\rf 1\nf 2\n", 3))
+  with_tool(() => {
+    result = run_command("", input: input)
+    expect result.exit_code == 1 and result.stdout == ""
+    expect result.stderr.starts_with("fits: line {line}: ")
+    expect result.stderr.contains("carriage return")
+  })
+}
+
+test "carriage returns and blanks may end a comment's line" with scenarios {
+  with_tool(() => {
+    input = "# recorded\r\na 1 100 # first\r\r\na 2 20 # second\r \t\r\nf 1\r\na 3 40"
+    result = run_command("--samples 1", input: input)
+    expect result.exit_code == 0 and result.stdout.starts_with("Events: 4.")
+    expect result == run_command("--samples 1", input: "\na 1 100\na 2 20\nf 1\na 3 40\n")
+  })
+}
+
 test "a reader that goes away ends the tool with 141" with scenarios {
   with_tool(() => {
     process = start_command("small.trace")
