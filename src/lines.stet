@@ -78,7 +78,19 @@ fn Piece.add_lines(edit self, text: [u8], from: Size, to: Size) -> Size {
   at
 }
 
+// Whether part of a comment would look like a line of its own in an editor.
+spec fn hides_text(line: [u8]) -> Bool {
+  any at, byte in line {
+    byte == '\r'
+      and line[..at].has('#')
+      and any later in line[at..] { later != ' ' and later != '\t' and later != '\r' }
+  }
+}
+
 fn Piece.add_line(edit self, line: [u8]) {
+  // No event is lost in a comment.
+  claim if succeeds { not hides_text(line) }
+
   var words = line[..line.find_or_end('#')].words()
   verb = words.next() else {
     @skipped_lines.push(@event_count)

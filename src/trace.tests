@@ -1,4 +1,5 @@
-import ./helpers { events_of, parse }
+import random
+import ./helpers { events_of, parse, random_trace }
 
 test "events keep their order, and a freed slot is used again" {
   trace = parse("a 7 100\na 9 0\nr 7 250\nf 7\na 7 0x10")
@@ -17,6 +18,28 @@ test "comments and blank lines count as lines, and not as events" {
   trace = parse("# start\n\na 1 8 # first\n \t\n\ta  2\t8\r\nf 1\n# end")
   expect trace.event_count == 3 and trace.request_count == 2
   expect [0, 1, 2].map(index => trace.line_of(index)) == [3, 5, 6]
+}
+
+// An editor shows a new line after each of these.
+const line_ends: List<Text> = ["\n", "\r\n", "\r\r\n", "\r \t\n", "\r", "\r\r", "\n\r"]
+
+test "however its lines end, a trace is refused or has every event that was written" (seed: u32) {
+  var rng = random.new(seed), text = ""
+  plain = random_trace(seed, 1 + rng.below(6))
+  for event in plain.lines() {
+    if rng.chance(0.2) { text.add("# note" + line_ends[rng.below(line_ends.size)]) }
+    text.add(event)
+    text.add(["", "#", " # note", " # a # b\t"][rng.below(4)])
+    text.add(line_ends[rng.below(line_ends.size)])
+  }
+
+  trace = parse(text) catch _ {
+    // Only a carriage return in the middle of a line is a reason to refuse it.
+    expect text.lines().any(line => line.trim().has('\r'))
+    return
+  }
+
+  expect events_of(trace) == events_of(parse(plain))
 }
 
 table Mistake      | line: Str                  | problem: Problem {
