@@ -20,6 +20,9 @@ None.
 - A region starts empty and grows on demand, up to `--limit`.
 - Space comes before search work, which only breaks ties.
 - A block's contents are its first 4 KiB, and a move carries only those.
+- Only a newline ends a line. A carriage return in a comment is a mistake if anything but spaces,
+  tabs and carriage returns follows it on that line. It's reported ahead of the line's other
+  mistakes.
 - A last line with no newline is accepted.
 - `--jobs` is a whole number of at least 1, and is 4 by default. More than 4 acts as 4, however many
   digits it has.

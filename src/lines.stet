@@ -8,6 +8,7 @@ pub table Problem | message: LogLine {
   bad_shape       | "expected 'a ID SIZE', 'r ID SIZE', 'r ID SIZE NEW_ID' or 'f ID'"
   bad_id          | "an id must be a 64-bit number, in decimal or as 0x and hex digits"
   bad_size        | "a size must be a number of bytes from 0 to 2^56"
+  hidden_text     | "a comment goes on after a carriage return, but only a newline ends a line"
   already_live    | "that id already names a live block"
   not_live        | "no live block has that id"
 }
@@ -78,6 +79,8 @@ fn Piece.add_lines(edit self, text: [u8], from: Size, to: Size) -> Size {
   at
 }
 
+const blanks = ascii_set(" \t\r")
+
 // Whether part of a comment would look like a line of its own in an editor.
 spec fn hides_text(line: [u8]) -> Bool {
   any at, byte in line {
@@ -88,10 +91,14 @@ spec fn hides_text(line: [u8]) -> Bool {
 }
 
 fn Piece.add_line(edit self, line: [u8]) {
-  // No event is lost in a comment.
-  claim if succeeds { not hides_text(line) }
+  // No event is lost in a comment, and no other line is refused for that.
+  claim (fails Problem.hidden_text) == hides_text(line)
 
-  var words = line[..line.find_or_end('#')].words()
+  comment_start = line.find_or_end('#')
+  comment = line[comment_start..]
+  if comment.skip(comment.find_or_end('\r'), blanks) < comment.size { fail Problem.hidden_text }
+
+  var words = line[..comment_start].words()
   verb = words.next() else {
     @skipped_lines.push(@event_count)
     return

@@ -20,6 +20,10 @@ test "comments and blank lines count as lines, and not as events" {
   expect [0, 1, 2].map(index => trace.line_of(index)) == [3, 5, 6]
 }
 
+test "outside a comment, a carriage return is a blank" {
+  expect events_of(parse("\ra 1\r8\r# first\n\r# none\r\nf 1\r")) == [:request(0, 8), :free(0)]
+}
+
 // An editor shows a new line after each of these.
 const line_ends: List<Text> = ["\n", "\r\n", "\r\r\n", "\r \t\n", "\r", "\r\r", "\n\r"]
 
@@ -54,6 +58,11 @@ table Mistake      | line: Str                  | problem: Problem {
   huge_id          | "a 18446744073709551616 8" | :bad_id
   negative_size    | "a 3 -8"                   | :bad_size
   huge_size        | "a 3 0x100000000000001"    | :bad_size
+  event_in_comment | "a 3 8 # one\rf 3"         | :hidden_text
+  late_in_comment  | "#\r \t\r#"                | :hidden_text
+  form_feed        | "#\r\u{c}"                 | :hidden_text
+  only_returns     | "f 1\rf 2\r# end\ra 1 8"   | :hidden_text
+  uncommented      | "f 1\rf 2"                 | :bad_shape
   second_allocate  | "a 1 8"                    | :already_live
   resize_onto_live | "r 1 8 2"                  | :already_live
   double_free      | "f 4"                      | :not_live
