@@ -7,9 +7,13 @@ import ./trace { Trace }
 
 pub data Comparison { outcomes: List<Outcome>, standings: List<Standing> }
 
-// Each policy gets a core and a region of its own. They all read the one trace.
-pub fn compare(trace: Trace, setup: Setup) -> Comparison {
-  // Every policy is replayed on the same events, with the same layout and limit.
+// The most policies that are replayed at once.
+pub type Jobs = Int where it >= 1
+
+// Replays the policies a group at a time.
+pub fn compare(trace: Trace, setup: Setup, jobs: Jobs) -> Comparison {
+  // However many jobs there are, every policy is replayed on the same events, with the same layout
+  // and limit.
   claim every index, policy in Policy.all {
     result.outcomes.get(index) == replay.run(trace, setup, policy)
   }
@@ -22,8 +26,27 @@ pub fn compare(trace: Trace, setup: Setup) -> Comparison {
   )
   claim ranking.puts_failures_last(result.standings)
 
-  outcomes = parallel.map(Policy.all, policy => replay.run(trace, setup, policy))
+  // No more than `jobs` replays are started together.
+  claim before replay_together(_, _, group) { group.size <= jobs }
+
+  var outcomes = List<Outcome>()
+  while outcomes.size < Policy.all.size {
+    invariant outcomes.size <= Policy.all.size
+    invariant every index, outcome in outcomes {
+      outcome == replay.run(trace, setup, Policy.all[index])
+    }
+
+    group = Policy.all[outcomes.size..].first_items(jobs)
+    outcomes.append(replay_together(trace, setup, group))
+  }
+
   Comparison { standings: ranking.rank(outcomes.map(outcome => score(outcome))), outcomes }
+}
+
+// Each policy gets a core and a region of its own, which is dropped when its replay ends. They all
+// read the one trace.
+fn replay_together(trace: Trace, setup: Setup, group: [Policy]) -> List<Outcome> {
+  parallel.map(group, policy => replay.run(trace, setup, policy))
 }
 
 fn score(outcome: Outcome) -> Score {

@@ -2,7 +2,7 @@
 import cli
 import io
 import settings
-import ./comparison
+import ./comparison { Jobs }
 import ./heap { Limit }
 import ./input
 import ./layout { Alignment, Header, Layout, MinBlock }
@@ -21,9 +21,11 @@ data Options {
   align: Alignment = 16,     // the multiple that a block's size is rounded up to
   min_block: MinBlock = 32,  // the least size of a block
   samples: Size = 5,         // how many evenly spaced samples to list for each policy
+  // the most policies to replay at once: fewer take less memory and more time
+  jobs: JobsOption = JobsOption { count: 4 },
 }
 
-Options is cli.Cli { file as "TRACE", limit as "--limit SIZE" }
+Options is cli.Cli { file as "TRACE", limit as "--limit SIZE", jobs as "--jobs N" }
 
 type LimitOption { bytes: Limit }
 
@@ -39,6 +41,26 @@ LimitOption is FromText {
   }
 }
 
+// A plain Int would refuse a number with too many digits, which is just more than 4.
+type JobsOption { count: Jobs }
+
+JobsOption is Shown {
+  fn text(self) -> Text { "{@count}" }
+}
+
+JobsOption is FromText {
+  misfit = "must be a whole number of at least 1"
+
+  fn read(text: Str) -> JobsOption? {
+    count = text.parse_int() catch e {
+      if e is :malformed or text.starts_with("-") { return none }
+      Int.max_value()
+    }
+
+    JobsOption { count: try Jobs.of(count) }
+  }
+}
+
 fn Options.setup(self) -> Setup {
   Setup {
     layout: Layout { header: @header, alignment: @align, min_block: @min_block },
@@ -49,8 +71,13 @@ fn Options.setup(self) -> Setup {
 
 fn main() -> u8 {
   // Nothing is replayed or reported unless the trace was read without a failure.
-  claim before comparison.compare(given, _) {
+  claim before comparison.compare(given, _, _) {
     any input.read_trace(_, _) returned whole { identical(given, whole) }
+  }
+
+  // The user's --jobs is the one that's kept to.
+  claim before comparison.compare(_, _, jobs) {
+    any cli.read<Options> returned chosen { jobs == chosen.jobs.count }
   }
 
   claim if input.read_trace failed _ { result != 0 and report.write never called }
@@ -64,7 +91,7 @@ fn main() -> u8 {
   }
 
   setup = options.setup()
-  output = report.write(recorded, setup, comparison.compare(recorded, setup))
+  output = report.write(recorded, setup, comparison.compare(recorded, setup, options.jobs.count))
   io.with_stdout(add => add(output)) catch e { return io.report(3, "fits: output was lost: {e}") }
 
   0

@@ -136,6 +136,38 @@ test "the options set the layout, and bad ones are refused" with scenarios {
   })
 }
 
+const nine_events = "a 1 200\na 2 20\na 3 100\na 4 20\nf 1\nf 3\na 5 100\na 6 200\nr 2 24\n"
+
+test "the report is the same whatever --jobs is, from a file or standard input" with scenarios {
+  (options, input) = each(
+    ("--limit 400 --samples 1", nine_events),
+    ("--samples 0", nine_events),
+    ("--samples 0", "a 1 100\nr 1 300\nf 1\n"),
+    ("--samples 0", "a 1 50000000000\na 2 8\nf 1\na 3 45000000000\n"),
+  )
+  set_time_limit(120s)
+  with_tool(() => {
+    write_file("trace", input)
+    usual = run_command("{options} trace")
+    expect usual.exit_code == 0
+    for jobs in ["1", "2", "3", "4", "16", "99999999999999999999"] {
+      expect run_command("--jobs {jobs} {options}", input: input) == usual
+    }
+
+    expect run_command("--jobs 1 {options} trace") == usual
+  })
+}
+
+test "--jobs is in the help, and has to be a whole number of at least 1" with scenarios {
+  with_tool(() => {
+    expect run_command("--help").stdout.contains("--jobs N")
+    for bad in ["0", "-1", "1.5", "two", "", "-99999999999999999999", "99999999999999999999x"] {
+      result = run_command("small.trace --jobs={bad}")
+      expect result.exit_code == 2 and result.stdout == "" and result.stderr.contains("--jobs")
+    }
+  })
+}
+
 test "every printed sample adds up to its region" (seed: u32) with scenarios {
   with_tool(() => {
     output = run_command("--samples 60 --limit 3K", input: random_trace(seed, 60)).stdout

@@ -48,6 +48,9 @@ BEGIN {
 }' > server
 test "$("$PROGRAM" server | cksum)" = "1583093759 9538"
 test "$("$PROGRAM" server --align 8 --min-block 16 --limit 90M | cksum)" = "895328536 9306"
+for jobs in 1 2 3; do
+  test "$(cat server | "$PROGRAM" --jobs $jobs | cksum)" = "1583093759 9538"
+done
 
 # Half a million holes, and then half a million requests that fit none of them. An allocator that
 # really walked its list would take many minutes.
@@ -70,6 +73,10 @@ awk 'BEGIN {
   }
 }' > doubling
 replay 3040000 doubling
+
+# A heap of 2 GB, with one region at a time.
+awk 'BEGIN { for (i = 0; i < 2000; i++) print "a", i, 1000000 }' | replay 2000 --jobs 1
+test "$(grep -cE '^1\. .* 0 +2000032000 ' report)" = 4
 
 # Blocks and offsets past 32 bits.
 printf 'a 1 5000000000\na 2 8\nf 1\na 3 4500000000\n' | "$PROGRAM" > report

@@ -26,6 +26,24 @@ printf 'a 1 100\nf 2\n' > bad
 expect_exit 1 "$PROGRAM" bad
 expect_text err 'line 2'
 
+# Replays a trace, and checks the whole report by its checksum.
+expect_report() {
+  checksum=$1
+  shift
+  expect_exit 0 "$PROGRAM" "$@"
+  test "$(cksum < out)" = "$checksum" || { echo "$*: the report is wrong: $(cat out)"; exit 1; }
+}
+
+printf '# recorded\r\na 1 100 # first\r\r\na 2 20 # second\r \t\r\nf 1\r\na 3 40' |
+  expect_report '683753314 3360' --samples 1
+
+printf 'a 1 200\na 2 20\na 3 100\na 4 20\nf 1\nf 3\na 5 100\na 6 200\nr 2 24\n' > two
+expect_report '1301906502 4630' --jobs 1 --limit 400 --samples 1 two
+expect_report '3427552545 3577' --jobs 3 --samples 0 < two
+printf 'a 1 100\nr 1 300\nf 1\n' | expect_report '1245964402 2924' --jobs 16 --samples 0
+printf 'a 1 50000000000\na 2 8\nf 1\na 3 45000000000\n' |
+  expect_report '1204354758 5830' --jobs 1 --samples 0
+
 expect_exit 2 "$PROGRAM" missing
 expect_text err 'no such file or folder'
 
