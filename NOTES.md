@@ -14,7 +14,14 @@ None.
 6. A trace is either refused or replayed whole. One with a mistake in it is refused, with the
    line's number.
 7. The report is the same, byte for byte, whatever `--jobs` is.
-8. No more than `--jobs` regions take memory at any time.
+8. No more than `--jobs` regions take memory at any time, with or without `--explain`.
+9. The bytes of an explanation's live blocks and holes add up exactly to its region's size.
+10. Freeing a listed pin's blocks at that moment would leave just the hole, or give back just the
+    bytes, that `if freed` shows.
+11. Explaining changes nothing in the usual report, and a moment that's in both has the same numbers
+    in both.
+12. With `--explain`, ten million events take at most three times as long as without. A run without
+    it spends no time or memory on explaining.
 
 ## Other rules
 - A region starts empty and grows on demand, up to `--limit`.
@@ -38,3 +45,10 @@ None.
 - Policies that tie on failures, peak and search work share a place. An empty trace is a four-way
   tie.
 - "Extra space" compares a peak with the winner's, and isn't given for a policy that failed.
+- The line in `--explain` is decimal digits alone, with no sign, and may have any number of them.
+- A region that never held a block has its peak and its most waste before any event, so explaining
+  either gives `No such moment.`
+- A resize that grows into the hole after its block `stayed in place`. One that moves to a hole
+  `took a hole`, even if the region shrinks as a result.
+- The blocks below the first hole are in no pin.
+- `oldest line` is printed without commas, like every other line's number.
