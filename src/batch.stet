@@ -104,6 +104,11 @@ pub simd fn Batch.new(slots: [Slot], sizes: [Int], slot_count: Size) -> Batch {
 
 pub fn Batch.size(self) -> Size { @words.size }
 
+// Returns the events in `from..to` as a batch of their own.
+pub fn Batch.between(self, from: Size, to: Size) -> Batch {
+  Batch { slot_bits: @slot_bits, words: copy @words[from..to], large: @large }
+}
+
 pub inline fn Batch.event(self, index: Size) -> Event {
   claim every slot: Slot {
     every size: Int {

@@ -1,5 +1,6 @@
 // Runs one trace under every policy.
 import parallel
+import ./explanation { Explanation, When }
 import ./policy { Policy }
 import ./ranking { Score, Standing }
 import ./replay { Outcome, Setup }
@@ -47,6 +48,33 @@ pub fn compare(trace: Trace, setup: Setup, jobs: Jobs) -> Comparison {
 // read the one trace.
 fn replay_together(trace: Trace, setup: Setup, group: [Policy]) -> List<Outcome> {
   parallel.map(group, policy => replay.run(trace, setup, policy))
+}
+
+// Returns each outcome's explanation, if its policy has such a moment. That takes a region for each
+// once more, so these go a group at a time too.
+pub fn explain(
+  trace: Trace,
+  setup: Setup,
+  outcomes: [Outcome],
+  when: When,
+  jobs: Jobs,
+) -> List<Explanation?> {
+  var explanations = List<Explanation?>()
+  while explanations.size < outcomes.size {
+    group = outcomes[explanations.size..].first_items(jobs)
+    explanations.append(explain_together(trace, setup, group, when))
+  }
+
+  explanations
+}
+
+fn explain_together(
+  trace: Trace,
+  setup: Setup,
+  group: [Outcome],
+  when: When,
+) -> List<Explanation?> {
+  parallel.map(group, outcome => explanation.of(trace, setup, outcome, when))
 }
 
 fn score(outcome: Outcome) -> Score {

@@ -3,11 +3,12 @@ import cli
 import io
 import settings
 import ./comparison { Jobs }
+import ./explanation { Line, When }
 import ./heap { Limit }
 import ./input
 import ./layout { Alignment, Header, Layout, MinBlock }
 import ./region { max_size }
-import ./replay { Setup }
+import ./replay { Setup, Worst }
 import ./report
 import ./trace { BadLine }
 
@@ -23,9 +24,13 @@ data Options {
   samples: Size = 5,         // how many evenly spaced samples to list for each policy
   // the most policies to replay at once: fewer take less memory and more time
   jobs: JobsOption = JobsOption { count: 4 },
+  // show which blocks keep the holes apart at: peak, waste, growth, failure or a line's number
+  explain: WhenOption?,
 }
 
-Options is cli.Cli { file as "TRACE", limit as "--limit SIZE", jobs as "--jobs N" }
+Options is cli.Cli {
+  file as "TRACE", limit as "--limit SIZE", jobs as "--jobs N", explain as "--explain WHEN"
+}
 
 type LimitOption { bytes: Limit }
 
@@ -61,6 +66,32 @@ JobsOption is FromText {
   }
 }
 
+type WhenOption { when: When }
+
+WhenOption is Shown {
+  fn text(self) -> Text {
+    match @when {
+      :worst(kind) => kind.word
+      :line(line) => "{line}"
+    }
+  }
+}
+
+WhenOption is FromText {
+  misfit = "must be peak, waste, growth, failure or a line's number, which is at least 1"
+
+  fn read(text: Str) -> WhenOption? {
+    if Worst.all.first_where(kind => kind.word == text) is some(kind) {
+      return WhenOption { when: :worst(kind) }
+    }
+
+    if text.is_empty() or not text.bytes.all(byte => byte.is_digit()) { return none }
+
+    // A number that's too large for an Int is past the end of any trace, as the largest Int is.
+    WhenOption { when: :line(try Line.of(text.parse_digits(10) else Int.max_value())) }
+  }
+}
+
 fn Options.setup(self) -> Setup {
   Setup {
     layout: Layout { header: @header, alignment: @align, min_block: @min_block },
@@ -91,7 +122,14 @@ fn main() -> u8 {
   }
 
   setup = options.setup()
-  output = report.write(recorded, setup, comparison.compare(recorded, setup, options.jobs.count))
+  jobs = options.jobs.count
+  compared = comparison.compare(recorded, setup, jobs)
+  var output = report.write(recorded, setup, compared)
+  if options.explain?.when is some(when) {
+    explanations = comparison.explain(recorded, setup, compared.outcomes, when, jobs)
+    output.add(report.write_explanations(recorded, compared.outcomes, explanations))
+  }
+
   io.with_stdout(add => add(output)) catch e { return io.report(3, "fits: output was lost: {e}") }
 
   0

@@ -205,3 +205,57 @@ test "each worst moment has a map, and moments on one line share it" with scenar
     expect not run_command("example --limit 0").stdout.contains("Map at line")
   })
 }
+
+test "an explanation follows the usual report, whatever --jobs is" with scenarios {
+  when = each("peak", "waste", "growth", "failure", "6", "99")
+  set_time_limit(120s)
+  with_tool(() => {
+    write_file("trace", nine_events)
+    usual = run_command("--limit 500 trace").stdout
+    explained = run_command("--limit 500 --explain {when} trace")
+    expect explained.exit_code == 0 and explained.stdout.count(", explained ==\n") == 4
+    expect explained.stdout.starts_with("{usual}\n== first fit, explained ==\n")
+    for jobs in 1..=3 {
+      expect run_command("--limit 500 --explain {when} --jobs {jobs}", input: nine_events)
+        == explained
+    }
+  })
+}
+
+test "a policy with no such moment says only that" with scenarios {
+  with_tool(() => {
+    write_file("example", two_holes)
+    output = run_command("example --limit 400 --explain failure").stdout
+    expect output.contains("\n\n== best fit, explained ==\nNo such moment.\n\n== worst fit, ")
+    expect output.count("Requested: 200. Block needed: 208. Result: failed.\n") == 3
+    expect output.count("Map at line 11 (explained)") == 3
+  })
+}
+
+test "--explain is in the help, and takes a worst moment or a line's number" with scenarios {
+  with_tool(() => {
+    expect run_command("--help").stdout.contains("--explain WHEN")
+    last_line = run_command("small.trace --explain 3")
+    expect last_line.stdout.count("Result: freed.") == 4
+    for same in ["003", "4", "9223372036854775807", "99999999999999999999"] {
+      expect run_command("small.trace --explain {same}") == last_line
+    }
+
+    for bad in [
+      "0",
+      "00",
+      "-1",
+      "+1",
+      "0x1",
+      "1.5",
+      "1K",
+      "",
+      "Peak",
+      "most_waste",
+      "{"9".repeat(20)}x",
+    ] {
+      result = run_command("small.trace --explain={bad}")
+      expect result.exit_code == 2 and result.stdout == "" and result.stderr.contains("--explain")
+    }
+  })
+}

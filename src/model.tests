@@ -23,7 +23,7 @@ fn Model.find(self, owner: Int) -> Int? { @pieces.find_where(piece => piece.owne
 
 fn Model.offset(self, index: Int) -> Int { @pieces[..index].sum(piece => piece.size) }
 
-fn Model.need(self, payload: Int) -> Int {
+pub fn Model.need(self, payload: Int) -> Int {
   max(payload + @layout.header, @layout.min_block).round_up(@layout.alignment)
 }
 

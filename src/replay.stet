@@ -1,4 +1,6 @@
 // Replays a trace under a policy, and samples the region after every event.
+part revisit
+
 import ./batch { Batch, Event }
 import ./block { no_block }
 import ./heap { Heap, Limit }
@@ -34,11 +36,11 @@ pub type Sample {
 // Frees are passed over, or the most waste would nearly always be the last few blocks before the
 // exit. The worst growth is the request that made the region grow while the most bytes lay in
 // holes.
-pub table Worst | title: Str {
-  peak          | "peak"
-  most_waste    | "most waste"
-  worst_growth  | "worst growth"
-  first_failure | "first failure"
+pub table Worst | title: Str      | word: Str {
+  peak          | "peak"          | "peak"
+  most_waste    | "most waste"    | "waste"
+  worst_growth  | "worst growth"  | "growth"
+  first_failure | "first failure" | "failure"
 }
 
 pub data WorstMoment { kind: Worst, sample: Sample, picture: Picture }
@@ -51,6 +53,10 @@ pub data Outcome {
   peak: Sample,
   // These are in the order in which they happened. Of samples that tie, the earliest is kept.
   worst_moments: List<WorstMoment>,
+}
+
+pub fn Outcome.worst(self, kind: Worst) -> Sample? {
+  @worst_moments.first_where(moment => moment.kind == kind)?.sample
 }
 
 // Events are played in runs. Before each, its blocks' leaves are looked up and fetched.
@@ -267,6 +273,9 @@ fn Records.worst_moments(self) -> List<WorstMoment> {
     .sorted_by(moment => moment.sample.events_done)
 }
 
+// The largest region that addresses of 32 bits can serve.
+fn narrow_reach(layout: Layout) -> Int { (Int(i32.max_value()) - 1) * layout.alignment }
+
 // Addresses of 32 bits are quicker, and reach at least 16 GiB. A limit that no request meets
 // changes nothing, so they're tried first, under the limit that they set.
 pub fn run(trace: Trace, setup: Setup, policy: Policy) -> Outcome {
@@ -288,7 +297,7 @@ pub fn run(trace: Trace, setup: Setup, policy: Policy) -> Outcome {
   // However large its block, no event copies more than a page.
   claim before Region.copy_bytes(_, _, _, count) { count <= 4096 }
 
-  reach = (Int(i32.max_value()) - 1) * setup.layout.alignment
+  reach = narrow_reach(setup.layout)
   near = Setup { ..setup, limit: min(setup.limit, reach) }
   narrow = match policy {
     :first => run_with<i32, FirstFit>(trace, near, FirstFit {})

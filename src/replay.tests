@@ -2,10 +2,6 @@ import ./helpers { parse, random_trace }
 import ./layout { Header, MinBlock }
 import ./model { Model }
 
-fn Outcome.worst(self, kind: Worst) -> Sample? {
-  @worst_moments.first_where(moment => moment.kind == kind)?.sample
-}
-
 // The model reads the trace's text for itself, so this also tests the ids and the events' order.
 fn check_against_model(text: Str, lines_per_piece: Size, setup: Setup, policy: Policy) {
   trace = parse(text, lines_per_piece)

@@ -1,10 +1,11 @@
 // Writes a comparison as text.
 import unicode { Align }
 import ./comparison { Comparison }
-import ./picture
+import ./explanation { Explanation }
+import ./picture { Picture }
 import ./ranking { Score, Standing }
 import ./region { max_size }
-import ./replay { Outcome, Sample, Setup }
+import ./replay { Outcome, Sample, Setup, Step }
 import ./trace { Trace }
 
 pub fn write(trace: Trace, setup: Setup, comparison: Comparison) -> Text {
@@ -56,12 +57,15 @@ fn maps(trace: Trace, outcome: Outcome) -> List<Text> {
     }
 
     titles = worst.filter(other => other.sample == sample).map(other => other.kind.title).join(", ")
-    scale = "{moment.picture.cell_size.with_commas()} bytes to a character"
-    caption = "Map at line {line_text(trace, sample)} ({titles}), {scale}"
-    drawn.push("{caption}:\n{moment.picture.draw()}")
+    drawn.push(captioned_map(trace, titles, sample, moment.picture))
   }
 
   drawn
+}
+
+fn captioned_map(trace: Trace, titles: Str, sample: Sample, map: Picture) -> Text {
+  scale = "{map.cell_size.with_commas()} bytes to a character"
+  "Map at line {line_text(trace, sample)} ({titles}), {scale}:\n{map.draw()}"
 }
 
 fn sample_table(trace: Trace, first_heading: Str, rows: [Row]) -> Text {
@@ -138,6 +142,37 @@ fn verdict(standings: [Standing]) -> Text {
 fn leaders(scores: [Score], cost: fn(Score) -> Int) -> Text {
   least = scores.map(cost).min()
   scores.filter(score => cost(score) == least).map(score => score.policy.title).join(", ")
+}
+
+// Returns what follows the usual report, which is a section for each outcome.
+pub fn write_explanations(trace: Trace, outcomes: [Outcome], explanations: [Explanation?]) -> Text {
+  var text = ""
+  for index, outcome in outcomes {
+    text.add("\n== {outcome.policy.title}, explained ==\n")
+    text.add(
+      explanations[index].map(found => explanation_text(trace, found)) else "No such moment.\n"
+    )
+  }
+
+  text
+}
+
+fn explanation_text(trace: Trace, explained: Explanation) -> Text {
+  sample = explained.sample
+  samples = sample_table(trace, "moment", [Row { label: "explained", sample }])
+  var parts: List<Text> = ["{step_text(explained.step)}\n{samples}"]
+  if sample.region_size > 0 {
+    parts.push(captioned_map(trace, "explained", sample, explained.picture))
+  }
+
+  parts.join("\n")
+}
+
+fn step_text(step: Step) -> Text {
+  match step {
+    :free => "Result: freed."
+    :request(size, needed, effect) => "Requested: {size.with_commas()}. Block needed: {needed.with_commas()}. Result: {effect.title}."
+  }
 }
 
 // Lays out a column of labels and then columns of numbers.

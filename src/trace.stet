@@ -18,6 +18,17 @@ pub fn Trace.line_of(self, index: Size) -> Int {
   index + 1 + @skipped_lines.partition_point(events_before => events_before <= index)
 }
 
+// Returns the number of events that are on or before this line.
+pub fn Trace.events_through(self, line: Int) -> Size {
+  var low: Size = 0, high = @event_count
+  while low < high {
+    middle = (low + high) / 2
+    if @line_of(middle) <= line { low = middle + 1 } else { high = middle }
+  }
+
+  low
+}
+
 pub data BadLine { line: Int, problem: Problem }
 
 pub type Parser {

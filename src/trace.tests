@@ -20,6 +20,18 @@ test "comments and blank lines count as lines, and not as events" {
   expect [0, 1, 2].map(index => trace.line_of(index)) == [3, 5, 6]
 }
 
+test "the events through a line are those on it or before it" (is_event: List<Bool>) {
+  var text = ""
+  for index, has_event in is_event {
+    text.add(if has_event { "a {index} 8\n" } else { "#\n" })
+  }
+
+  trace = parse(text, 3)
+  for line in 1..=is_event.size + 2 {
+    expect trace.events_through(line) == is_event.first_items(line).count(has_event => has_event)
+  }
+}
+
 test "outside a comment, a carriage return is a blank" {
   expect events_of(parse("\ra 1\r8\r# first\n\r# none\r\nf 1\r")) == [:request(0, 8), :free(0)]
 }

@@ -1,0 +1,31 @@
+// Explains one moment of a policy's replay. A moment is only known to be the worst once the trace
+// has ended, so this takes a second replay, and the first pays nothing for it.
+import ./picture { Picture }
+import ./replay { Outcome, Sample, Setup, Step, Worst }
+import ./trace { Trace }
+
+pub type Line = Int where it >= 1
+
+// A line stands for the last event that's on it or before it.
+pub type When = worst(Worst) | line(Line)
+
+pub data Explanation { step: Step, sample: Sample, picture: Picture }
+
+// Returns none if the policy has no such moment, or no event had happened by then.
+pub fn of(trace: Trace, setup: Setup, outcome: Outcome, when: When) -> Explanation? {
+  events_done = match when {
+    :worst(kind) => (try outcome.worst(kind)).events_done
+    :line(line) => trace.events_through(line)
+  }
+
+  if events_done == 0 { return none }
+  snapshot = replay.revisit(trace, setup, outcome, events_done)
+  if contradicts(outcome, snapshot.sample) { panic("the second replay disagrees with the first") }
+  Explanation { step: snapshot.step, sample: snapshot.sample, picture: snapshot.picture }
+}
+
+// Whether the usual report has other numbers for this sample's moment.
+fn contradicts(outcome: Outcome, sample: Sample) -> Bool {
+  reported = outcome.timeline + outcome.worst_moments.map(moment => moment.sample) + [outcome.peak]
+  reported.any(other => other.events_done == sample.events_done and other != sample)
+}

@@ -1,0 +1,132 @@
+import ./helpers { parse, random_trace }
+import ./layout { Header, Layout, MinBlock }
+import ./model { Model }
+import ./policy { Policy }
+import ./region { max_size }
+import ./replay { Effect }
+
+// Explains every line. The model reads the text for itself, and knows a block by its `a` line.
+fn check_against_model(text: Str, lines_per_piece: Size, setup: Setup, policy: Policy) {
+  trace = parse(text, lines_per_piece)
+  outcome = replay.run(trace, setup, policy)
+  rows = text.lines().map(line => line.words().list())
+  smallest_request = rows.filter_map(row => (try row.get(2)).to_int()).min() else 0
+  var model = Model { policy, layout: setup.layout, limit: setup.limit }
+  var owners = Map<Text, Int>(), latest: Explanation? = none
+  for index, row in rows {
+    found = of(trace, setup, outcome, :line(index + 1))
+    if row.is_empty() {
+      expect found == latest
+      continue
+    }
+
+    explained = found else panic("an event has happened")
+    owner = owners.swap_remove(row[1]) else (index + 1)
+    if row[0] == "f" {
+      model.free(owner)
+      expect explained.step == :free
+    } else {
+      owners[row.get(3) else row[1]] = owner
+      size = row[2].to_int() else panic("sizes are decimal")
+      effect = serve(edit model, owner, size)
+      expect explained.step == :request(size, model.need(size), effect)
+    }
+
+    expect trace.line_of(explained.sample.events_done - 1) == index + 1
+    check_region(explained, model, smallest_request)
+    for moment in outcome.worst_moments {
+      if moment.sample.events_done == explained.sample.events_done {
+        expect of(trace, setup, outcome, :worst(moment.kind)) == explained
+        expect explained.sample == moment.sample and explained.picture == moment.picture
+      }
+    }
+
+    latest = explained
+  }
+
+  expect of(trace, setup, outcome, :line(Int.max_value())) == latest
+}
+
+fn serve(edit model: Model, owner: Int, size: Int) -> Effect {
+  before = copy model
+  if not model.request(owner, size) { return :failed }
+  start = model.start_of(owner) else panic("it was served")
+  if start + model.need(size) > before.size() { return :grew_region }
+  if before.start_of(owner) == start { :stayed_in_place } else { :took_hole }
+}
+
+fn check_region(explained: Explanation, model: Model, smallest_request: Int) {
+  expect explained.sample.region_size == model.size()
+  expect explained.sample.usage == model.usage(smallest_request)
+
+  width = explained.picture.cell_size
+  expect explained.picture.cells.size == model.size().ceil_div(width)
+  for at, cell in explained.picture.cells {
+    expect cell == model.usage_between(at * width, (at + 1) * width, smallest_request)
+  }
+}
+
+test "every line's explanation agrees with the model" (seed: u32, policy: Policy, is_tight: Bool) {
+  set_time_limit(120s)
+  text = "\n" + random_trace(seed, 60, least_size: seed % 3 * 30).replace("7\n", "7\n\n")
+  setup = Setup { limit: if is_tight { 1500 } else { max_size }, timeline_size: seed % 7 }
+  check_against_model(text, 1 + seed % 40, setup, policy)
+}
+
+test "an explanation agrees with the model in any layout" (
+  seed: u32,
+  policy: Policy,
+  header: Header,
+  min_block: MinBlock,
+  doublings: u8,
+  is_tight: Bool,
+) {
+  set_time_limit(120s)
+  layout = Layout { header, alignment: 8 << (doublings % 10), min_block }
+  limit = if is_tight { 6 * layout.block_size(150) + seed % 100 } else { max_size }
+  text = random_trace(seed, 30, least_size: seed % 3 * 30, id_count: 10, frees_all: true)
+  check_against_model(text, 1 + seed % 31, Setup { layout, limit }, policy)
+}
+
+// The first block is served past 32 GiB, or just short of it, or is refused by a limit past it.
+test "an explanation agrees with the model around the reach of narrow addresses" {
+  set_time_limit(120s)
+  (size, limit) = each(
+    (34_359_738_000, max_size),
+    (34_359_738_000, (32 << 30) + 1000),
+    (34_359_738_328, (32 << 30) - 32),
+    (50_000_000_000, 40 << 30),
+  )
+  text = "a 100 {size}\n" + random_trace(2, 30, id_count: 10) + "f 100\na 100 8\n"
+  check_against_model(text, 20, Setup { limit }, each(Policy.all))
+}
+
+fn explain(text: Str, when: When, setup: Setup = Setup {}) -> Explanation? {
+  trace = parse(text)
+  of(trace, setup, replay.run(trace, setup, :first), when)
+}
+
+test "each kind of request has its result" {
+  (line, effect) = each<(Str, Effect)>(
+    ("a 5 300", :grew_region),
+    ("r 4 300", :grew_region),  // This extends the last block,
+    ("r 1 300", :grew_region),  // and this moves to the end.
+    ("a 5 8", :took_hole),
+    ("r 4 100", :took_hole),        // The region shrinks.
+    ("r 9 8", :took_hole),          // Its allocation had failed.
+    ("r 1 100", :stayed_in_place),  // This grows into the hole after it.
+    ("r 4 0", :stayed_in_place),
+    ("a 5 5000", :failed),
+    ("r 1 5000", :failed),
+  )
+  text = "a 1 8\na 2 200\na 3 8\na 4 50\na 9 5000\nf 2\n{line}"
+  expect explain(text, :line(7), Setup { limit: 1000 })?.step is some(:request(_, _, found))
+    and found == effect
+}
+
+test "a moment that never came, or came before any event, has no explanation" {
+  expect explain("a 1 8", :worst(each(Worst.worst_growth, Worst.first_failure))) is none
+  expect explain("# nothing", :worst(each(Worst.all))) is none
+  expect explain("a 1 8", :worst(each(Worst.peak, Worst.most_waste)), Setup { limit: 0 }) is none
+  expect explain("# start\n\na 1 8", :line(2)) is none and explain("", :line(1)) is none
+}

@@ -1,0 +1,92 @@
+// Replays a trace again, as far as one moment, to see more of it than the first replay kept.
+part of replay
+
+pub table Effect  | title: Str {
+  failed          | "failed"
+  grew_region     | "grew the region"
+  took_hole       | "took a hole"
+  stayed_in_place | "stayed in place"
+}
+
+// An event, and what came of it.
+pub type Step = free | request(size: Size, needed: Int, effect: Effect)
+
+// A region just after a step.
+pub data Snapshot { step: Step, sample: Sample, picture: Picture }
+
+// Takes the outcome of a replay of this trace with this setup.
+pub fn revisit(trace: Trace, setup: Setup, outcome: Outcome, events_done: Size) -> Snapshot {
+  require 1 <= events_done <= trace.event_count
+
+  // A limit that's no lower than the peak refuses just the requests that the user's limit did.
+  reach = narrow_reach(setup.layout)
+  if outcome.peak.region_size > reach {
+    return revisit_with<Int, Policy>(trace, setup, outcome.policy, events_done)
+  }
+
+  near = Setup { ..setup, limit: min(setup.limit, reach) }
+  match outcome.policy {
+    :first => revisit_with<i32, FirstFit>(trace, near, FirstFit {}, events_done)
+    :next => revisit_with<i32, NextFit>(trace, near, NextFit {}, events_done)
+    :best => revisit_with<i32, BestFit>(trace, near, BestFit {}, events_done)
+    :worst => revisit_with<i32, WorstFit>(trace, near, WorstFit {}, events_done)
+  }
+}
+
+fn revisit_with<W: Word, R: Rule>(
+  trace: Trace,
+  setup: Setup,
+  rule: R,
+  events_done: Size,
+) -> Snapshot {
+  var replay = Replay<W, R>.new(trace, setup, rule), first: Size = 0
+  var records = Records.unbeatable(replay.sample(0))
+  for events in trace.batches {
+    if first + events.size() >= events_done {
+      last = events_done - first - 1
+      replay.play(events.between(0, last), first, edit records)
+      step = replay.play_one(events.between(last, last + 1), first + last, edit records)
+      return replay.snapshot(step, events_done)
+    }
+
+    replay.play(events, first, edit records)
+    first += events.size()
+  }
+
+  panic("a trace has as many events as it counts")
+}
+
+// With these, a replay takes no samples and keeps none of its past.
+fn Records.unbeatable(start: Sample) -> Records {
+  record = Record { badness: Int.max_value(), sample: start }
+  Records { ..Records.new([], start), worst: [record, record, record, record] }
+}
+
+// Plays a batch of one event, and tells what it did from what it changed.
+fn Replay.play_one(edit self, events: Batch, first: Size, edit records: Records) -> Step {
+  :request(slot, size) = events.event(0) else {
+    @play(events, first, edit records)
+    return :free
+  }
+
+  (had, size_before, failed_before) = (@ledger.get(slot), @heap.size(), @failed_requests)
+  @play(events, first, edit records)
+  effect: Effect = if @failed_requests > failed_before {
+    :failed
+  } else if @heap.size() > size_before {
+    :grew_region
+  } else if had.exists() and @ledger.get(slot).start == had.start {
+    :stayed_in_place
+  } else {
+    :took_hole
+  }
+
+  :request(size, @heap.meter.layout.block_size(size), effect)
+}
+
+fn Replay.snapshot(edit self, step: Step, events_done: Size) -> Snapshot {
+  @heap.catch_up(none)
+  @ledger.watch(events_done)
+  sample = @sample(events_done)
+  Snapshot { step, sample, picture: @checked_picture(sample) }
+}
