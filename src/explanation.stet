@@ -1,7 +1,8 @@
 // Explains one moment of a policy's replay. A moment is only known to be the worst once the trace
 // has ended, so this takes a second replay, and the first pays nothing for it.
 import ./picture { Picture }
-import ./replay { Outcome, Sample, Setup, Step, Worst }
+import ./replay { Outcome, Sample, Setup, Snapshot, Step, Worst }
+import ./survey { Census }
 import ./trace { Trace }
 
 pub type Line = Int where it >= 1
@@ -9,7 +10,7 @@ pub type Line = Int where it >= 1
 // A line stands for the last event that's on it or before it.
 pub type When = worst(Worst) | line(Line)
 
-pub data Explanation { step: Step, sample: Sample, picture: Picture }
+pub data Explanation { step: Step, sample: Sample, picture: Picture, census: Census }
 
 // Returns none if the policy has no such moment, or no event had happened by then.
 pub fn of(trace: Trace, setup: Setup, outcome: Outcome, when: When) -> Explanation? {
@@ -19,9 +20,13 @@ pub fn of(trace: Trace, setup: Setup, outcome: Outcome, when: When) -> Explanati
   }
 
   if events_done == 0 { return none }
-  snapshot = replay.revisit(trace, setup, outcome, events_done)
-  if contradicts(outcome, snapshot.sample) { panic("the second replay disagrees with the first") }
-  Explanation { step: snapshot.step, sample: snapshot.sample, picture: snapshot.picture }
+  Snapshot { step, sample, picture, blocks } = replay.revisit(trace, setup, outcome, events_done)
+  if contradicts(outcome, sample) { panic("the second replay disagrees with the first") }
+  if not survey.is_region(blocks, sample.region_size) {
+    panic("the blocks don't make up the region")
+  }
+
+  Explanation { step, sample, picture, census: survey.census(blocks) }
 }
 
 // Whether the usual report has other numbers for this sample's moment.

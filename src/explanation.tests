@@ -4,6 +4,7 @@ import ./model { Model }
 import ./policy { Policy }
 import ./region { max_size }
 import ./replay { Effect }
+import ./survey { Tally }
 
 // Explains every line. The model reads the text for itself, and knows a block by its `a` line.
 fn check_against_model(text: Str, lines_per_piece: Size, setup: Setup, policy: Policy) {
@@ -34,6 +35,7 @@ fn check_against_model(text: Str, lines_per_piece: Size, setup: Setup, policy: P
 
     expect trace.line_of(explained.sample.events_done - 1) == index + 1
     check_region(explained, model, smallest_request)
+    check_census(explained.census, model)
     for moment in outcome.worst_moments {
       if moment.sample.events_done == explained.sample.events_done {
         expect of(trace, setup, outcome, :worst(moment.kind)) == explained
@@ -64,6 +66,21 @@ fn check_region(explained: Explanation, model: Model, smallest_request: Int) {
   for at, cell in explained.picture.cells {
     expect cell == model.usage_between(at * width, (at + 1) * width, smallest_request)
   }
+}
+
+fn check_census(census: Census, model: Model) {
+  live = model.pieces.filter(piece => piece.owner is not none).map(piece => piece.size)
+  holes = model.pieces.filter(piece => piece.owner is none).map(piece => piece.size)
+  expect census.live == tally_of(live)
+  for power, tally in census.holes {
+    expect tally == tally_of(holes.filter(size => 2.pow(power) <= size < 2.pow(power + 1)))
+  }
+
+  expect census.live.bytes + census.holes.sum(tally => tally.bytes) == model.size()
+}
+
+fn tally_of(sizes: [Int]) -> Tally {
+  Tally { count: sizes.size, bytes: sizes.sum(), largest: sizes.max() else 0 }
 }
 
 test "every line's explanation agrees with the model" (seed: u32, policy: Policy, is_tight: Bool) {

@@ -259,3 +259,21 @@ test "--explain is in the help, and takes a worst moment or a line's number" wit
     }
   })
 }
+
+test "an empty region is explained with no map, and only the row of live blocks" with scenarios {
+  ending = """
+
+    == worst fit, explained ==
+    Result: freed.
+    moment     line  region  payload  headers  rounding  slivers  holes  waste
+    explained     2       0        0        0         0        0      0      -
+
+    blocks  count  bytes  largest
+    live        0      0        0
+
+    """
+  with_tool(() => {
+    output = run_command("--samples 0 --explain 2", input: "a 1 100\nf 1\na 2 8\n").stdout
+    expect output.last_bytes(ending.size) == ending
+  })
+}

@@ -11,6 +11,7 @@ import ./picture { Picture }
 import ./policy { BestFit, FirstFit, NextFit, Policy, Rule, WorstFit }
 import ./region { Mark, Region, max_size }
 import ./rows { Word }
+import ./survey { Span }
 import ./trace { Trace }
 import ./usage { Meter, Usage, exact_total }
 

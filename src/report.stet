@@ -6,6 +6,7 @@ import ./picture { Picture }
 import ./ranking { Score, Standing }
 import ./region { max_size }
 import ./replay { Outcome, Sample, Setup, Step }
+import ./survey { Census, Tally }
 import ./trace { Trace }
 
 pub fn write(trace: Trace, setup: Setup, comparison: Comparison) -> Text {
@@ -165,7 +166,26 @@ fn explanation_text(trace: Trace, explained: Explanation) -> Text {
     parts.push(captioned_map(trace, "explained", sample, explained.picture))
   }
 
+  parts.push(census_table(explained.census))
   parts.join("\n")
+}
+
+fn census_table(census: Census) -> Text {
+  var cells: List<List<Text>> = [
+    ["blocks", "count", "bytes", "largest"],
+    tally_row("live", census.live),
+  ]
+  for power, holes in census.holes {
+    if holes.count > 0 {
+      cells.push(tally_row("holes from {(1 << power).with_commas()}", holes))
+    }
+  }
+
+  labeled_table(cells)
+}
+
+fn tally_row(label: Str, tally: Tally) -> List<Text> {
+  [label, tally.count.with_commas(), tally.bytes.with_commas(), tally.largest.with_commas()]
 }
 
 fn step_text(step: Step) -> Text {

@@ -11,8 +11,8 @@ pub table Effect  | title: Str {
 // An event, and what came of it.
 pub type Step = free | request(size: Size, needed: Int, effect: Effect)
 
-// A region just after a step.
-pub data Snapshot { step: Step, sample: Sample, picture: Picture }
+// A region just after a step. Its live blocks are in address order.
+pub data Snapshot { step: Step, sample: Sample, picture: Picture, blocks: List<Span> }
 
 // Takes the outcome of a replay of this trace with this setup.
 pub fn revisit(trace: Trace, setup: Setup, outcome: Outcome, events_done: Size) -> Snapshot {
@@ -88,5 +88,14 @@ fn Replay.snapshot(edit self, step: Step, events_done: Size) -> Snapshot {
   @heap.catch_up(none)
   @ledger.watch(events_done)
   sample = @sample(events_done)
-  Snapshot { step, sample, picture: @checked_picture(sample) }
+  map = @checked_picture(sample)
+
+  var blocks = List<Span>()
+  meter = @heap.meter
+  @ledger.each_block_at(events_done, block => {
+    blocks.push(Span { start: meter.bytes(block.start), size: meter.bytes(block.size) })
+  })
+
+  blocks.sort_by_int(block => block.start)
+  Snapshot { step, sample, picture: map, blocks }
 }
