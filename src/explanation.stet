@@ -2,7 +2,7 @@
 // has ended, so this takes a second replay, and the first pays nothing for it.
 import ./picture { Picture }
 import ./replay { Outcome, Sample, Setup, Snapshot, Step, Worst }
-import ./survey { Census }
+import ./survey { Census, Pin }
 import ./trace { Trace }
 
 pub type Line = Int where it >= 1
@@ -10,7 +10,13 @@ pub type Line = Int where it >= 1
 // A line stands for the last event that's on it or before it.
 pub type When = worst(Worst) | line(Line)
 
-pub data Explanation { step: Step, sample: Sample, picture: Picture, census: Census }
+pub data Explanation {
+  step: Step,
+  sample: Sample,
+  picture: Picture,
+  census: Census,
+  pins: List<Pin>,
+}
 
 // Returns none if the policy has no such moment, or no event had happened by then.
 pub fn of(trace: Trace, setup: Setup, outcome: Outcome, when: When) -> Explanation? {
@@ -26,7 +32,13 @@ pub fn of(trace: Trace, setup: Setup, outcome: Outcome, when: When) -> Explanati
     panic("the blocks don't make up the region")
   }
 
-  Explanation { step, sample, picture, census: survey.census(blocks) }
+  Explanation {
+    step,
+    sample,
+    picture,
+    census: survey.census(blocks),
+    pins: survey.heaviest_pins(blocks),
+  }
 }
 
 // Whether the usual report has other numbers for this sample's moment.

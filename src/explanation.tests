@@ -36,6 +36,7 @@ fn check_against_model(text: Str, lines_per_piece: Size, setup: Setup, policy: P
     expect trace.line_of(explained.sample.events_done - 1) == index + 1
     check_region(explained, model, smallest_request)
     check_census(explained.census, model)
+    check_pins(explained.pins, model, trace)
     for moment in outcome.worst_moments {
       if moment.sample.events_done == explained.sample.events_done {
         expect of(trace, setup, outcome, :worst(moment.kind)) == explained
@@ -83,11 +84,48 @@ fn tally_of(sizes: [Int]) -> Tally {
   Tally { count: sizes.size, bytes: sizes.sum(), largest: sizes.max() else 0 }
 }
 
+// Finds the pins among the model's pieces, and frees each to see what that does.
+fn check_pins(pins: [Pin], model: Model, trace: Trace) {
+  pieces = model.pieces
+  var runs = List<(Int, Int, Int)>()  // Each has its weight, and its range of pieces.
+  for at, hole in pieces {
+    if hole.owner is not none { continue }
+    count = pieces[at + 1..].find_where(piece => piece.owner is none) else (pieces.size - at - 1)
+    next = pieces.get(at + 1 + count) else hole
+    runs.push((min(hole.size, next.size), at + 1, at + 1 + count))
+  }
+
+  listed = runs.sorted_by(((weight, from, _)) => (-weight, from))
+  expect pins.size == min(listed.size, 5)
+  for index, pin in pins {
+    (_, from, to) = listed[index]
+    owners = pieces[from..to].filter_map(piece => piece.owner)
+    expect trace.line_of(pin.oldest_allocation) == owners.min()
+    expect pin.address == model.start_of(owners[0]) and pin.block_count == owners.size
+    expect pin.bytes == pieces[from..to].sum(piece => piece.size)
+    expect pin.hole_before == pieces[from - 1].size and pin.hole_after == pieces.get(to)?.size
+
+    var freed = copy model
+    for owner in owners { freed.free(owner) }
+    if pin.hole_after is none {
+      expect model.size() - freed.size() == pin.if_freed()
+    } else {
+      expect freed.pieces[from - 1].owner is none and freed.pieces[from - 1].size == pin.if_freed()
+      expect freed.size() == model.size()
+    }
+  }
+}
+
 test "every line's explanation agrees with the model" (seed: u32, policy: Policy, is_tight: Bool) {
   set_time_limit(120s)
   text = "\n" + random_trace(seed, 60, least_size: seed % 3 * 30).replace("7\n", "7\n\n")
   setup = Setup { limit: if is_tight { 1500 } else { max_size }, timeline_size: seed % 7 }
   check_against_model(text, 1 + seed % 40, setup, policy)
+}
+
+test "with many more pins than are listed, an explanation agrees with the model" {
+  set_time_limit(120s)
+  check_against_model(random_trace(3, 400, id_count: 100), 64, Setup {}, each(Policy.all))
 }
 
 test "an explanation agrees with the model in any layout" (

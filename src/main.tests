@@ -277,3 +277,69 @@ test "an empty region is explained with no map, and only the row of live blocks"
     expect output.last_bytes(ending.size) == ending
   })
 }
+
+test "the worst growth is explained by its holes and its five heaviest pins" with scenarios {
+  var input = ""
+  sizes = [1016, 100, 1016, 100, 100, 2040, 100, 120, 100, 248, 100, 504, 100, 100, 100]
+  for index, size in sizes { input.add("a {index + 1} {size}\n") }
+  input.add("f 1\nf 3\nf 6\nf 8\nf 10\nf 12\nf 14\na 16 72\na 17 3000\n")
+  best_fit = """
+    == best fit, explained ==
+    Requested: 3,000. Block needed: 3,008. Result: grew the region.
+    moment     line  region  payload  headers  rounding  slivers  holes  waste
+    explained    24   9,008    3,872       80        32       32  4,992  57.0%
+
+    Map at line 24 (explained), 36 bytes to a character:
+          0 |............................:##:............................###h|
+      2,304 |##:........................................................h##:.|
+      4,608 |.:###.......###:.............:##h#sS##h#########################|
+      6,912 |###########################################################|
+
+    blocks            count  bytes  largest
+    live                 10  3,984    3,008
+    holes from 32         1     32       32
+    holes from 128        1    128      128
+    holes from 256        1    256      256
+    holes from 512        1    512      512
+    holes from 1,024      2  2,048    1,024
+    holes from 2,048      1  2,048    2,048
+
+    pin  oldest line  address  blocks  bytes  hole before  hole after  if freed
+    1.             2    1,024       1    112        1,024       1,024     2,160
+    2.             4    2,160       2    224        1,024       2,048     3,296
+    3.            11    5,040       1    112          256         512       880
+    4.             7    4,432       1    112        2,048         128     2,288
+    5.             9    4,672       1    112          128         256       496
+
+    == worst fit, explained ==
+    """
+  with_tool(() => {
+    expect run_command("--samples 0 --explain growth", input: input).stdout.contains(best_fit)
+  })
+}
+
+test "a block that's served after its allocation failed keeps that line" with scenarios {
+  input = "# a failed allocation\na 1 200\na 2 500\na 3 24\nr 2 100\nf 3\n# the end\n"
+  ending = """
+    == worst fit, explained ==
+    Result: freed.
+    moment     line  region  payload  headers  rounding  slivers  holes  waste
+    explained     6     352      300       16         4        0     32  14.8%
+
+    Map at line 6 (explained), 4 bytes to a character:
+        0 |HH##################################################........HH##|
+      256 |#######################R|
+
+    blocks         count  bytes  largest
+    live               2    320      208
+    holes from 32      1     32       32
+
+    pin  oldest line  address  blocks  bytes  hole before  hole after  if freed
+    1.             3      240       1    112           32         end       144
+
+    """
+  with_tool(() => {
+    output = run_command("--samples 0 --limit 400 --explain 999", input: input).stdout
+    expect output.last_bytes(ending.size) == ending
+  })
+}

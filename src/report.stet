@@ -6,7 +6,7 @@ import ./picture { Picture }
 import ./ranking { Score, Standing }
 import ./region { max_size }
 import ./replay { Outcome, Sample, Setup, Step }
-import ./survey { Census, Tally }
+import ./survey { Census, Pin, Tally }
 import ./trace { Trace }
 
 pub fn write(trace: Trace, setup: Setup, comparison: Comparison) -> Text {
@@ -167,6 +167,7 @@ fn explanation_text(trace: Trace, explained: Explanation) -> Text {
   }
 
   parts.push(census_table(explained.census))
+  if not explained.pins.is_empty() { parts.push(pin_table(trace, explained.pins)) }
   parts.join("\n")
 }
 
@@ -186,6 +187,26 @@ fn census_table(census: Census) -> Text {
 
 fn tally_row(label: Str, tally: Tally) -> List<Text> {
   [label, tally.count.with_commas(), tally.bytes.with_commas(), tally.largest.with_commas()]
+}
+
+fn pin_table(trace: Trace, pins: [Pin]) -> Text {
+  var cells: List<List<Text>> = [
+    ["pin", "oldest line", "address", "blocks", "bytes", "hole before", "hole after", "if freed"],
+  ]
+  for index, pin in pins {
+    cells.push([
+      "{index + 1}.",
+      "{trace.line_of(pin.oldest_allocation)}",
+      pin.address.with_commas(),
+      pin.block_count.with_commas(),
+      pin.bytes.with_commas(),
+      pin.hole_before.with_commas(),
+      pin.hole_after.map(size => size.with_commas()) else "end",
+      pin.if_freed().with_commas(),
+    ])
+  }
+
+  labeled_table(cells)
 }
 
 fn step_text(step: Step) -> Text {

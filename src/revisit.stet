@@ -46,7 +46,7 @@ fn revisit_with<W: Word, R: Rule>(
       last = events_done - first - 1
       replay.play(events.between(0, last), first, edit records)
       step = replay.play_one(events.between(last, last + 1), first + last, edit records)
-      return replay.snapshot(step, events_done)
+      return replay.snapshot(trace, step, events_done)
     }
 
     replay.play(events, first, edit records)
@@ -84,18 +84,27 @@ fn Replay.play_one(edit self, events: Batch, first: Size, edit records: Records)
   :request(size, @heap.meter.layout.block_size(size), effect)
 }
 
-fn Replay.snapshot(edit self, step: Step, events_done: Size) -> Snapshot {
+fn Replay.snapshot(edit self, trace: Trace, step: Step, events_done: Size) -> Snapshot {
   @heap.catch_up(none)
   @ledger.watch(events_done)
   sample = @sample(events_done)
-  map = @checked_picture(sample)
+  Snapshot {
+    step,
+    sample,
+    picture: @checked_picture(sample),
+    blocks: @spans(trace.allocations_at(events_done)),
+  }
+}
 
-  var blocks = List<Span>()
-  meter = @heap.meter
-  @ledger.each_block_at(events_done, block => {
-    blocks.push(Span { start: meter.bytes(block.start), size: meter.bytes(block.size) })
-  })
+fn Replay.spans(self, allocations: [Size?]) -> List<Span> {
+  var spans = List<Span>()
+  for slot, live in allocations {
+    allocation = live else continue
+    block = @ledger.get(Slot(slot))
+    (start, size) = (@heap.meter.bytes(block.start), @heap.meter.bytes(block.size))
+    if block.exists() { spans.push(Span { start, size, allocation }) }
+  }
 
-  blocks.sort_by_int(block => block.start)
-  Snapshot { step, sample, picture: map, blocks }
+  spans.sort_by_int(span => span.start)
+  spans
 }

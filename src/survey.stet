@@ -1,8 +1,8 @@
 // What can be told about a region from its live blocks alone. The gaps between them are its holes.
 import ./region { Offset, max_size }
 
-// A live block's bytes, with its header, rounding and any sliver.
-pub data Span { start: Offset, size: Offset }
+// A live block's bytes, with its header, rounding and any sliver, and the index of its `a` event.
+pub data Span { start: Offset, size: Offset, allocation: Size }
 
 fn Span.end(self) -> Int { @start + @size }
 
@@ -43,4 +43,60 @@ pub fn census(blocks: [Span]) -> Census {
   }
 
   Census { live, holes }
+}
+
+const most_pins = 5
+
+// All the live blocks from the end of one hole to the next hole, or to the region's end.
+pub data Pin {
+  oldest_allocation: Size,
+  address: Int,
+  block_count: Int,
+  bytes: Int,
+  hole_before: Int,
+  hole_after: Int?,  // This is none if the pin ends the region.
+}
+
+fn Pin.weight(self) -> Int { min(@hole_before, @hole_after else @hole_before) }
+
+// The hole that freeing its blocks would leave, or the bytes that the region would give back.
+pub fn Pin.if_freed(self) -> Int { @hole_before + @bytes + (@hole_after else 0) }
+
+// Returns the heaviest pins, in order. Of equals, the lowest comes first.
+pub fn heaviest_pins(blocks: [Span]) -> List<Pin> {
+  var pins = List<Pin>(), from: Size = 0
+  while from < blocks.size {
+    to = run_end(blocks, from)
+    if hole_before(blocks, from) > 0 { offer(edit pins, pin_of(blocks, from, to)) }
+    from = to
+  }
+
+  pins
+}
+
+// Returns the index of the next block that has a hole before it, or else the number of blocks.
+fn run_end(blocks: [Span], from: Size) -> Size {
+  var to = from + 1
+  while to < blocks.size and hole_before(blocks, to) == 0 { to += 1 }
+  to
+}
+
+fn pin_of(blocks: [Span], from: Size, to: Size) -> Pin {
+  var oldest_allocation = blocks[from].allocation
+  for block in blocks[from..to] { oldest_allocation = min(oldest_allocation, block.allocation) }
+  Pin {
+    oldest_allocation,
+    address: blocks[from].start,
+    block_count: to - from,
+    bytes: end_of(blocks, to) - blocks[from].start,
+    hole_before: hole_before(blocks, from),
+    hole_after: if to < blocks.size { hole_before(blocks, to) } else { none },
+  }
+}
+
+// There may be millions of pins, so only the heaviest so far are kept. They come in address order.
+fn offer(edit pins: List<Pin>, pin: Pin) {
+  place = pins.find_where(other => other.weight() < pin.weight()) else pins.size
+  pins.insert(place, pin)
+  pins.truncate(most_pins)
 }

@@ -29,6 +29,25 @@ pub fn Trace.events_through(self, line: Int) -> Size {
   low
 }
 
+// Returns the index of the `a` event of each slot's block, for those that are live after this many
+// events. A block keeps its slot until it's freed, whatever its resizes do and whether it's served.
+pub fn Trace.allocations_at(self, events_done: Size) -> List<Size?> {
+  var allocations = List<Size?>.filled(@slot_count, none), first: Size = 0
+  for events in @batches {
+    count = Size(min(events.size(), events_done - first))
+    for index in 0..count {
+      match events.event(index) {
+        :request(slot, _) => allocations[slot] = allocations[slot] else (first + index)
+        :free(slot) => allocations[slot] = none
+      }
+    }
+
+    first += count
+  }
+
+  allocations
+}
+
 pub data BadLine { line: Int, problem: Problem }
 
 pub type Parser {

@@ -32,6 +32,12 @@ test "the events through a line are those on it or before it" (is_event: List<Bo
   }
 }
 
+test "a block keeps its allocation through a change of id, and its slot's next block doesn't" {
+  trace = parse("a 1 8\na 2 8\nr 1 99 3\nf 2\na 1 8\nr 3 0", each(1, 4, 6))
+  expect trace.allocations_at(0) == [none, none] and trace.allocations_at(3) == [0, 1]
+  expect trace.allocations_at(4) == [0, none] and trace.allocations_at(6) == [0, 4]
+}
+
 test "outside a comment, a carriage return is a blank" {
   expect events_of(parse("\ra 1\r8\r# first\n\r# none\r\nf 1\r")) == [:request(0, 8), :free(0)]
 }

@@ -44,6 +44,41 @@ printf 'a 1 100\nr 1 300\nf 1\n' | expect_report '1245964402 2924' --jobs 16 --s
 printf 'a 1 50000000000\na 2 8\nf 1\na 3 45000000000\n' |
   expect_report '1204354758 5830' --jobs 1 --samples 0
 
+cat > two_holes <<END
+# Two large blocks, each held in place by a small one.
+a 1 200
+a 2 8
+a 3 100
+a 4 8
+# Freeing the large ones leaves holes of 208 and 112 bytes.
+f 1
+f 3
+# Only best fit keeps the larger hole for the block that needs it.
+a 5 80
+a 6 200
+r 2 20
+END
+expect_report '1456050888 6462' --samples 0 --explain peak two_holes
+expect_report '610032103 6543' --samples 0 --explain 9 < two_holes
+expect_report '444452169 6577' --samples 0 --limit 400 --jobs 1 --explain failure < two_holes
+
+printf '%s\n' 'a 0x10 200' 'a 0x20 24' 'a 0x30 24' 'a 0x40 300' 'a 0x50 24' 'f 0x10' \
+  'r 0x30 500 0x60' 'a 0x30 100' 'f 0x40' 'f 0x50' 'r 0x60 480' |
+  expect_report '2206321948 7846' --samples 0 --explain waste
+printf '%s\n' 'a 1 1016' 'a 2 100' 'a 3 1016' 'a 4 100' 'a 5 100' 'a 6 2040' 'a 7 100' 'a 8 120' \
+  'a 9 100' 'a 10 248' 'a 11 100' 'a 12 504' 'a 13 100' 'a 14 100' 'a 15 100' 'f 1' 'f 3' 'f 6' \
+  'f 8' 'f 10' 'f 12' 'f 14' 'a 16 72' 'a 17 3000' |
+  expect_report '236780542 9527' --samples 0 --explain growth
+printf '%s\n' '# a failed allocation, served later by a resize' 'a 1 200' 'a 2 500' 'a 3 24' \
+  'r 2 100' 'f 3' '# the end' |
+  expect_report '3445136110 6102' --samples 0 --limit 400 --explain 999
+printf 'a 1 100\nf 1\na 2 8\n' |
+  expect_report '1537210741 3922' --samples 0 --explain 2
+
+printf 'a 1 100\n' | expect_exit 2 "$PROGRAM" --explain 0
+expect_text err --explain
+test ! -s out
+
 expect_exit 2 "$PROGRAM" missing
 expect_text err 'no such file or folder'
 
