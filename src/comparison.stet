@@ -59,8 +59,22 @@ pub fn explain(
   when: When,
   jobs: Jobs,
 ) -> List<Explanation?> {
+  // However many jobs there are, each outcome gets the explanation that it would get alone.
+  claim result.size == outcomes.size
+  claim every index, outcome in outcomes {
+    result.get(index) == some(explanation.of(trace, setup, outcome, when))
+  }
+
+  // No more than `jobs` replays are started together.
+  claim before explain_together(_, _, group, _) { group.size <= jobs }
+
   var explanations = List<Explanation?>()
   while explanations.size < outcomes.size {
+    invariant explanations.size <= outcomes.size
+    invariant every index, found in explanations {
+      found == explanation.of(trace, setup, outcomes[index], when)
+    }
+
     group = outcomes[explanations.size..].first_items(jobs)
     explanations.append(explain_together(trace, setup, group, when))
   }

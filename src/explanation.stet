@@ -18,8 +18,36 @@ pub data Explanation {
   pins: List<Pin>,
 }
 
+spec fn agree(a: Sample, b: Sample) -> Bool { a.events_done != b.events_done or a == b }
+
 // Returns none if the policy has no such moment, or no event had happened by then.
 pub fn of(trace: Trace, setup: Setup, outcome: Outcome, when: When) -> Explanation? {
+  // The live blocks and the holes add up exactly to the region's size.
+  claim if result is some(found) { found.census.total() == found.sample.region_size }
+
+  // Freeing a listed pin's blocks would leave just what it shows, among the blocks that were live.
+  claim if result is some(found) {
+    any replay.revisit(_, _, _, _) returned seen {
+      every pin in found.pins { pin.frees_as_shown(seen.blocks, found.sample.region_size) }
+    }
+  }
+
+  // A worst moment is explained just if the report has it after some event, and with its numbers.
+  claim if when is :worst(kind) {
+    if outcome.worst(kind) is some(reported) and reported.events_done > 0 {
+      result?.sample == reported
+    } else {
+      result is none
+    }
+  }
+
+  // Whichever moment it is, the report has no other numbers for it.
+  claim if result is some(found) {
+    (every sample in outcome.timeline { agree(sample, found.sample) })
+      and (every moment in outcome.worst_moments { agree(moment.sample, found.sample) })
+      and agree(outcome.peak, found.sample)
+  }
+
   events_done = match when {
     :worst(kind) => (try outcome.worst(kind)).events_done
     :line(line) => trace.events_through(line)

@@ -111,6 +111,22 @@ fn main() -> u8 {
     any cli.read<Options> returned chosen { jobs == chosen.jobs.count }
   }
 
+  claim before comparison.explain(_, _, _, _, jobs) {
+    any cli.read<Options> returned chosen { jobs == chosen.jobs.count }
+  }
+
+  // What's explained is the replay that was reported.
+  claim before comparison.explain(given, its_setup, outcomes, _, _) {
+    any report.write(reported, setup, compared) returned _ {
+      identical(given, reported) and its_setup == setup and outcomes == compared.outcomes
+    }
+  }
+
+  // An explanation only ever follows the usual report, which is printed as it was written.
+  claim result != 0 or report.write never called or any report.write(_, _, _) returned usual {
+    io.printed() is some(printed) and printed.starts_with(usual.bytes)
+  }
+
   claim if input.read_trace failed _ { result != 0 and report.write never called }
 
   options = cli.read<Options>("fits") catch e { return cli.report(e) }

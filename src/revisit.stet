@@ -17,6 +17,10 @@ pub data Snapshot { step: Step, sample: Sample, picture: Picture, blocks: List<S
 // Takes the outcome of a replay of this trace with this setup.
 pub fn revisit(trace: Trace, setup: Setup, outcome: Outcome, events_done: Size) -> Snapshot {
   require 1 <= events_done <= trace.event_count
+  claim result.sample.events_done == events_done
+
+  // However large its block, no event copies more than a page.
+  claim before Region.copy_bytes(_, _, _, count) { count <= 4096 }
 
   // A limit that's no lower than the peak refuses just the requests that the user's limit did.
   reach = narrow_reach(setup.layout)

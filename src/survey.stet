@@ -15,8 +15,18 @@ fn end_of(blocks: [Span], count: Size) -> Int {
 fn hole_before(blocks: [Span], index: Size) -> Int { blocks[index].start - end_of(blocks, index) }
 
 // Whether the blocks are in address order, share no byte and end where the region does.
+pub spec fn make_up(blocks: [Span], region_size: Int) -> Bool {
+  (every i, block in blocks {
+    block.size > 0 and every j in 0..i { blocks[j].start + blocks[j].size <= block.start }
+  }) and region_size == if blocks.last() is some(last) { last.start + last.size } else { 0 }
+}
+
 pub fn is_region(blocks: [Span], region_size: Size) -> Bool {
+  claim result == make_up(blocks, region_size)
+
   for index, block in blocks {
+    invariant make_up(blocks[..index], end_of(blocks, index))
+
     if block.size == 0 or hole_before(blocks, index) < 0 { return false }
   }
 
@@ -34,9 +44,23 @@ fn Tally.add(edit self, size: Int) {
 // `holes[k]` has the holes of at least 2^k bytes, and less than twice that.
 pub data Census { live: Tally, holes: List<Tally> }
 
+pub spec fn Census.total(self) -> Int { @live.bytes + @holes.sum(tally => tally.bytes) }
+
 pub fn census(blocks: [Span]) -> Census {
+  // The live blocks and the holes add up exactly to the region's size.
+  claim every region_size: Int {
+    if make_up(blocks, region_size) { result.total() == region_size }
+  }
+
+  claim result.live.count == blocks.size and result.live.bytes == blocks.sum(block => block.size)
+
   var live = Tally {}, holes = List.filled(max_size.bit_width(), Tally {})
   for index, block in blocks {
+    invariant live.count == index and live.bytes == blocks[..index].sum(done => done.size)
+    invariant if make_up(blocks, end_of(blocks, blocks.size)) {
+      live.bytes + holes.sum(tally => tally.bytes) == end_of(blocks, index)
+    }
+
     live.add(block.size)
     hole = hole_before(blocks, index)
     if hole > 0 { holes[hole.bit_width() - 1].add(hole) }
@@ -62,8 +86,32 @@ fn Pin.weight(self) -> Int { min(@hole_before, @hole_after else @hole_before) }
 // The hole that freeing its blocks would leave, or the bytes that the region would give back.
 pub fn Pin.if_freed(self) -> Int { @hole_before + @bytes + (@hole_after else 0) }
 
+spec fn Pin.holds(self, block: Span) -> Bool { @address <= block.start < @address + @bytes }
+
+// Whether freeing the pin's blocks would leave a free span of just the size that it shows. No other
+// block is in that span, and one lies at each end of it, unless the region begins or ends there.
+pub spec fn Pin.frees_as_shown(self, blocks: [Span], region_size: Int) -> Bool {
+  from = @address - @hole_before
+  to = from + @if_freed()
+  (every block in blocks {
+    @holds(block) == (from < block.start + block.size and block.start < to)
+  })
+    and (from == 0 or any block in blocks { block.start + block.size == from })
+    and if @hole_after is none {
+      to == region_size
+    } else {
+      any block in blocks { block.start == to }
+    }
+}
+
 // Returns the heaviest pins, in order. Of equals, the lowest comes first.
 pub fn heaviest_pins(blocks: [Span]) -> List<Pin> {
+  claim every region_size: Int {
+    if make_up(blocks, region_size) {
+      every pin in result { pin.frees_as_shown(blocks, region_size) }
+    }
+  }
+
   var pins = List<Pin>(), from: Size = 0
   while from < blocks.size {
     to = run_end(blocks, from)
