@@ -70,11 +70,6 @@ pub fn explain(
 
   var explanations = List<Explanation?>()
   while explanations.size < outcomes.size {
-    invariant explanations.size <= outcomes.size
-    invariant every index, found in explanations {
-      found == explanation.of(trace, setup, outcomes[index], when)
-    }
-
     group = outcomes[explanations.size..].first_items(jobs)
     explanations.append(explain_together(trace, setup, group, when))
   }

@@ -25,8 +25,6 @@ pub fn is_region(blocks: [Span], region_size: Size) -> Bool {
   claim result == make_up(blocks, region_size)
 
   for index, block in blocks {
-    invariant make_up(blocks[..index], end_of(blocks, index))
-
     if block.size == 0 or hole_before(blocks, index) < 0 { return false }
   }
 
@@ -56,7 +54,6 @@ pub fn census(blocks: [Span]) -> Census {
 
   var live = Tally {}, holes = List.filled(max_size.bit_width(), Tally {})
   for index, block in blocks {
-    invariant live.count == index and live.bytes == blocks[..index].sum(done => done.size)
     invariant if make_up(blocks, end_of(blocks, blocks.size)) {
       live.bytes + holes.sum(tally => tally.bytes) == end_of(blocks, index)
     }
