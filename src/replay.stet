@@ -2,7 +2,7 @@
 part revisit
 
 import ./batch { Batch, Event }
-import ./block { no_block }
+import ./block { Block, no_block }
 import ./heap { Heap, Limit }
 import ./ids { Slot }
 import ./layout { Layout }

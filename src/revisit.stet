@@ -88,27 +88,37 @@ fn Replay.play_one(edit self, events: Batch, first: Size, edit records: Records)
   :request(size, @heap.meter.layout.block_size(size), effect)
 }
 
-fn Replay.snapshot(edit self, trace: Trace, step: Step, events_done: Size) -> Snapshot {
-  @heap.catch_up(none)
-  @ledger.watch(events_done)
-  sample = @sample(events_done)
-  Snapshot {
-    step,
-    sample,
-    picture: @checked_picture(sample),
-    blocks: @spans(trace.allocations_at(events_done)),
-  }
+// Ends the replay.
+fn Replay.snapshot(take self, trace: Trace, step: Step, events_done: Size) -> Snapshot {
+  var replay = take self
+  live = replay.live_blocks(trace.allocations_at(events_done))
+
+  // Checking and drawing sort the blocks twice more, which is quick if they're already in order.
+  replay.ledger = Ledger.of(live.map(((block, _)) => block))
+  replay.ledger.watch(events_done)
+  replay.heap.catch_up(none)
+  sample = replay.sample(events_done)
+  map = replay.checked_picture(sample)
+
+  meter = replay.heap.meter
+  blocks = live.map(((block, allocation)) => {
+    Span { start: meter.bytes(block.start), size: meter.bytes(block.size), allocation }
+  })
+
+  Snapshot { step, sample, picture: map, blocks }
 }
 
-fn Replay.spans(self, allocations: [Size?]) -> List<Span> {
-  var spans = List<Span>()
-  for slot, live in allocations {
-    allocation = live else continue
+// Returns each block and its allocation, in address order.
+fn Replay.live_blocks(self, allocations: [Size?]) -> List<(Block<W>, Size)> {
+  var live = List<(Block<W>, Size)>()
+  live.reserve(allocations.size)
+  for slot, allocation in allocations {
     block = @ledger.get(Slot(slot))
-    (start, size) = (@heap.meter.bytes(block.start), @heap.meter.bytes(block.size))
-    if block.exists() { spans.push(Span { start, size, allocation }) }
+    if block.exists() {
+      live.push((block, allocation else panic("a block was allocated")))
+    }
   }
 
-  spans.sort_by_int(span => span.start)
-  spans
+  live.sort_by_int(((block, _)) => block.start.as_int())
+  live
 }
