@@ -2,8 +2,8 @@
 # Explains moments of large traces with the built program, $PROGRAM. It runs in an empty folder.
 set -eu
 
-# Saves a report with an explanation in `explained`, with no commas and single spaces. Checks that it
-# begins with the usual report, which is in `usual`, and that each policy's blocks add up.
+# Saves a report with an explanation in `explained`, with no commas and single spaces. Checks that
+# it begins with the usual report, which is in `usual`, and that each policy's blocks add up.
 explain() {
   timeout 60 "$PROGRAM" --explain "$@" > printed
   head -c "$(wc -c < usual)" printed | cmp - usual
@@ -15,7 +15,8 @@ explain() {
 }
 
 expect_in_all_four() {
-  test "$(grep -cxF -- "$1" explained)" = 4 || { echo "expected '$1' in: $(cat explained)"; exit 1; }
+  test "$(grep -cxF -- "$1" explained)" = 4 ||
+    { echo "expected '$1' in: $(cat explained)"; exit 1; }
 }
 
 # Ten million events. A block of 48 bytes from line 3,000,003 parts two holes that together would
@@ -49,7 +50,7 @@ expect_in_all_four 'holes from 32 500000 16000000 32'
 expect_in_all_four '1. 2 32 1 32 32 32 96'
 expect_in_all_four '5. 10 288 1 32 32 32 96'
 
-# A million random events, with enough holes that leaves are looked up ahead, and a limit that's met.
+# A million random events, with enough holes that leaves are looked up ahead, under a tight limit.
 awk 'function below(n) { seed = seed * 48271 % 2147483647; return seed % n }
 BEGIN {
   seed = 1
