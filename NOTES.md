@@ -1,7 +1,13 @@
 # Notes
 
 ## Open questions about the spec
-None.
+1. **May a policy that failed a request be close under `--spare`?** The ticket goes by peaks alone.
+   But failing saves space, so under `--limit` that could put a policy that failed above one that
+   served them all, against rule 2. The rule is kept: if any policy served every request, one that
+   failed is never close, and its peak is never "the smallest".
+2. **What should `--spare` do if every policy failed?** `--spare 0` has to give the usual order, so
+   fewest failures still come first. Among the policies that failed least, the ticket is followed as
+   written, from the smallest of their peaks. The other choice is that none of them is close.
 
 ## Rules that must always hold
 1. At every sample, payload and the waste categories add up exactly to the region's size.
@@ -22,10 +28,18 @@ None.
     in both.
 12. With `--explain`, ten million events take at most three times as long as without. A run without
     it spends no time or memory on explaining.
+13. `--spare` changes only the order and the places in the ranking, and adds its one line.
+14. Sparing more space never gives first place to a policy that examined more holes.
 
 ## Other rules
 - A region starts empty and grows on demand, up to `--limit`.
-- Space comes before search work, which only breaks ties.
+- Space comes before search work, which only breaks ties, except among the policies that `--spare`
+  makes close. Those come first, by fewest holes examined and then by smallest peak.
+- A policy is close if none failed fewer requests, and its peak is at most `--spare` percent above
+  the smallest of such policies, by the exact bytes. `--spare 0` gives the usual order.
+- `--spare` is from 0 to 1000, in decimal digits that may be followed by a point and one more digit.
+  Leading zeros are allowed, and `2.`, `.5`, `+2` and `2%` aren't.
+- The line that `--spare` adds is printed whenever the option is given, even if every policy failed.
 - A block's contents are its first 4 KiB, and a move carries only those.
 - Only a newline ends a line. A carriage return in a comment is a mistake if anything but spaces,
   tabs and carriage returns follows it on that line. It's reported ahead of the line's other
@@ -42,9 +56,10 @@ None.
   ended, or else at the next hole above it.
 - Of moments that tie for worst, the earliest is shown. Moments on the same line share a map, and an
   empty region has none. Each map has its own scale.
-- Policies that tie on failures, peak and search work share a place. An empty trace is a four-way
-  tie.
-- "Extra space" compares a peak with the winner's, and isn't given for a policy that failed.
+- Policies that tie on failures, peak and search work share a place, with or without `--spare`. An
+  empty trace is a four-way tie.
+- "Extra space" compares a peak with the smallest of those that served every request, which under
+  `--spare` may not be the winner's. It isn't given for a policy that failed.
 - The line in `--explain` is decimal digits alone, with no sign, and may have any number of them.
 - A region that never held a block has its peak and its most waste before any event, so explaining
   either gives `No such moment.`
