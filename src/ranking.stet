@@ -1,4 +1,5 @@
-// Puts the policies in order: by failed requests, then by space, then by search work.
+// Puts the policies in order: by failed requests, then by space, then by search work. Peaks that
+// are close to the smallest count as a tie on space.
 import ./policy { Policy }
 
 pub data Score { policy: Policy, failed_requests: Size, peak_size: Size, holes_examined: Int }
@@ -6,8 +7,22 @@ pub data Score { policy: Policy, failed_requests: Size, peak_size: Size, holes_e
 // Policies that tie on all three counts share a place.
 pub data Standing { place: Int, score: Score }
 
-// Failures come first because a policy saves space by failing.
-fn Score.key(self) -> (Int, Int, Int) { (@failed_requests, @peak_size, @holes_examined) }
+// The extra space that the user would give for less search work, as a percentage.
+pub type Spare = Decimal(1) where 0 <= it <= 1000
+
+// Of the policies that failed least, returns one with the smallest peak. Failures come first
+// because a policy saves space by failing.
+pub fn smallest(scores: [Score]) -> Score? {
+  scores.min_by(score => (score.failed_requests, score.peak_size))
+}
+
+fn Score.key(self, least: Score, spare: Spare) -> (Int, Int, Int, Int) {
+  // A Spare's units are tenths of a percent.
+  is_close = @failed_requests == least.failed_requests
+    and i128(@peak_size - least.peak_size) * 1000 <= i128(least.peak_size) * spare.units
+  space = if is_close { least.peak_size } else { @peak_size }
+  (@failed_requests, space, @holes_examined, @peak_size)
+}
 
 // A policy that failed a request is listed after, and placed below, any that served them all.
 pub spec fn puts_failures_last(standings: [Standing]) -> Bool {
@@ -27,22 +42,25 @@ spec fn is_thriftier(a: Score, b: Score) -> Bool {
       or (a.peak_size == b.peak_size and a.holes_examined < b.holes_examined))
 }
 
-pub fn rank(scores: [Score]) -> List<Standing> {
+pub fn rank(scores: [Score], spare: Spare = 0) -> List<Standing> {
   // Nobody is left out, and no score is changed.
   claim is_permutation(result.map(standing => standing.score), scores)
 
   claim puts_failures_last(result)
 
-  // Among those that served them all, less space comes first, and then less search work.
+  // With nothing to spare, among those that served them all, less space comes first, and then less
+  // search work.
   claim every i in 0..result.size {
     every j in 0..result.size {
-      if is_thriftier(result[i].score, result[j].score) {
+      if spare == 0 and is_thriftier(result[i].score, result[j].score) {
         i < j and result[i].place < result[j].place
       }
     }
   }
 
-  scores
-    .sorted_by(score => score.key())
-    .map(score => Standing { place: 1 + scores.count(other => other.key() < score.key()), score })
+  least = smallest(scores) else return []
+  scores.sorted_by(score => score.key(least, spare)).map(score => Standing {
+    place: 1 + scores.count(other => other.key(least, spare) < score.key(least, spare)),
+    score,
+  })
 }
