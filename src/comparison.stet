@@ -2,17 +2,17 @@
 import parallel
 import ./explanation { Explanation, When }
 import ./policy { Policy }
-import ./ranking { Score, Standing }
+import ./ranking { Score, Spare, Standing }
 import ./replay { Outcome, Setup }
 import ./trace { Trace }
 
-pub data Comparison { outcomes: List<Outcome>, standings: List<Standing> }
+pub data Comparison { outcomes: List<Outcome>, standings: List<Standing>, spare: Spare? }
 
 // The most policies that are replayed at once.
 pub type Jobs = Int where it >= 1
 
 // Replays the policies a group at a time.
-pub fn compare(trace: Trace, setup: Setup, jobs: Jobs) -> Comparison {
+pub fn compare(trace: Trace, setup: Setup, jobs: Jobs, spare: Spare? = none) -> Comparison {
   // However many jobs there are, every policy is replayed on the same events, with the same layout
   // and limit.
   claim every index, policy in Policy.all {
@@ -41,7 +41,8 @@ pub fn compare(trace: Trace, setup: Setup, jobs: Jobs) -> Comparison {
     outcomes.append(replay_together(trace, setup, group))
   }
 
-  Comparison { standings: ranking.rank(outcomes.map(outcome => score(outcome))), outcomes }
+  standings = ranking.rank(outcomes.map(outcome => score(outcome)), spare else 0)
+  Comparison { outcomes, standings, spare }
 }
 
 // Each policy gets a core and a region of its own, which is dropped when its replay ends. They all

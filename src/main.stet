@@ -7,6 +7,7 @@ import ./explanation { Line, When }
 import ./heap { Limit }
 import ./input
 import ./layout { Alignment, Header, Layout, MinBlock }
+import ./ranking { Spare }
 import ./region { max_size }
 import ./replay { Setup, Worst }
 import ./report
@@ -26,10 +27,16 @@ data Options {
   jobs: JobsOption = JobsOption { count: 4 },
   // show which blocks keep the holes apart at: peak, waste, growth, failure or a line's number
   explain: WhenOption?,
+  // rank by search work the peaks that are at most this much above the smallest (0 to 1000)
+  spare: SpareOption?,
 }
 
 Options is cli.Cli {
-  file as "TRACE", limit as "--limit SIZE", jobs as "--jobs N", explain as "--explain WHEN"
+  file as "TRACE",
+  limit as "--limit SIZE",
+  jobs as "--jobs N",
+  explain as "--explain WHEN",
+  spare as "--spare PERCENT"
 }
 
 type LimitOption { bytes: Limit }
@@ -92,6 +99,26 @@ WhenOption is FromText {
   }
 }
 
+// A plain Spare would also be read from `+2`, `.5`, `2.50` and `1e2`.
+type SpareOption { percent: Spare }
+
+SpareOption is Shown {
+  fn text(self) -> Text { "{@percent}" }
+}
+
+SpareOption is FromText {
+  misfit = "must be from 0 to 1000, with at most one decimal place, such as 2 or 2.5"
+
+  fn read(text: Str) -> SpareOption? {
+    (whole, fraction) = text.cut('.')
+    tenth = fraction else "0"
+    if whole.is_empty() or tenth.size != 1 { return none }
+    tenths = try "{whole}{tenth}".parse_digits(10)
+    if tenths > 10_000 { return none }
+    SpareOption { percent: Spare.units(tenths) }
+  }
+}
+
 fn Options.setup(self) -> Setup {
   Setup {
     layout: Layout { header: @header, alignment: @align, min_block: @min_block },
@@ -102,12 +129,12 @@ fn Options.setup(self) -> Setup {
 
 fn main() -> u8 {
   // Nothing is replayed or reported unless the trace was read without a failure.
-  claim before comparison.compare(given, _, _) {
+  claim before comparison.compare(given, _, _, _) {
     any input.read_trace(_, _) returned whole { identical(given, whole) }
   }
 
   // The user's --jobs is the one that's kept to.
-  claim before comparison.compare(_, _, jobs) {
+  claim before comparison.compare(_, _, jobs, _) {
     any cli.read<Options> returned chosen { jobs == chosen.jobs.count }
   }
 
@@ -139,7 +166,7 @@ fn main() -> u8 {
 
   setup = options.setup()
   jobs = options.jobs.count
-  compared = comparison.compare(recorded, setup, jobs)
+  compared = comparison.compare(recorded, setup, jobs, options.spare?.percent)
   var output = report.write(recorded, setup, compared)
   if options.explain?.when is some(when) {
     explanations = comparison.explain(recorded, setup, compared.outcomes, when, jobs)

@@ -343,3 +343,87 @@ test "a block that's served after its allocation failed keeps that line" with sc
     expect output.last_bytes(ending.size) == ending
   })
 }
+
+// First and worst fit peak at 7.5% above best fit, and next fit at 10% above.
+const close_peaks = "a 1 200\na 2 408\na 3 56\na 4 24\na 5 56\na 6 200\na 7 248\na 8 24\n"
+  + "f 1\nf 3\nf 5\nf 7\na 9 88\na 10 120\na 11 24\na 12 120\na 13 88\n"
+
+test "--spare reorders the ranking, and extra space is still from the smallest peak"
+    with scenarios {
+  ending = """
+    == Ranking ==
+    Peaks within 10.0% of the smallest are ranked by search work.
+    policy        failed  peak region  extra space  holes examined  per request
+    1. next fit        0        1,408        10.0%              11          0.8
+    2. first fit       0        1,376         7.5%              13          1.0
+    3. best fit        0        1,280         0.0%              19          1.5
+    4. worst fit       0        1,376         7.5%              19          1.5
+
+    Of the policies that served every request:
+      least space:       best fit
+      least search work: next fit
+
+    """
+  with_tool(() => {
+    expect run_command("--spare 10", input: close_peaks).stdout.last_bytes(ending.size) == ending
+  })
+}
+
+test "however much is spared, a policy that failed stays below one that didn't" with scenarios {
+  ending = """
+    1. first fit       0        1,376         7.5%              13          1.0
+    2. best fit        0        1,280         0.0%              19          1.5
+    3. worst fit       0        1,376         7.5%              19          1.5
+    4. next fit        1        1,280            -              11          0.8
+
+    Of the policies that served every request:
+      least space:       best fit
+      least search work: first fit
+
+    """
+  with_tool(() => {
+    output = run_command("--spare 1000 --limit 1400", input: close_peaks).stdout
+    expect output.last_bytes(ending.size) == ending
+  })
+}
+
+// Returns the text before the ranking's table, its rows with no places, sorted, and the text after.
+fn without_order(output: Str, heading: Str) -> (Text, List<Text>, Text) {
+  (before, some(rest)) = output.cut_text(heading) else panic("the heading is missing")
+  (rows, some(after)) = rest.cut_text("\n\n") else panic("nothing follows the table")
+  (before, rows.lines().map(row => Text(row[1..])).sorted(), after)
+}
+
+test "--spare changes only the order and the places, and adds its line" (
+  seed: u32,
+  spare: Spare,
+  limit: u16,
+) with scenarios {
+  set_time_limit(120s)
+  with_tool(() => {
+    write_file("trace", random_trace(seed, 60))
+    options = "--limit {1500 + limit % 3000} --explain peak trace"
+    usual = run_command(options).stdout
+    heading = "== Ranking ==\n"
+    line = "Peaks within {spare}% of the smallest are ranked by search work.\n"
+    spared = run_command("--spare {spare} {options}").stdout
+    expect without_order(spared, heading + line) == without_order(usual, heading)
+    if spare == 0 { expect spared == usual.replace(heading, heading + line) }
+  })
+}
+
+test "--spare is in the help, and is from 0 to 1000 with at most one decimal place" with scenarios {
+  with_tool(() => {
+    expect run_command("--help").stdout.contains("--spare PERCENT")
+    for (given, shown) in [("0", "0.0"), ("0.1", "0.1"), ("007.5", "7.5"), ("1000.0", "1000.0")] {
+      expect run_command("small.trace --spare {given}").stdout.contains("Peaks within {shown}% ")
+    }
+
+    expect run_command("small.trace --spare {"0".repeat(30)}2").stdout.contains("within 2.0% ")
+    malformed = ["", ".", "2.", ".5", "2.55", "2.50", "2..", "2.x", "-0", "+2", "2%", "2,5", "1e2"]
+    for bad in malformed[..] + ["1000.1", "1001", "9223372036854775807", "99999999999999999999"] {
+      result = run_command("small.trace --spare={bad}")
+      expect result.exit_code == 2 and result.stdout == "" and result.stderr.contains("--spare")
+    }
+  })
+}

@@ -3,7 +3,7 @@ import unicode { Align }
 import ./comparison { Comparison }
 import ./explanation { Explanation }
 import ./picture { Picture }
-import ./ranking { Score, Standing }
+import ./ranking { Score, Spare, Standing }
 import ./region { max_size }
 import ./replay { Outcome, Sample, Setup, Step }
 import ./survey { Census, Pin, Tally }
@@ -21,7 +21,8 @@ pub fn write(trace: Trace, setup: Setup, comparison: Comparison) -> Text {
   peaks =
     comparison.outcomes.map(outcome => Row { label: outcome.policy.title, sample: outcome.peak })
   sections.push("== Where the bytes were at each peak ==\n" + sample_table(trace, "policy", peaks))
-  sections.push("== Ranking ==\n" + ranking_table(comparison.standings, request_count))
+  standings = ranking_table(comparison.standings, request_count)
+  sections.push("== Ranking ==\n{comparison.spare.map(spare_line) else ""}{standings}")
   sections.push(verdict(comparison.standings))
   sections.join("\n")
 }
@@ -107,13 +108,18 @@ fn line_text(trace: Trace, sample: Sample) -> Text {
   if sample.events_done == 0 { "-" } else { "{trace.line_of(sample.events_done - 1)}" }
 }
 
+fn spare_line(spare: Spare) -> Text {
+  "Peaks within {spare}% of the smallest are ranked by search work.\n"
+}
+
 fn ranking_table(standings: [Standing], request_count: Size) -> Text {
   var cells: List<List<Text>> = [
     ["policy", "failed", "peak region", "extra space", "holes examined", "per request"],
   ]
+  scores = standings.map(standing => standing.score)
+  least = ranking.smallest(scores)?.peak_size else panic("every policy is ranked")
   for standing in standings {
     score = standing.score
-    least = standings[0].score.peak_size
     cells.push([
       "{standing.place}. {score.policy.title}",
       score.failed_requests.with_commas(),

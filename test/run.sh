@@ -79,6 +79,23 @@ printf 'a 1 100\n' | expect_exit 2 "$PROGRAM" --explain 0
 expect_text err --explain
 test ! -s out
 
+printf '%s\n' 'a 1 200' 'a 2 408' 'a 3 56' 'a 4 24' 'a 5 56' 'a 6 200' 'a 7 248' 'a 8 24' \
+  'f 1' 'f 3' 'f 5' 'f 7' 'a 9 88' 'a 10 120' 'a 11 24' 'a 12 120' 'a 13 88' > close
+expect_report '3759230832 4581' --samples 0 --spare 10 close
+expect_report '897675403 4580' --samples 0 --spare 7.5 < close
+expect_report '3885822312 4580' --samples 0 --spare 7.4 < close
+printf '%s\n' 'a 1 200' 'a 2 408' 'a 3 88' 'a 4 24' 'a 5 200' 'a 6 200' 'a 7 56' 'a 8 408' \
+  'f 1' 'f 3' 'f 5' 'f 7' 'a 9 120' 'a 10 40' 'a 11 40' 'a 12 152' 'a 13 152' 'a 14 72' |
+  expect_report '2528358643 6151' --samples 0 --spare 4.4
+expect_report '2982301344 6526' --samples 0 --jobs 1 --spare 1000 --explain peak < two_holes
+expect_report '1910916808 2357' --spare 0 < /dev/null
+
+for bad in 2.55 1000.1; do
+  printf 'a 1 100\n' | expect_exit 2 "$PROGRAM" --spare $bad
+  expect_text err --spare
+  test ! -s out
+done
+
 expect_exit 2 "$PROGRAM" missing
 expect_text err 'no such file or folder'
 
