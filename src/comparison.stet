@@ -26,6 +26,9 @@ pub fn compare(trace: Trace, setup: Setup, jobs: Jobs, spare: Spare? = none) -> 
     result.outcomes.map(outcome => score(outcome)),
   )
   claim ranking.puts_failures_last(result.standings)
+  claim result.standings
+    == ranking.rank(result.outcomes.map(outcome => score(outcome)), spare else 0)
+  claim result.spare == spare
 
   // No more than `jobs` replays are started together.
   claim before replay_together(_, _, group) { group.size <= jobs }

@@ -142,6 +142,11 @@ fn main() -> u8 {
     any cli.read<Options> returned chosen { jobs == chosen.jobs.count }
   }
 
+  // The ranking spares what the user chose.
+  claim before comparison.compare(_, _, _, spare) {
+    any cli.read<Options> returned chosen { spare == chosen.spare?.percent }
+  }
+
   // What's explained is the replay that was reported.
   claim before comparison.explain(given, its_setup, outcomes, _, _) {
     any report.write(reported, setup, compared) returned _ {
