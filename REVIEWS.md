@@ -1,5 +1,52 @@
 # Reviews
 
+## 2027-01-07, a second look (6d2be29)
+**One small bug, in speed. No wrong answer found.**
+
+### Bug: `--explain` can take over three times as long with `--jobs 1`
+The input is the last trace of slow/explain_time.sh, with smaller blocks and a lower limit:
+
+    awk 'BEGIN { n = 4999997; print "a 0 2000000000\na 1 100\nf 0\na 2 100\nf 1\nf 2"
+      for (i = 0; i < n; i++) print "a", i, "4000000000"
+      for (i = 0; i < n; i++) print "r", i * 3090169 % n, 32 }' > trace
+    time tmp/main trace --limit 3G --jobs 1
+    time tmp/main trace --limit 3G --jobs 1 --explain 10000000
+
+- **Right:** at most three times as long, by rule 12 in NOTES.md, which came from the ticket for
+  `--explain`. README.md gives 2.4 times for the worst case.
+- **Seen:** 2.07 s and 6.56 s, or 3.2 times, as medians of nine alternating runs on four idle cores.
+  An earlier five gave 3.04. Two similar traces gave 3.05 to 3.3.
+- **How much it matters:** little. The trace is contrived, and the margin is thin: single pairs of
+  runs gave 2.6 to 3.4. With the default `--jobs` it's 2.0, and slow/explain_time.sh still passes.
+
+### What was tried
+The review below compared answers on traces of up to 50,000 events. This one used a new model, on
+samples' bytes, worst moments, maps, explanations, search work and places. All of these agreed:
+- 38 random traces of 200,000 to 3 million events, in phases that build up holes and merge them
+  away, with and without a limit. Also four with about a million holes or colliding ids.
+- Real recordings of Python, Perl and a C compiler, of up to 6.9 million events.
+- 4,456 short traces with sizes and limits around 32 MiB, 4 GiB, the reach of 32-bit addresses and
+  128 TiB, sizes up to 2^56, and the largest layouts.
+- Four traces on one core, and under valgrind, whose processor has no AVX-512.
+
+These behaved well too:
+- Running out of memory gives exit code 102 and no report. Memory follows `--jobs`, even with
+  `--explain` or past 32 GiB. A million samples take 5 s.
+- A trace that's replaced or deleted while it's read is replayed whole. One that's emptied, or whose
+  read fails midway, gives exit code 2. One that's still growing acts as a cut-off recording.
+- A terminal, nonblocking pipes, closed streams, signals, links and odd file names.
+
+### For the owner to decide
+The five points of the review below still stand. Two more could mislead a user:
+1. **One late request can turn earlier slivers into holes.** After `a 1 1000`, `a 2 1000`,
+   `r 1 500`, `a 3 500`, line 4 shows 496 bytes of slivers and no worst growth. Add `f 3` and
+   `a 4 8`, and the same line shows 496 bytes of holes, and is the worst growth. That follows
+   README.md, but makes two recordings hard to compare. Should the report show the size below which
+   a hole is a sliver?
+2. **A region that only grew while no bytes lay in holes has no worst growth.** For `a 1 100`,
+   `a 2 100`, `--explain growth` says `No such moment.` The tests expect that, but NOTES.md says
+   only that the earliest of tied moments is shown. Should it give this rule?
+
 ## 2027-01-07, after `--spare` (76f17f3)
 **No bug found.**
 
