@@ -1,13 +1,7 @@
 # Notes
 
 ## Open questions about the spec
-1. **May a policy that failed a request be close under `--spare`?** The ticket goes by peaks alone.
-   But failing saves space, so under `--limit` that could put a policy that failed above one that
-   served them all, against rule 2. The rule is kept: if any policy served every request, one that
-   failed is never close, and its peak is never "the smallest".
-2. **What should `--spare` do if every policy failed?** `--spare 0` has to give the usual order, so
-   fewest failures still come first. Among the policies that failed least, the ticket is followed as
-   written, from the smallest of their peaks. The other choice is that none of them is close.
+None.
 
 ## Rules that must always hold
 1. At every sample, payload and the waste categories add up exactly to the region's size.
@@ -37,6 +31,8 @@
   makes close. Those come first, by fewest holes examined and then by smallest peak.
 - A policy is close if none failed fewer requests, and its peak is at most `--spare` percent above
   the smallest of such policies, by the exact bytes. `--spare 0` gives the usual order.
+- So if any policy served every request, one that failed is never close, and its peak is never "the
+  smallest". If they all failed, those that failed least come first, and `--spare` applies to them.
 - `--spare` is from 0 to 1000, in decimal digits that may be followed by a point and one more digit.
   Leading zeros are allowed, and `2.`, `.5`, `+2` and `2%` aren't.
 - The line that `--spare` adds is printed whenever the option is given, even if every policy failed.
@@ -63,6 +59,7 @@
 - The line in `--explain` is decimal digits alone, with no sign, and may have any number of them.
 - A region that never held a block has its peak and its most waste before any event, so explaining
   either gives `No such moment.`
+- A region that never grew while bytes lay in holes has no worst growth. Slivers don't count.
 - A resize that grows into the hole after its block `stayed in place`. One that moves to a hole
   `took a hole`, even if the region shrinks as a result.
 - The blocks below the first hole are in no pin.
