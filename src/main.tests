@@ -180,6 +180,28 @@ test "every printed sample adds up to its region" (seed: u32) with scenarios {
   })
 }
 
+test "the report says that most waste passes over frees" with scenarios {
+  with_tool(() => {
+    expect run_command("", input: "a 1 10000\na 2 8\nf 1\n").stdout.lines()[3]
+      == "Most waste is the most bytes wasted just after a request. A free may leave more."
+  })
+}
+
+test "the report says which holes count as slivers" with scenarios {
+  (options, input, bytes) = each(
+    ("", "a 1 1000\na 2 1000\nr 1 500\na 3 500\n", "512"),
+    ("", "a 1 1000\na 2 1000\nr 1 500\na 3 500\nf 3\na 4 8\n", "32"),
+    ("", "a 1 2000\nr 1 1000\n", "1,008"),
+    ("--limit 900", "a 1 400\na 2 400\nr 1 300\na 3 200\n", "208"),  // The last request fails.
+    ("", "a 1 0x100000000000000\n", "72,057,594,037,927,952"),
+    ("--min-block 2000 --align 64", "# nothing yet\n", "2,048"),
+  )
+  with_tool(() => {
+    expect run_command(options, input: input).stdout.lines()[2]
+      == "A hole under {bytes} bytes fits no request in this trace, and counts as slivers."
+  })
+}
+
 test "each worst moment has a map, and moments on one line share it" with scenarios {
   first_fit = """
     Map at line 11 (peak, most waste, worst growth), 4 bytes to a character:
