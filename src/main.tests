@@ -1,6 +1,8 @@
 // These tests run the real main on a simulated machine.
 import server/scenarios { CommandResult, run_command, start_command, write_file }
 import ./helpers { random_trace }
+import ./model { Model }
+import ./policy { Policy }
 
 const small_trace = "a 1 100\na 2 20\nf 1\n"
 const two_holes: [u8] = embed "../examples/two_holes.trace"
@@ -199,6 +201,62 @@ test "the report says which holes count as slivers" with scenarios {
   with_tool(() => {
     expect run_command(options, input: input).stdout.lines()[2]
       == "A hole under {bytes} bytes fits no request in this trace, and counts as slivers."
+  })
+}
+
+// Returns the numbers on each line that begins with these words.
+fn numbers_after(label: Str, text: Str) -> List<List<Int>> {
+  rows = text.lines().filter(line => line.starts_with(label))
+  rows.map(row => row.replace(",", "").words().filter_map(word => word.to_int()))
+}
+
+test "every policy's samples are counted as the top of the report says" (
+  seed: u32,
+  header: u8,
+  min_block: u8,
+  doublings: u8,
+  is_tight: Bool,
+) with scenarios {
+  set_time_limit(120s)
+  layout = Layout {
+    header: 8 + header % 32,
+    alignment: 8 << (doublings % 4),
+    min_block: 16 + min_block % 64,
+  }
+
+  limit = if is_tight { 2000 } else { max_size }
+  input = random_trace(seed, 60, least_size: seed % 3 * 50)
+  events = input.lines().map(line => line.words().list())
+  options = "--header {layout.header} --align {layout.alignment} --min-block {layout.min_block}"
+  with_tool(() => {
+    output = run_command("{options} --limit {limit} --samples 60", input: input).stdout
+    [[threshold]] = numbers_after("A hole under ", output) else panic("the threshold is missing")
+    expect output.contains("\nMost waste is the most bytes wasted just after a request.")
+
+    for at, policy in Policy.all {
+      var model = Model { policy, layout, limit }, needs = List<Int>(), wastes = List<Int>()
+      for index, sample in numbers_after("sample ", output)[60 * at..][..60] {
+        [_, region, payload, _, _, slivers, holes] = sample else panic("a column is missing")
+        id = events[index][1].to_int() else panic("ids are decimal")
+        if events[index].get(2)?.to_int() is some(size) {
+          _ = model.request(id, size)
+          needs.push(model.need(size))
+          wastes.push(region - payload)
+        } else {
+          model.free(id)
+        }
+
+        free = model.pieces.filter(piece => piece.owner is none).map(piece => piece.size)
+        live = model.pieces.filter(piece => piece.owner is not none)
+        kept = live.sum(piece => piece.size - model.need(piece.payload))
+        expect slivers == kept + free.filter(size => size < threshold).sum()
+        expect holes == free.filter(size => size >= threshold).sum()
+      }
+
+      expect needs.min() == threshold
+      most_waste = numbers_after("most waste ", output)[at]
+      expect wastes.max() == most_waste[1] - most_waste[2]
+    }
   })
 }
 
