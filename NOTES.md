@@ -24,6 +24,8 @@ None.
     it spends no time or memory on explaining.
 13. `--spare` changes only the order and the places in the ranking, and adds its one line.
 14. Sparing more space never gives first place to a policy that examined more holes.
+15. Under every policy, a hole counts as slivers exactly when it's smaller than the number in the
+    report's third line.
 
 ## Other rules
 - A region starts empty and grows on demand, up to `--limit`.

@@ -24,6 +24,11 @@ pub data Setup {
   many_holes: Size = 5000,
 }
 
+// What every policy's bytes are counted by.
+pub fn Setup.meter(self, trace: Trace) -> Meter {
+  Meter.new(@layout, trace.smallest_request else 0)
+}
+
 // The state of a region after its first `events_done` events.
 pub type Sample {
   pub readonly events_done: Size,
@@ -101,9 +106,8 @@ fn Records.new(stops: List<Int>, start: Sample) -> Records {
 }
 
 fn Replay.new(trace: Trace, setup: Setup, rule: R) -> Replay<W, R> {
-  meter = Meter.new(setup.layout, trace.smallest_request else 0)
   Replay {
-    heap: Heap<W, R>.new(rule, meter, setup.limit),
+    heap: Heap<W, R>.new(rule, setup.meter(trace), setup.limit),
     ledger: Ledger<W>.new(trace.slot_count),
     many_holes: setup.many_holes,
   }

@@ -10,8 +10,7 @@ import ./survey { Census, Pin, Tally }
 import ./trace { Trace }
 
 pub fn write(trace: Trace, setup: Setup, comparison: Comparison) -> Text {
-  request_count = trace.request_count
-  var sections: List<Text> = [introduction(trace.event_count, request_count, setup), picture.legend]
+  var sections: List<Text> = [introduction(trace, setup), picture.legend]
   for outcome in comparison.outcomes {
     samples = sample_table(trace, "moment", moments(outcome))
     sections.push("== {outcome.policy.title} ==\n{samples}")
@@ -21,19 +20,22 @@ pub fn write(trace: Trace, setup: Setup, comparison: Comparison) -> Text {
   peaks =
     comparison.outcomes.map(outcome => Row { label: outcome.policy.title, sample: outcome.peak })
   sections.push("== Where the bytes were at each peak ==\n" + sample_table(trace, "policy", peaks))
-  standings = ranking_table(comparison.standings, request_count)
+  standings = ranking_table(comparison.standings, trace.request_count)
   sections.push("== Ranking ==\n{comparison.spare.map(spare_line) else ""}{standings}")
   sections.push(verdict(comparison.standings))
   sections.join("\n")
 }
 
-fn introduction(event_count: Size, request_count: Size, setup: Setup) -> Text {
+fn introduction(trace: Trace, setup: Setup) -> Text {
   layout = setup.layout
   limit = if setup.limit == max_size { "none" } else { setup.limit.with_commas() }
-  "Events: {event_count.with_commas()}. Requests among them: {request_count.with_commas()}. "
-    + "All sizes are in bytes.\n"
+  "Events: {trace.event_count.with_commas()}. "
+    + "Requests among them: {trace.request_count.with_commas()}. All sizes are in bytes.\n"
     + "Header: {layout.header}. Alignment: {layout.alignment}. "
     + "Smallest block: {layout.block_size(0)}. Limit on a region: {limit}.\n"
+    + "A hole under {setup.meter(trace).smallest_usable_hole.with_commas()} bytes "
+    + "fits no request in this trace, and counts as slivers.\n"
+    + "Most waste is the most bytes wasted just after a request. A free may leave more.\n"
 }
 
 data Row { label: Str, sample: Sample }

@@ -29,7 +29,9 @@ replay 3000000 random --limit 20M
 grep -q '^No policy served every request' report
 
 # A long-running server's trace, with enough holes that leaves are looked up ahead. The checksums
-# are of the reports of the plain version, from before the program was tuned.
+# are of the reports of the plain version, from before the program was tuned. Those didn't have
+# today's third and fourth lines.
+checksum() { "$PROGRAM" "$@" | sed 3,4d | cksum; }
 awk 'function below(n) { seed = seed * 48271 % 2147483647; return seed % n }
 function size(kind) { kind = below(200); return 8 + below(kind < 180 ? 249 : kind < 199 ? 4000 : 65000) }
 BEGIN {
@@ -46,10 +48,10 @@ BEGIN {
     }
   }
 }' > server
-test "$("$PROGRAM" server | cksum)" = "1583093759 9538"
-test "$("$PROGRAM" server --align 8 --min-block 16 --limit 90M | cksum)" = "895328536 9306"
+test "$(checksum server)" = "1583093759 9538"
+test "$(checksum server --align 8 --min-block 16 --limit 90M)" = "895328536 9306"
 for jobs in 1 2 3; do
-  test "$(cat server | "$PROGRAM" --jobs $jobs | cksum)" = "1583093759 9538"
+  test "$(cat server | checksum --jobs $jobs)" = "1583093759 9538"
 done
 
 # Half a million holes, and then half a million requests that fit none of them. An allocator that
