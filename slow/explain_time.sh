@@ -41,3 +41,10 @@ awk "BEGIN { $start"'; n = 4999997
 }' > trace
 check "five million shuffled blocks" --limit 30G
 check "the same, a policy at a time" --limit 30G --jobs 1
+
+# The same, with the smallest blocks that leave some holes too small to use.
+awk 'BEGIN { print "a 0 2000000000\na 1 100\nf 0\na 2 100\nf 1\nf 2"; n = 4999997
+  for (i = 0; i < n; i++) print "a", i, "4000000000"
+  for (i = 0; i < n; i++) print "r", i * 3090169 % n, 32
+}' > trace
+check "five million small shuffled blocks" --limit 3G --jobs 1

@@ -1,3 +1,4 @@
+import sim
 import ./helpers { parse, random_trace }
 import ./layout { Header, Layout, MinBlock }
 import ./model { Model }
@@ -184,4 +185,23 @@ test "a moment that never came, or came before any event, has no explanation" {
   expect explain("# nothing", :worst(each(Worst.all))) is none
   expect explain("a 1 8", :worst(each(Worst.peak, Worst.most_waste)), Setup { limit: 0 }) is none
   expect explain("# start\n\na 1 8", :line(2)) is none and explain("", :line(1)) is none
+}
+
+// A test can't take times. But work that's done for each block, like a sort or another list of them
+// all, shows in the bytes that are allocated. Takes a trace in which this many blocks are live.
+fn check_cost(text: Str, block_count: Size, policy: Policy) {
+  // These lines make every worst moment come at once, so the first replay has little to draw.
+  trace = parse("a 0 20000000\na 1 100\nf 0\na 2 100\nf 1\nf 2\n" + text)
+  setup = Setup { limit: 30 << 20 }
+  outcome = replay.run(trace, setup, policy)
+  first = sim.bytes_allocated(() => { _ = replay.run(trace, setup, policy) })
+  second = sim.bytes_allocated(() => { _ = of(trace, setup, outcome, :line(Int.max_value())) })
+  expect second - first <= 40 * block_count
+}
+
+test "explaining blocks that were served in no order costs little more than replaying them" {
+  var text = ""
+  for id in 0..5000 { text.add("a {id} 4000000000\n") }
+  for index in 0..5000 { text.add("r {index * 3_090_169 % 5000} 32\n") }
+  check_cost(text, 5000, each(Policy.all))
 }
