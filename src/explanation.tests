@@ -1,3 +1,4 @@
+import random
 import sim
 import ./helpers { parse, random_trace }
 import ./layout { Header, Layout, MinBlock }
@@ -204,4 +205,27 @@ test "explaining blocks that were served in no order costs little more than repl
   for id in 0..5000 { text.add("a {id} 4000000000\n") }
   for index in 0..5000 { text.add("r {index * 3_090_169 % 5000} 32\n") }
   check_cost(text, 5000, each(Policy.all))
+}
+
+test "however its blocks came to be there, explaining costs little more than replaying" (
+  seed: u32,
+  policy: Policy,
+  fails_first: Bool,
+  is_shuffled: Bool,
+  freed_tenths: u8,
+) {
+  set_time_limit(120s)
+  var rng = random.new(seed), ids = List.filled_by(5000, id => id), text = ""
+  least_size = seed % 3 * 30
+  for id in ids {
+    text.add("a {id} {if fails_first { 1 << 32 } else { least_size + rng.below(50) }}\n")
+  }
+
+  if is_shuffled { rng.shuffle(edit ids) }
+  for id in ids { text.add("r {id} {least_size + rng.below(100)}\n") }
+  for id in ids {
+    if rng.below(10) < freed_tenths % 10 { text.add("f {id}\n") }
+  }
+
+  check_cost(text, ids.size, policy)
 }
