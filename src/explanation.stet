@@ -1,6 +1,7 @@
 // Explains one moment of a policy's replay. A moment is only known to be the worst once the trace
 // has ended, so this takes a second replay, and the first pays nothing for it.
 import ./picture { Picture }
+import ./region { Offset }
 import ./replay { Outcome, Sample, Setup, Snapshot, Step, Worst }
 import ./survey { Census, Pin }
 import ./trace { Trace }
@@ -16,6 +17,8 @@ pub data Explanation {
   picture: Picture,
   census: Census,
   pins: List<Pin>,
+  // For each pin, the index of the earliest `a` event among its blocks.
+  oldest_allocations: List<Size>,
 }
 
 spec fn agree(a: Sample, b: Sample) -> Bool { a.events_done != b.events_done or a == b }
@@ -54,19 +57,35 @@ pub fn of(trace: Trace, setup: Setup, outcome: Outcome, when: When) -> Explanati
   }
 
   if events_done == 0 { return none }
-  Snapshot { step, sample, picture, blocks } = replay.revisit(trace, setup, outcome, events_done)
+  Snapshot { step, sample, picture, blocks, starts } =
+    replay.revisit(trace, setup, outcome, events_done)
   if contradicts(outcome, sample) { panic("the second replay disagrees with the first") }
   if not survey.is_region(blocks, sample.region_size) {
     panic("the blocks don't make up the region")
   }
 
+  pins = survey.heaviest_pins(blocks)
   Explanation {
     step,
     sample,
     picture,
     census: survey.census(blocks),
-    pins: survey.heaviest_pins(blocks),
+    oldest_allocations: oldest_allocations(pins, starts, trace.allocations_at(events_done)),
+    pins,
   }
+}
+
+// Takes the start and the allocation of each slot's block.
+fn oldest_allocations(pins: [Pin], starts: [Offset?], allocations: [Size?]) -> List<Size> {
+  var oldest = List<Size?>.filled(pins.size, none)
+  for slot, start in starts {
+    address = start else continue
+    index = pins.find_where(pin => pin.holds(address)) else continue
+    allocation = allocations[slot] else panic("a block was allocated")
+    oldest[index] = min(allocation, oldest[index] else allocation)
+  }
+
+  oldest.map(found => found else panic("a pin has a block"))
 }
 
 // Whether the usual report has other numbers for this sample's moment.

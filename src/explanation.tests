@@ -38,7 +38,7 @@ fn check_against_model(text: Str, lines_per_piece: Size, setup: Setup, policy: P
     expect trace.line_of(explained.sample.events_done - 1) == index + 1
     check_region(explained, model, smallest_request)
     check_census(explained.census, model)
-    check_pins(explained.pins, model, trace)
+    check_pins(explained, model, trace)
     for moment in outcome.worst_moments {
       if moment.sample.events_done == explained.sample.events_done {
         expect of(trace, setup, outcome, :worst(moment.kind)) == explained
@@ -87,8 +87,8 @@ fn tally_of(sizes: [Int]) -> Tally {
 }
 
 // Finds the pins among the model's pieces, and frees each to see what that does.
-fn check_pins(pins: [Pin], model: Model, trace: Trace) {
-  pieces = model.pieces
+fn check_pins(explained: Explanation, model: Model, trace: Trace) {
+  (pins, pieces) = (explained.pins, model.pieces)
   var runs = List<(Int, Int, Int)>()  // Each has its weight, and its range of pieces.
   for at, hole in pieces {
     if hole.owner is not none { continue }
@@ -102,7 +102,7 @@ fn check_pins(pins: [Pin], model: Model, trace: Trace) {
   for index, pin in pins {
     (_, from, to) = listed[index]
     owners = pieces[from..to].filter_map(piece => piece.owner)
-    expect trace.line_of(pin.oldest_allocation) == owners.min()
+    expect trace.line_of(explained.oldest_allocations[index]) == owners.min()
     expect pin.address == model.start_of(owners[0]) and pin.block_count == owners.size
     expect pin.bytes == pieces[from..to].sum(piece => piece.size)
     expect pin.hole_before == pieces[from - 1].size and pin.hole_after == pieces.get(to)?.size

@@ -174,23 +174,29 @@ pub fn Heap.recount(edit self) -> Usage {
   claim @unaccounted() == (old self).unaccounted()
 
   @region.flush()
+  var usage = Usage {}
+  @walk((_, _, parts) => usage.add(parts))
+  usage
+}
+
+// Visits the start, size and parts of each block and hole, in address order. A hole has no header.
+// The region's bytes have to be up to date.
+pub inline fn Heap.walk(self, visit: fn(Int, Int, Usage)) {
   var holes = @free_list.spans().map(((start, size)) => (@meter.bytes(start), @meter.bytes(size)))
-  var usage = Usage {}, at = 0
+  var at = 0
   holes.push((@region.size, 0))
   for index, (start, size) in holes {
     if holes.get(index + 8) is some(later) { @region.prefetch(later.0 + later.1) }
     while at < start {
       tag = @region.tag_at(at)
-      usage.add(@meter.measure_tag(tag.size, tag.payload))
+      visit(at, tag.size, @meter.measure_tag(tag.size, tag.payload))
       at += tag.size
     }
 
     if at > start { panic("the hole at {start} overlaps what's before it") }
-    usage.add(@meter.measure_hole(size))
+    if size > 0 { visit(at, size, @meter.measure_hole(size)) }
     at += size
   }
-
-  usage
 }
 
 // Keeps the region's bytes as they are now, until `catch_up`.

@@ -23,8 +23,6 @@ pub fn Ledger.new(slot_count: Size) -> Ledger<W> {
   Ledger { blocks: List.filled(slot_count, no_block<W>()) }
 }
 
-pub fn Ledger.of(take blocks: List<Block<W>>) -> Ledger<W> { Ledger { blocks } }
-
 // Returns `no_block` if the slot has none.
 pub inline fn Ledger.get(self, slot: Slot) -> Block<W> { @blocks[slot] }
 

@@ -1,5 +1,4 @@
 // Draws a region as text, with a character for each equal span of its bytes.
-import ./block { Block }
 import ./ledger { Ledger }
 import ./rows { Word }
 import ./usage { Meter, Usage }
@@ -21,16 +20,23 @@ pub data Picture { cell_size: Size, cells: List<Usage> }
 // The picture of an empty region.
 pub const blank = Picture { cell_size: 4, cells: [] }
 
-// Draws the region as it was after this many events. The last cell may be short.
+// Has the cells for a region of this size, with nothing in them. The last cell may be short.
+pub fn Picture.new(region_size: Size) -> Picture {
+  cell_size = max(region_size.ceil_div(columns * max_rows), 1).round_up(4)
+  Picture { cell_size, cells: List.filled(region_size.ceil_div(cell_size), Usage {}) }
+}
+
+// Draws the region as it was after this many events.
 pub fn of<W: Word>(
   ledger: Ledger<W>,
   events_done: Size,
   region_size: Size,
   meter: Meter,
 ) -> Picture {
-  cell_size = max(region_size.ceil_div(columns * max_rows), 1).round_up(4)
-  var picture = Picture { cell_size, cells: List.filled(region_size.ceil_div(cell_size), Usage {}) }
-  ledger.each_block_at(events_done, block => picture.paint_block(block, meter))
+  var picture = Picture.new(region_size)
+  ledger.each_block_at(events_done, block => {
+    picture.paint_parts(meter.bytes(block.start), meter.bytes(block.size), meter.measure(block))
+  })
 
   // The gaps between blocks only have to be measured if some may be too small to use.
   if meter.has_unusable_holes() {
@@ -47,6 +53,7 @@ pub fn of<W: Word>(
     }
   }
 
+  cell_size = picture.cell_size
   for index, edit cell in picture.cells {
     cell.holes = min(cell_size, region_size - index * cell_size) - cell.total()
   }
@@ -60,17 +67,18 @@ pub fn Picture.usage(self) -> Usage {
   sum
 }
 
-inline fn Picture.paint_block<W: Word>(edit self, block: Block<W>, meter: Meter) {
-  parts = meter.measure(block)
-  var at = meter.bytes(block.start)
+// Paints a block or a hole.
+pub inline fn Picture.paint_parts(edit self, start: Int, size: Int, parts: Usage) {
+  var at = start
   index = at / @cell_size
-  if meter.bytes(block.end()) <= (index + 1) * @cell_size { return @cells[index].add(parts) }
+  if start + size <= (index + 1) * @cell_size { return @cells[index].add(parts) }
 
   // This is the order in which the parts lie in a block.
   @paint(edit at, parts.headers, (edit cell, count) => { cell.headers += count })
   @paint(edit at, parts.payload, (edit cell, count) => { cell.payload += count })
   @paint(edit at, parts.rounding, (edit cell, count) => { cell.rounding += count })
   @paint(edit at, parts.slivers, (edit cell, count) => { cell.slivers += count })
+  @paint(edit at, parts.holes, (edit cell, count) => { cell.holes += count })
 }
 
 // Shares out the next `size` bytes among the cells that they fall in.

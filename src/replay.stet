@@ -9,7 +9,7 @@ import ./layout { Layout }
 import ./ledger { Ledger }
 import ./picture { Picture }
 import ./policy { BestFit, FirstFit, NextFit, Policy, Rule, WorstFit }
-import ./region { Mark, Region, max_size }
+import ./region { Mark, Offset, Region, max_size }
 import ./rows { Word }
 import ./survey { Span }
 import ./trace { Trace }

@@ -6,7 +6,7 @@ import ./picture { Picture }
 import ./ranking { Score, Spare, Standing }
 import ./region { max_size }
 import ./replay { Outcome, Sample, Setup, Step }
-import ./survey { Census, Pin, Tally }
+import ./survey { Census, Tally }
 import ./trace { Trace }
 
 pub fn write(trace: Trace, setup: Setup, comparison: Comparison) -> Text {
@@ -175,7 +175,7 @@ fn explanation_text(trace: Trace, explained: Explanation) -> Text {
   }
 
   parts.push(census_table(explained.census))
-  if not explained.pins.is_empty() { parts.push(pin_table(trace, explained.pins)) }
+  if not explained.pins.is_empty() { parts.push(pin_table(trace, explained)) }
   parts.join("\n")
 }
 
@@ -197,14 +197,14 @@ fn tally_row(label: Str, tally: Tally) -> List<Text> {
   [label, tally.count.with_commas(), tally.bytes.with_commas(), tally.largest.with_commas()]
 }
 
-fn pin_table(trace: Trace, pins: [Pin]) -> Text {
+fn pin_table(trace: Trace, explained: Explanation) -> Text {
   var cells: List<List<Text>> = [
     ["pin", "oldest line", "address", "blocks", "bytes", "hole before", "hole after", "if freed"],
   ]
-  for index, pin in pins {
+  for index, pin in explained.pins {
     cells.push([
       "{index + 1}.",
-      "{trace.line_of(pin.oldest_allocation)}",
+      "{trace.line_of(explained.oldest_allocations[index])}",
       pin.address.with_commas(),
       pin.block_count.with_commas(),
       pin.bytes.with_commas(),

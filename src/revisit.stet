@@ -11,8 +11,14 @@ pub table Effect  | title: Str {
 // An event, and what came of it.
 pub type Step = free | request(size: Size, needed: Int, effect: Effect)
 
-// A region just after a step. Its live blocks are in address order.
-pub data Snapshot { step: Step, sample: Sample, picture: Picture, blocks: List<Span> }
+// A region just after a step.
+pub data Snapshot {
+  step: Step,
+  sample: Sample,
+  picture: Picture,
+  blocks: List<Span>,     // the live ones, in address order
+  starts: List<Offset?>,  // where each slot's block is, if it has one
+}
 
 // Takes the outcome of a replay of this trace with this setup.
 pub fn revisit(trace: Trace, setup: Setup, outcome: Outcome, events_done: Size) -> Snapshot {
@@ -50,7 +56,7 @@ fn revisit_with<W: Word, R: Rule>(
       last = events_done - first - 1
       replay.play(events.between(0, last), first, edit records)
       step = replay.play_one(events.between(last, last + 1), first + last, edit records)
-      return replay.snapshot(trace, step, events_done)
+      return replay.snapshot(trace.slot_count, step, events_done)
     }
 
     replay.play(events, first, edit records)
@@ -88,37 +94,24 @@ fn Replay.play_one(edit self, events: Batch, first: Size, edit records: Records)
   :request(size, @heap.meter.layout.block_size(size), effect)
 }
 
-// Ends the replay.
-fn Replay.snapshot(take self, trace: Trace, step: Step, events_done: Size) -> Snapshot {
-  var replay = take self
-  live = replay.live_blocks(trace.allocations_at(events_done))
-
-  // Checking and drawing sort the blocks twice more, which is quick if they're already in order.
-  replay.ledger = Ledger.of(live.map(((block, _)) => block))
-  replay.ledger.watch(events_done)
-  replay.heap.catch_up(none)
-  sample = replay.sample(events_done)
-  map = replay.checked_picture(sample)
-
-  meter = replay.heap.meter
-  blocks = live.map(((block, allocation)) => {
-    Span { start: meter.bytes(block.start), size: meter.bytes(block.size), allocation }
+// The region's tags give its blocks in address order. Sorting the ledger's would take longer than
+// the whole replay.
+fn Replay.snapshot(edit self, slot_count: Size, step: Step, events_done: Size) -> Snapshot {
+  @heap.catch_up(none)
+  sample = @sample(events_done)
+  var map = Picture.new(sample.region_size), blocks = List<Span>()
+  blocks.reserve(slot_count)
+  @heap.walk((start, size, parts) => {
+    map.paint_parts(start, size, parts)
+    if parts.headers > 0 { blocks.push(Span { start, size }) }
   })
 
-  Snapshot { step, sample, picture: map, blocks }
-}
+  if map.usage() != sample.usage { panic("the running total disagrees with the region's tags") }
 
-// Returns each block and its allocation, in address order.
-fn Replay.live_blocks(self, allocations: [Size?]) -> List<(Block<W>, Size)> {
-  var live = List<(Block<W>, Size)>()
-  live.reserve(allocations.size)
-  for slot, allocation in allocations {
+  starts = List<Offset?>.filled_by(slot_count, slot => {
     block = @ledger.get(Slot(slot))
-    if block.exists() {
-      live.push((block, allocation else panic("a block was allocated")))
-    }
-  }
+    if block.exists() { @heap.meter.bytes(block.start) } else { none }
+  })
 
-  live.sort_by_int(((block, _)) => block.start.as_int())
-  live
+  Snapshot { step, sample, picture: map, blocks, starts }
 }

@@ -1,8 +1,8 @@
 // What can be told about a region from its live blocks alone. The gaps between them are its holes.
 import ./region { Offset, max_size }
 
-// A live block's bytes, with its header, rounding and any sliver, and the index of its `a` event.
-pub data Span { start: Offset, size: Offset, allocation: Size }
+// A live block's bytes, with its header, rounding and any sliver.
+pub data Span { start: Offset, size: Offset }
 
 fn Span.end(self) -> Int { @start + @size }
 
@@ -70,7 +70,6 @@ const most_pins = 5
 
 // All the live blocks from the end of one hole to the next hole, or to the region's end.
 pub data Pin {
-  oldest_allocation: Size,
   address: Int,
   block_count: Int,
   bytes: Int,
@@ -83,7 +82,7 @@ fn Pin.weight(self) -> Int { min(@hole_before, @hole_after else @hole_before) }
 // The hole that freeing its blocks would leave, or the bytes that the region would give back.
 pub fn Pin.if_freed(self) -> Int { @hole_before + @bytes + (@hole_after else 0) }
 
-spec fn Pin.holds(self, block: Span) -> Bool { @address <= block.start < @address + @bytes }
+pub fn Pin.holds(self, address: Int) -> Bool { @address <= address < @address + @bytes }
 
 // Whether freeing the pin's blocks would leave a free span of just the size that it shows. No other
 // block is in that span, and one lies at each end of it, unless the region begins or ends there.
@@ -91,7 +90,7 @@ pub spec fn Pin.frees_as_shown(self, blocks: [Span], region_size: Int) -> Bool {
   from = @address - @hole_before
   to = from + @if_freed()
   (every block in blocks {
-    @holds(block) == (from < block.start + block.size and block.start < to)
+    @holds(block.start) == (from < block.start + block.size and block.start < to)
   })
     and (from == 0 or any block in blocks { block.start + block.size == from })
     and if @hole_after is none {
@@ -127,10 +126,7 @@ fn run_end(blocks: [Span], from: Size) -> Size {
 }
 
 fn pin_of(blocks: [Span], from: Size, to: Size) -> Pin {
-  var oldest_allocation = blocks[from].allocation
-  for block in blocks[from..to] { oldest_allocation = min(oldest_allocation, block.allocation) }
   Pin {
-    oldest_allocation,
     address: blocks[from].start,
     block_count: to - from,
     bytes: end_of(blocks, to) - blocks[from].start,

@@ -2,7 +2,7 @@
 fn lay_out(pairs: [(Int, Int)]) -> List<Span> {
   var blocks = List<Span>()
   for (hole, size) in pairs {
-    blocks.push(Span { start: end_of(blocks, blocks.size) + hole, size, allocation: blocks.size })
+    blocks.push(Span { start: end_of(blocks, blocks.size) + hole, size })
   }
 
   blocks
@@ -32,5 +32,5 @@ test "the blocks below the first hole are no pin, and the last pin weighs what's
 test "five pins are listed at most, and the lowest of equals" {
   holes = [32, 32, 32, 32, 32, 32, 32, 64]
   pins = heaviest_pins(lay_out(holes.map(hole => (hole, 32))))
-  expect pins.map(pin => pin.oldest_allocation) == [7, 0, 1, 2, 3]
+  expect pins.map(pin => pin.address) == [512, 32, 96, 160, 224]
 }

@@ -29,6 +29,9 @@ pub fn Trace.events_through(self, line: Int) -> Size {
   low
 }
 
+// How many events ahead a slot is fetched.
+const lookahead = 32
+
 // Returns the index of the `a` event of each slot's block, for those that are live after this many
 // events. A block keeps its slot until it's freed, whatever its resizes do and whether it's served.
 pub fn Trace.allocations_at(self, events_done: Size) -> List<Size?> {
@@ -36,6 +39,7 @@ pub fn Trace.allocations_at(self, events_done: Size) -> List<Size?> {
   for events in @batches {
     count = Size(min(events.size(), events_done - first))
     for index in 0..count {
+      if index + lookahead < count { allocations.prefetch(events.likely_slot(index + lookahead)) }
       match events.event(index) {
         :request(slot, _) => allocations[slot] = allocations[slot] else (first + index)
         :free(slot) => allocations[slot] = none
