@@ -80,7 +80,7 @@ fn oldest_allocations(pins: [Pin], starts: [Offset?], allocations: [Size?]) -> L
   var oldest = List<Size?>.filled(pins.size, none)
   for slot, start in starts {
     address = start else continue
-    index = pins.find_where(pin => pin.holds(address)) else continue
+    index = pins.find_where(pin => pin.address <= address < pin.address + pin.bytes) else continue
     allocation = allocations[slot] else panic("a block was allocated")
     oldest[index] = min(allocation, oldest[index] else allocation)
   }

@@ -97,6 +97,8 @@ fn Replay.play_one(edit self, events: Batch, first: Size, edit records: Records)
 // The region's tags give its blocks in address order. Sorting the ledger's would take longer than
 // the whole replay.
 fn Replay.snapshot(edit self, slot_count: Size, step: Step, events_done: Size) -> Snapshot {
+  claim result.sample.events_done == events_done
+
   @heap.catch_up(none)
   sample = @sample(events_done)
   var map = Picture.new(sample.region_size), blocks = List<Span>()

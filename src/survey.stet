@@ -82,7 +82,7 @@ fn Pin.weight(self) -> Int { min(@hole_before, @hole_after else @hole_before) }
 // The hole that freeing its blocks would leave, or the bytes that the region would give back.
 pub fn Pin.if_freed(self) -> Int { @hole_before + @bytes + (@hole_after else 0) }
 
-pub fn Pin.holds(self, address: Int) -> Bool { @address <= address < @address + @bytes }
+spec fn Pin.holds(self, block: Span) -> Bool { @address <= block.start < @address + @bytes }
 
 // Whether freeing the pin's blocks would leave a free span of just the size that it shows. No other
 // block is in that span, and one lies at each end of it, unless the region begins or ends there.
@@ -90,7 +90,7 @@ pub spec fn Pin.frees_as_shown(self, blocks: [Span], region_size: Int) -> Bool {
   from = @address - @hole_before
   to = from + @if_freed()
   (every block in blocks {
-    @holds(block.start) == (from < block.start + block.size and block.start < to)
+    @holds(block) == (from < block.start + block.size and block.start < to)
   })
     and (from == 0 or any block in blocks { block.start + block.size == from })
     and if @hole_after is none {
