@@ -26,6 +26,9 @@ pub data Setup {
 
 // What every policy's bytes are counted by.
 pub fn Setup.meter(self, trace: Trace) -> Meter {
+  claim result.layout == @layout
+  claim result.smallest_usable_hole == @layout.block_size(trace.smallest_request else 0)
+
   Meter.new(@layout, trace.smallest_request else 0)
 }
 
@@ -328,6 +331,12 @@ fn run_with<W: Word, R: Rule>(trace: Trace, setup: Setup, rule: R) -> Outcome {
   // The heap has this layout and this limit throughout.
   claim before Replay<W, R>.play(playing, _, _, _) {
     playing.heap.meter.layout == setup.layout and playing.heap.has_limit(setup.limit)
+  }
+
+  // Whatever the policy, it counts slivers by the size that the report gives.
+  claim before Replay<W, R>.play(playing, _, _, _) {
+    playing.heap.meter.smallest_usable_hole
+      == setup.layout.block_size(trace.smallest_request else 0)
   }
 
   var replay = Replay<W, R>.new(trace, setup, rule)

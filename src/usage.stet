@@ -65,6 +65,10 @@ pub inline fn Meter.measure_hole(self, size: Size) -> Usage {
   // Every byte of the hole is counted once.
   claim exact_total(result) == size
 
+  // It's all slivers if it's too small to use, and otherwise none of it is.
+  claim result
+    == if size < @smallest_usable_hole { Usage { slivers: size } } else { Usage { holes: size } }
+
   usable = size * Int(size >= @smallest_usable_hole)
   Usage { holes: usable, slivers: size - usable }
 }
