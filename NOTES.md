@@ -47,7 +47,7 @@ None.
   digits it has.
 - A failed resize leaves its block as it was. If an allocation failed, freeing that id does nothing,
   and resizing it tries to allocate again, as in C.
-- A size of 0 gets the smallest block. A resize to 0 doesn't free.
+- A size of 0 gets the smallest block.
 - A size over 2^56 is a mistake in the trace. With no `--limit`, a region stops at 128 TiB, which is
   a process's whole address space. K, M, G and T in `--limit` are powers of 1,024.
 - Next fit resumes at the start of the hole that holds the place where its last successful search

@@ -150,6 +150,12 @@ test "a block that wasn't served can still be resized and freed" {
   expect outcome.timeline.map(sample => sample.usage.payload) == [0, 0, 0, 10, 10, 0]
 }
 
+test "a resize to 0 keeps its block, so one that freed it has to be recorded as a free" {
+  (event, peak) = each(("r 2 0", 3056), ("f 2", 2016))
+  trace = parse("a 1 1000\na 2 100\nf 1\n{event}\na 3 2000")
+  expect run(trace, Setup {}, each(Policy.all)).peak.region_size == peak
+}
+
 test "moving a huge block takes no more memory than allocating it there" {
   moved = memory_after("a 1 200000000\na 2 8\nr 1 300000000")
   expect moved == memory_after("a 1 200000000\na 2 8\na 3 300000000")
