@@ -6,7 +6,8 @@ set -eu
 # Prints what README.md says to allow for `trace` and its `report`, in MB, with this many jobs.
 estimate() {
   tr -d , < report | awk '/^[1-4]\. [a-z]+ fit / { print $5 }' | sort -rn | head -n "$1" |
-    awk '{ peaks += $1 } END { printf "%d", peaks / 1e6 }'
+    awk -v jobs="$1" -v events="$events" -v live="$most_live" '{ peaks += $1 }
+      END { printf "%d", (peaks + 80 * (jobs + 1) * live + 30 * events) / 1e6 + 50 }'
 }
 
 too_low=0
@@ -20,7 +21,8 @@ check() {
     read -r seconds kibibytes < usage
     used=$((kibibytes * 1024 / 1000000))
     allowed=$(estimate $jobs)
-    echo "  --jobs $jobs: $seconds s, $used MB used, $allowed MB allowed"
+    echo "  --jobs $jobs: $seconds s, $used MB used, $allowed MB allowed," \
+      "$((100 * (allowed - used) / used))% above"
     test "$used" -le "$allowed" || too_low=$((too_low + 1))
   done
 }
