@@ -1,4 +1,5 @@
 # Reviews
+The bug below has since been fixed, and the owner has decided each point that these reviews raise.
 
 ## 2027-01-07, a second look (6d2be29)
 **One small bug, in speed. No wrong answer found.**

@@ -91,7 +91,9 @@ check "small blocks and holes"
 awk 'BEGIN { for (i = 0; i < 1700000; i++) print "a", i, 8 }' > trace
 check "a table of ids that has just doubled"
 
-awk 'BEGIN { print "a 1 8"; for (i = 1; i < 10000000; i++) print "r 1", 1000000 + i % 1000 }' > trace
+awk 'BEGIN { print "a 1 8"
+  for (i = 1; i < 10000000; i++) print "r 1", 1000000 + i % 1000
+}' > trace
 check "events that are too large to pack"
 
 awk 'BEGIN { n = 2000000
