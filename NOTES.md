@@ -20,8 +20,8 @@ None.
     bytes, that `if freed` shows.
 11. Explaining changes nothing in the usual report, and a moment that's in both has the same numbers
     in both.
-12. With `--explain`, ten million events take at most three times as long as without. A run without
-    it spends no time or memory on explaining.
+12. With `--explain`, ten million events take at most three times as long as without, whatever
+    `--jobs` is. A run without it spends no time or memory on explaining.
 13. `--spare` changes only the order and the places in the ranking, and adds its one line.
 14. Sparing more space never gives first place to a policy that examined more holes.
 15. Under every policy, a hole counts as slivers exactly when it's smaller than the number in the
