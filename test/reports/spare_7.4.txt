@@ -1,0 +1,92 @@
+Events: 17. Requests among them: 13. All sizes are in bytes.
+Header: 8. Alignment: 16. Smallest block: 32. Limit on a region: none.
+A hole under 32 bytes fits no request in this trace, and counts as slivers.
+Most waste is the most bytes wasted just after a request. A free may leave more.
+
+In the maps:
+  #        at least 3/4 payload
+  h r s o  up to half waste, mainly headers, rounding, slivers or holes
+  H R S :  over half waste, mainly headers, rounding, slivers or holes
+  .        all hole
+
+== first fit ==
+moment        line  region  payload  headers  rounding  slivers  holes  waste
+most waste      13   1,280      744       40         0        0    496  41.9%
+peak            17   1,376    1,096       72         0        0    208  20.3%
+worst growth    17   1,376    1,096       72         0        0    208  20.3%
+
+Map at line 13 (most waste), 8 bytes to a character:
+      0 |H###########..............H#####################################|
+    512 |##############........H###........H#########################....|
+  1,024 |............................H###|
+
+Map at line 17 (peak, worst growth), 8 bytes to a character:
+      0 |H###########H###..........H#####################################|
+    512 |##############........H###........H#########################H###|
+  1,024 |############H###############H###H###########|
+
+== next fit ==
+moment        line  region  payload  headers  rounding  slivers  holes  waste
+most waste      13   1,280      744       40         0        0    496  41.9%
+peak            16   1,408    1,008       64         0        0    336  28.4%
+worst growth    16   1,408    1,008       64         0        0    336  28.4%
+
+Map at line 13 (most waste), 8 bytes to a character:
+      0 |H###########..............H#####################################|
+    512 |##############........H###........H#########################....|
+  1,024 |............................H###|
+
+Map at line 16 (peak, worst growth), 8 bytes to a character:
+      0 |H###########..............H#####################################|
+    512 |##############........H###........H#########################H###|
+  1,024 |############H###............H###H###############|
+
+== best fit ==
+moment      line  region  payload  headers  rounding  slivers  holes  waste
+peak           8   1,280    1,216       64         0        0      0   5.0%
+most waste    13   1,280      744       40         0        0    496  41.9%
+
+Map at line 8 (peak), 8 bytes to a character:
+      0 |H#########################H#####################################|
+    512 |##############H#######H###H#######H#########################H###|
+  1,024 |############################H###|
+
+Map at line 13 (most waste), 8 bytes to a character:
+      0 |H###########..............H#####################################|
+    512 |##############........H###........H#########################....|
+  1,024 |............................H###|
+
+== worst fit ==
+moment        line  region  payload  headers  rounding  slivers  holes  waste
+most waste      13   1,280      744       40         0        0    496  41.9%
+peak            17   1,376    1,096       72         0        0    208  20.3%
+worst growth    17   1,376    1,096       72         0        0    208  20.3%
+
+Map at line 13 (most waste), 8 bytes to a character:
+      0 |..........................H#####################################|
+    512 |##############........H###........H#########################H###|
+  1,024 |########....................H###|
+
+Map at line 17 (peak, worst growth), 8 bytes to a character:
+      0 |H###############..........H#####################################|
+    512 |##############........H###........H#########################H###|
+  1,024 |########H###H###############H###H###########|
+
+== Where the bytes were at each peak ==
+policy     line  region  payload  headers  rounding  slivers  holes  waste
+first fit    17   1,376    1,096       72         0        0    208  20.3%
+next fit     16   1,408    1,008       64         0        0    336  28.4%
+best fit      8   1,280    1,216       64         0        0      0   5.0%
+worst fit    17   1,376    1,096       72         0        0    208  20.3%
+
+== Ranking ==
+Peaks within 7.4% of the smallest are ranked by search work.
+policy        failed  peak region  extra space  holes examined  per request
+1. best fit        0        1,280         0.0%              19          1.5
+2. first fit       0        1,376         7.5%              13          1.0
+3. worst fit       0        1,376         7.5%              19          1.5
+4. next fit        0        1,408        10.0%              11          0.8
+
+Of the policies that served every request:
+  least space:       best fit
+  least search work: next fit
