@@ -57,6 +57,12 @@ expect_refusal 2 'no such file or folder' missing
 printf '# recorded\r\na 1 100 # first\r\r\na 2 20 # second\r \t\r\nf 1\r\na 3 40' |
   expect_report carriage_returns --samples 1
 
+# A byte order mark is skipped. If the last line was cut off from `f 12`, it frees block 1.
+printf '\357\273\277a 1 100\na 12 500\nf 1' | expect_report cut_off_id --samples 1 -
+
+# A resize can't take a live block's id, whether that's written in decimal or in hex.
+lines 'a 0x10 8' '# a note' 'a 32 8' 'r 16 40 0x20' | expect_refusal 1 'line 4'
+
 # A resize to 0 keeps its block, so the peak is 3,056 and not 2,016.
 lines 'a 1 1000' 'a 2 100' 'f 1' 'r 2 0' 'a 3 2000' | expect_report resize_to_zero --samples 0
 
@@ -140,6 +146,25 @@ lines 'a 1 100' 'f 1' 'a 2 8' | expect_report explain_empty_region --samples 0 -
 # A region that never grew while it had holes has no worst growth.
 lines 'a 1 100' 'a 2 100' | expect_report explain_no_growth --samples 0 --explain growth --spare 2
 
+# A resize that moved its block shows the old place as a hole, which its search never saw.
+lines 'a 1 100' 'a 2 24' 'a 3 200' 'a 4 24' 'f 1' 'r 3 400' |
+  expect_report explain_moved_block --samples 0 --explain growth
+
+# The header isn't a multiple of the alignment.
+lines 'a 1 100' 'a 2 61' 'a 3 150' 'a 4 60' 'f 1' 'f 3' 'a 5 90' 'a 6 110' 'a 7 70' |
+  expect_report explain_odd_layout --samples 0 --header 12 --align 8 --min-block 16 --explain peak
+
+# A request fails in a region that's past the reach of narrow addresses.
+lines 'a 1 36000000000' 'a 2 8' 'f 1' 'a 3 37000000000' |
+  expect_report explain_wide_failure --samples 0 --limit 40G --explain failure
+
+# The limit is past that reach, but the region stays small.
+lines 'a 1 100' 'a 2 8' 'f 1' 'r 2 50000000000' |
+  expect_report explain_narrow_failure --samples 0 --limit 40G --explain failure --jobs 2
+
+# A region that never held a block has no peak to explain.
+lines 'a 1 8' 'r 1 9' 'f 1' | expect_report explain_no_peak --samples 1 --limit 0 --explain peak
+
 ## --spare
 
 # First and worst fit peak at 7.5% above best fit, and next fit at 10% above. So these three runs
@@ -149,6 +174,10 @@ lines 'a 1 200' 'a 2 408' 'a 3 56' 'a 4 24' 'a 5 56' 'a 6 200' 'a 7 248' 'a 8 24
 expect_report spare_10 --samples 0 --spare 10 close_peaks
 expect_report spare_7.5 --samples 0 --spare 7.5 < close_peaks
 expect_report spare_7.4 --samples 0 --spare 7.4 < close_peaks
+
+# If every policy failed, only those that failed least are close.
+{ cat close_peaks; lines 'a 14 5000'; } |
+  expect_report spare_all_failed --samples 0 --limit 1400 --spare 10
 
 # A peak whose extra space is shown as 4.4% is a little more than that, so it isn't close.
 lines 'a 1 200' 'a 2 408' 'a 3 88' 'a 4 24' 'a 5 200' 'a 6 200' 'a 7 56' 'a 8 408' \
