@@ -3,6 +3,8 @@
 # in an empty folder on a quiet machine with 8 GB, with the built program in $PROGRAM.
 set -eu
 
+. "$(dirname "$0")/../test/traces.sh"
+
 milliseconds() {
   started=$(date +%s%N)
   "$PROGRAM" "$@" trace > report
@@ -28,36 +30,35 @@ check() {
   done
 }
 
-# These lines make every worst moment come at once, so the usual report has little to draw.
-start='print "a 0 20000000000\na 1 100\nf 0\na 2 100\nf 1\nf 2"'
+# Six events that make every worst moment come at once, so the usual report has little to draw.
+# Takes the size of a hole, and of a request that's made while it's there.
+opening() { printf 'a 0 %s\na 1 100\nf 0\na 2 %s\nf 1\nf 2\n' "$1" "$2"; }
 
-awk "BEGIN { $start"'; for (i = 6; i < 10000000; i++) print "a", i, 100 }' > trace
+# Allocations fail, and resizes serve them in another order, which isn't that of their slots. Takes
+# the number of blocks, a size that fails, the size that's served, and how many of the blocks to
+# free afterwards, a million apart.
+shuffled() {
+  equal_blocks "$1" "$2"
+  awk -v count="$1" -v size="$3" -v frees="$4" 'function id(i) { return i * 3090169 % count }
+  BEGIN {
+    for (i = 0; i < count; i++) print "r", id(i), size
+    for (i = 0; i < frees; i++) print "f", id(i * 1000000)
+  }'
+}
+
+{ opening 20000000000 100; equal_blocks 9999994 100; } > trace
 check "ten million live blocks"
 
-awk "BEGIN { $start"'; n = 6666662
-  for (i = 0; i < n; i++) print "a", i, 100
-  for (i = 0; i < n; i += 2) print "f", i
-}' > trace
+{ opening 20000000000 100; comb 6666662 100; } > trace
 check "three million pins"
 
-# Allocations fail, and resizes serve them in another order, which isn't that of their slots.
-awk "BEGIN { $start"'; n = 4999997
-  for (i = 0; i < n; i++) print "a", i, "40000000000"
-  for (i = 0; i < n; i++) print "r", i * 3090169 % n, 100
-}' > trace
+{ opening 20000000000 100; shuffled 4999997 40000000000 100 0; } > trace
 check "five million shuffled blocks" --limit 30G
 
 # The same, with the smallest blocks that leave some holes too small to use.
-awk 'BEGIN { print "a 0 2000000000\na 1 100\nf 0\na 2 100\nf 1\nf 2"; n = 4999997
-  for (i = 0; i < n; i++) print "a", i, "4000000000"
-  for (i = 0; i < n; i++) print "r", i * 3090169 % n, 32
-}' > trace
+{ opening 2000000000 100; shuffled 4999997 4000000000 32 0; } > trace
 check "five million small shuffled blocks" --limit 3G
 
 # The same, with even less to draw, and five pins that share all the blocks.
-awk 'BEGIN { print "a 0 1000000000\na 1 100\nf 0\na 2 1500000000\nf 1\nf 2"; n = 4999994
-  for (i = 0; i < n; i++) print "a", i, "4000000000"
-  for (i = 0; i < n; i++) print "r", i * 3090169 % n, 32
-  for (i = 0; i < n; i += 1000000) print "f", i * 3090169 % n
-}' > trace
+{ opening 1000000000 1500000000; shuffled 4999994 4000000000 32 5; } > trace
 check "five huge pins of shuffled blocks" --limit 3G

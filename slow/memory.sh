@@ -3,6 +3,8 @@
 # machine with 12 GB, GNU time, gcc and Python, with the built program in $PROGRAM.
 set -eu
 
+. "$(dirname "$0")/../test/traces.sh"
+
 # Prints what README.md says to allow for `trace` and its `report`, in MB, with this many jobs.
 estimate() {
   tr -d , < report | awk '/^[1-4]\. [a-z]+ fit / { print $5 }' | sort -rn | head -n "$1" |
@@ -27,30 +29,6 @@ check() {
   done
 }
 
-below='function below(n) { seed = seed * 48271 % 2147483647; return seed % n } BEGIN { seed = 1 }'
-
-# Takes the events, the live blocks to level off at, and what to divide the sizes by.
-server() {
-  awk -v events="$1" -v most="$2" -v scale="$3" "$below"'
-  function size(kind) {
-    kind = below(200)
-    return 8 + int(below(kind < 180 ? 249 : kind < 199 ? 4000 : 65000) / scale)
-  }
-  BEGIN {
-    for (i = 0; i < events; i++) {
-      if (count > 0 && below(20) == 0) {
-        at = below(count); bytes = size()
-        print "r", live[at], bytes, i; live[at] = i
-      } else if (count < 64 || below(10) < (count < most ? 7 : 4)) {
-        print "a", i, size(); live[count + 0] = i; count++
-      } else {
-        at = below(10) < 7 ? count - 1 - below(64) : below(count)
-        print "f", live[at]; count--; live[at] = live[count]
-      }
-    }
-  }'
-}
-
 # These are the traces in README.md's table. Python parses its own library, over and over.
 gcc -O2 -shared -fPIC "$(dirname "$0")/record.c" -o record.so
 python=$(python3 -c 'import sys; print(sys.executable)')
@@ -62,13 +40,13 @@ for name in itertools.cycle(sorted(glob.glob(os.path.dirname(os.__file__) + "/*.
 ' 3>&1 | head -n 20000000 > trace
 check "a Python run"
 
-server 20000000 1000000 1 > trace
+server 20000000 1000000 7 1 > trace
 check "a server"
 
-server 30000000 6000000 12 > trace
+server 30000000 6000000 7 12 > trace
 check "a server with small blocks"
 
-awk "$below"'BEGIN {
+seeded_awk 'BEGIN {
   for (i = 0; i < 200000; i++) {
     id = below(20000)
     if (live[id]++) print "f", id
@@ -77,18 +55,15 @@ awk "$below"'BEGIN {
 }' > trace
 check "a cache"
 
-awk 'BEGIN { for (i = 0; i < 2000; i++) print "a", i, 1000000 }' > trace
+equal_blocks 2000 1000000 > trace
 check "huge blocks"
 
-awk 'BEGIN { n = 3000000
-  for (i = 0; i < n; i++) print "a", i, 24
-  for (i = 0; i < n; i += 2) print "f", i
-  for (i = 0; i < n; i++) { print "a", n, 24; print "f", n }
-}' > trace
+comb 3000000 24 > trace
+awk 'BEGIN { n = 3000000; for (i = 0; i < n; i++) { print "a", n, 24; print "f", n } }' >> trace
 check "small blocks and holes"
 
 # Each of these makes one kind of bookkeeping as large as it can.
-awk 'BEGIN { for (i = 0; i < 1700000; i++) print "a", i, 8 }' > trace
+equal_blocks 1700000 8 > trace
 check "a table of ids that has just doubled"
 
 awk 'BEGIN { print "a 1 8"

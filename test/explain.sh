@@ -2,6 +2,8 @@
 # Explains moments of large traces with the built program, $PROGRAM. It runs in an empty folder.
 set -eu
 
+. "$(dirname "$0")/traces.sh"
+
 # Saves a report with an explanation in `explained`, with no commas and single spaces. Checks that
 # it begins with the usual report, which is in `usual`, and that each policy's blocks add up.
 explain() {
@@ -39,10 +41,7 @@ expect_in_all_four '1. 3000003 300000 1 48 300000 200000 500048'
 expect_in_all_four '2. 3000005 500048 2 415120 200000 end 615120'
 
 # Half a million pins of one weight, of which the lowest are listed.
-awk 'BEGIN {
-  for (i = 0; i < 1000000; i++) print "a", i, 24
-  for (i = 0; i < 1000000; i += 2) print "f", i
-}' > comb
+comb 1000000 24 > comb
 "$PROGRAM" comb > usual
 explain 1500000 --jobs 1 < comb
 expect_in_all_four 'live 500000 16000000 32'
@@ -51,17 +50,7 @@ expect_in_all_four '1. 2 32 1 32 32 32 96'
 expect_in_all_four '5. 10 288 1 32 32 32 96'
 
 # A million random events, with enough holes that leaves are looked up ahead, under a tight limit.
-awk 'function below(n) { seed = seed * 48271 % 2147483647; return seed % n }
-BEGIN {
-  seed = 1
-  for (i = 0; i < 1000000; i++) {
-    id = below(200000)
-    size = below(below(20) == 0 ? 8000 : 200)
-    if (!live[id]) { print "a", id, size; live[id] = 1 }
-    else if (below(5) == 0) print "r", id, size
-    else { print "f", id; live[id] = 0 }
-  }
-}' > random
+random_events 1000000 > random
 "$PROGRAM" --limit 30M random > usual
 for when in peak waste growth failure 777777; do explain $when --limit 30M random; done
 

@@ -2,6 +2,8 @@
 # Replays millions of events through the built program, $PROGRAM. It runs in an empty folder.
 set -eu
 
+. "$(dirname "$0")/traces.sh"
+
 # Replays a trace, and checks the count of events, each sample's sum and that all four are ranked.
 replay() {
   event_count=$1
@@ -13,56 +15,44 @@ replay() {
     END { exit !(rows == 400 && ranked == 4 && !wrong) }' report
 }
 
-# Three million random events on up to 200,000 blocks, most of them small.
-awk 'BEGIN {
-  srand(1)
-  for (i = 0; i < 3000000; i++) {
-    id = int(rand() * 200000)
-    size = int(rand() * (rand() < 0.05 ? 8000 : 200))
-    if (!live[id]) { print "a", id, size; live[id] = 1 }
-    else if (rand() < 0.2) print "r", id, size
-    else { print "f", id; live[id] = 0 }
+# Takes a pattern that all four rows of the last report's ranking have to match.
+expect_four_way_tie() {
+  test "$(grep -cE "^1\\. .* $1 " report)" = 4 ||
+    { echo "expected four winners with '$1' in: $(cat report)"; exit 1; }
+}
+
+# Takes the checksum of the report that the plain version printed, before the program was tuned, and
+# then the program's arguments. Those reports didn't have today's third and fourth lines.
+expect_as_before_tuning() {
+  checksum=$1
+  shift
+  "$PROGRAM" "$@" | sed 3,4d > report
+  test "$(cksum < report)" = "$checksum" || {
+    echo "fits $*: expected the checksum $checksum, from before the tuning, for: $(cat report)"
+    exit 1
   }
-}' > random
+}
+
+# Three million random events, with no limit and then with one that's too tight for any policy.
+random_events 3000000 > random
 replay 3000000 random
 replay 3000000 random --limit 20M
 grep -q '^No policy served every request' report
 
-# A long-running server's trace, with enough holes that leaves are looked up ahead. The checksums
-# are of the reports of the plain version, from before the program was tuned. Those didn't have
-# today's third and fourth lines.
-checksum() { "$PROGRAM" "$@" | sed 3,4d | cksum; }
-awk 'function below(n) { seed = seed * 48271 % 2147483647; return seed % n }
-function size(kind) { kind = below(200); return 8 + below(kind < 180 ? 249 : kind < 199 ? 4000 : 65000) }
-BEGIN {
-  seed = 1
-  for (i = 0; i < 2000000; i++) {
-    if (count > 0 && below(20) == 0) {
-      at = below(count); bytes = size()
-      print "r", live[at], bytes, i; live[at] = i
-    } else if (count < 64 || below(10) < (count < 150000 ? 6 : 4)) {
-      print "a", i, size(); live[count + 0] = i; count++
-    } else {
-      at = below(10) < 7 ? count - 1 - below(64) : below(count)
-      print "f", live[at]; count--; live[at] = live[count]
-    }
-  }
-}' > server
-test "$(checksum server)" = "1583093759 9538"
-test "$(checksum server --align 8 --min-block 16 --limit 90M)" = "895328536 9306"
+# A long-running server's trace, with enough holes that leaves are looked up ahead.
+server 2000000 150000 6 1 > server
+expect_as_before_tuning '1583093759 9538' server
+expect_as_before_tuning '895328536 9306' server --align 8 --min-block 16 --limit 90M
 for jobs in 1 2 3; do
-  test "$(cat server | checksum --jobs $jobs)" = "1583093759 9538"
+  cat server | expect_as_before_tuning '1583093759 9538' --jobs $jobs
 done
 
 # Half a million holes, and then half a million requests that fit none of them. An allocator that
 # really walked its list would take many minutes.
-awk 'BEGIN {
-  for (i = 0; i < 1000000; i++) print "a", i, 24
-  for (i = 0; i < 1000000; i += 2) print "f", i
-  for (i = 0; i < 1000000; i += 2) print "a", i, 100
-}' > comb
+comb 1000000 24 > comb
+awk 'BEGIN { for (i = 0; i < 1000000; i += 2) print "a", i, 100 }' >> comb
 replay 2000000 comb
-test "$(grep -cE '^1\. .* 88000000 +0\.0% +250000000000 ' report)" = 4
+expect_four_way_tie '88000000 +0\.0% +250000000000'
 
 # A server that doubles a buffer up to 16 MiB for each request. Copying all of the buffer at each
 # move would take minutes.
@@ -77,13 +67,13 @@ awk 'BEGIN {
 replay 3040000 doubling
 
 # A heap of 2 GB, with one region at a time.
-awk 'BEGIN { for (i = 0; i < 2000; i++) print "a", i, 1000000 }' | replay 2000 --jobs 1
-test "$(grep -cE '^1\. .* 0 +2000032000 ' report)" = 4
+equal_blocks 2000 1000000 | replay 2000 --jobs 1
+expect_four_way_tie '0 +2000032000'
 
 # Blocks and offsets past 32 bits.
 printf 'a 1 5000000000\na 2 8\nf 1\na 3 4500000000\n' | "$PROGRAM" > report
-test "$(grep -cE '^1\. .* 5,000,000,048 ' report)" = 4
+expect_four_way_tie '5,000,000,048'
 
 # Addresses past what 32 bits can count, even in units of the alignment.
 printf 'a 1 50000000000\na 2 8\nf 1\na 3 45000000000\n' | "$PROGRAM" > report
-test "$(grep -cE '^1\. .* 0 +50,000,000,048 ' report)" = 4
+expect_four_way_tie '0 +50,000,000,048'
