@@ -1,8 +1,11 @@
 // These tests run the real main on a simulated machine.
 import server/scenarios { CommandResult, run_command, start_command, write_file }
 import ./helpers { random_trace }
+import ./layout { Layout }
 import ./model { Model }
 import ./policy { Policy }
+import ./ranking { Spare }
+import ./region { max_size }
 
 const small_trace = "a 1 100\na 2 20\nf 1\n"
 const two_holes: [u8] = embed "../examples/two_holes.trace"
