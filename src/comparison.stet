@@ -1,9 +1,11 @@
 // Runs one trace under every policy.
 import parallel
 import ./explanation { Explanation, When }
+import ./outcome { Outcome }
 import ./policy { Policy }
 import ./ranking { Score, Spare, Standing }
-import ./replay { Outcome, Setup }
+import ./replay
+import ./setup { Setup }
 import ./trace { Trace }
 
 pub data Comparison { outcomes: List<Outcome>, standings: List<Standing>, spare: Spare? }

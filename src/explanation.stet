@@ -1,8 +1,10 @@
 // Explains one moment of a policy's replay. A moment is only known to be the worst once the trace
 // has ended, so this takes a second replay, and the first pays nothing for it.
+import ./outcome { Outcome, Sample, Worst }
 import ./picture { Picture }
 import ./region { Offset }
-import ./replay { Outcome, Sample, Setup, Snapshot, Step, Worst }
+import ./replay { Snapshot, Step }
+import ./setup { Setup }
 import ./survey { Census, Pin }
 import ./trace { Trace }
 

@@ -5,9 +5,10 @@ import ./comparison { Jobs }
 import ./explanation { Line, When }
 import ./heap { Limit }
 import ./layout { Alignment, Header, Layout, MinBlock }
+import ./outcome { Worst }
 import ./ranking { Spare }
 import ./region { max_size }
-import ./replay { Setup, Worst }
+import ./setup { Setup }
 
 // Replays an allocation trace under first, next, best and worst fit, and ranks them.
 // A trace has a line for each event: `a ID SIZE`, `r ID SIZE [NEW_ID]` or `f ID`.

@@ -7,66 +7,14 @@ import ./heap { Heap, Limit }
 import ./ids { Slot }
 import ./layout { Layout }
 import ./ledger { Ledger }
+import ./outcome { Outcome, Sample, Worst, WorstMoment }
 import ./picture { Picture }
 import ./policy { BestFit, FirstFit, NextFit, Policy, Rule, WorstFit }
 import ./region { Mark, Offset, Region, max_size }
 import ./rows { Word }
+import ./setup { Setup }
 import ./survey { Span }
 import ./trace { Trace }
-import ./usage { Meter, Usage, exact_total }
-
-pub data Setup {
-  layout: Layout = Layout {},
-  limit: Limit = max_size,
-  timeline_size: Size = 0,
-  // With more holes than this, the index's leaves may not stay in the cache, so they're looked up
-  // ahead. That only affects speed.
-  many_holes: Size = 5000,
-}
-
-// What every policy's bytes are counted by.
-pub fn Setup.meter(self, trace: Trace) -> Meter {
-  claim result.layout == @layout
-  claim result.smallest_usable_hole == @layout.block_size(trace.smallest_request else 0)
-
-  Meter.new(@layout, trace.smallest_request else 0)
-}
-
-// The state of a region after its first `events_done` events.
-pub type Sample {
-  pub readonly events_done: Size,
-  pub readonly region_size: Size,
-  pub readonly usage: Usage,
-}
-  // Payload and the waste categories add up exactly to the region's size.
-  claim exact_total(@usage) == @region_size
-  claim @usage.has_no_negative_part()
-
-// Frees are passed over, or the most waste would nearly always be the last few blocks before the
-// exit. The worst growth is the request that made the region grow while the most bytes lay in
-// holes.
-pub table Worst | title: Str      | word: Str {
-  peak          | "peak"          | "peak"
-  most_waste    | "most waste"    | "waste"
-  worst_growth  | "worst growth"  | "growth"
-  first_failure | "first failure" | "failure"
-}
-
-pub data WorstMoment { kind: Worst, sample: Sample, picture: Picture }
-
-pub data Outcome {
-  policy: Policy,
-  failed_requests: Size,
-  holes_examined: Int,
-  timeline: List<Sample>,
-  peak: Sample,
-  // These are in the order in which they happened. Of samples that tie, the earliest is kept.
-  worst_moments: List<WorstMoment>,
-}
-
-pub fn Outcome.worst(self, kind: Worst) -> Sample? {
-  @worst_moments.first_where(moment => moment.kind == kind)?.sample
-}
 
 // Events are played in runs. Before each, its blocks' leaves are looked up and fetched.
 const run_length = 32
@@ -117,8 +65,7 @@ fn Replay.new(trace: Trace, setup: Setup, rule: R) -> Replay<W, R> {
 }
 
 fn Replay.sample(self, events_done: Size) -> Sample {
-  if not @heap.usage.has_no_negative_part() { panic("a category has fewer than no bytes") }
-  Sample { events_done, region_size: @heap.size(), usage: @heap.usage }
+  Sample.new(events_done, @heap.size(), @heap.usage)
 }
 
 // Whether the heap has refused any request.

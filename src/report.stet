@@ -2,10 +2,12 @@
 import unicode { Align }
 import ./comparison { Comparison }
 import ./explanation { Explanation }
+import ./outcome { Outcome, Sample }
 import ./picture { Picture }
 import ./ranking { Score, Spare, Standing }
 import ./region { max_size }
-import ./replay { Outcome, Sample, Setup, Step }
+import ./replay { Step }
+import ./setup { Setup }
 import ./survey { Census, Tally }
 import ./trace { Trace }
 
