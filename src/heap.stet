@@ -169,34 +169,9 @@ pub simd fn Heap.resize(edit self, block: Block<W>, payload: Size, filled: Size)
   moved
 }
 
-// Walks the region from tag to tag, around the holes, to check the running total.
-pub fn Heap.recount(edit self) -> Usage {
-  claim @unaccounted() == (old self).unaccounted()
-
-  @region.flush()
-  var usage = Usage {}
-  @walk((_, _, parts) => usage.add(parts))
-  usage
-}
-
-// Visits the start, size and parts of each block and hole, in address order. A hole has no header.
-// The region's bytes have to be up to date.
-pub inline fn Heap.walk(self, visit: fn(Int, Int, Usage)) {
-  var holes = @free_list.spans().map(((start, size)) => (@meter.bytes(start), @meter.bytes(size)))
-  var at = 0
-  holes.push((@region.size, 0))
-  for index, (start, size) in holes {
-    if holes.get(index + 8) is some(later) { @region.prefetch(later.0 + later.1) }
-    while at < start {
-      tag = @region.tag_at(at)
-      visit(at, tag.size, @meter.measure_tag(tag.size, tag.payload))
-      at += tag.size
-    }
-
-    if at > start { panic("the hole at {start} overlaps what's before it") }
-    if size > 0 { visit(at, size, @meter.measure_hole(size)) }
-    at += size
-  }
+// Returns each hole's start and size, in bytes and in address order.
+pub fn Heap.holes(self) -> List<(Int, Int)> {
+  @free_list.spans().map(((start, size)) => (@meter.bytes(start), @meter.bytes(size)))
 }
 
 // Keeps the region's bytes as they are now, until `catch_up`.
@@ -207,22 +182,6 @@ pub fn Heap.catch_up(edit self, mark: Mark?) {
   claim @has_opened(old self, 0)
 
   if mark is some(then) { @region.write_up_to(then) } else { @region.flush() }
-}
-
-// Walks the tags as they were at the mark that was last caught up with. It takes the region's size
-// then, and its blocks' starts in order, and gets all else from the bytes.
-pub fn Heap.recount_then(self, size: Size, starts: [Int]) -> Usage {
-  var usage = Usage {}, at = 0
-  for index, start in starts {
-    if starts.get(index + 24) is some(later) { @region.prefetch(later) }
-    if start < at { panic("the block at {start} overlaps the one before it") }
-    tag = @region.tag_as_written(start, size)
-    usage.add(@meter.measure_hole(start - at))
-    usage.add(@meter.measure_tag(tag.size, tag.payload))
-    at = start + tag.size
-  }
-
-  usage
 }
 
 // Returns none if the block alone would pass the limit, and so may be too large for a W.

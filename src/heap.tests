@@ -1,4 +1,5 @@
 import random
+import ./audit
 import ./layout { Layout }
 import ./model { Model }
 
@@ -75,7 +76,8 @@ fn check_against_model(policy: Policy, layout: Layout, limit: Limit, seed: Int) 
 
     expect heap.region.size == model.size() and heap.region.size <= limit
     expect heap.holes_examined() == model.holes_examined
-    expect heap.usage == model.usage(smallest_request) and heap.usage == heap.recount()
+    heap.region.flush()
+    expect heap.usage == model.usage(smallest_request) and heap.usage == audit.recount(heap)
     for id, (start, size) in live {
       expect model.start_of(id) == start
       expect heap.payload(start, size).all(byte => byte == id)
@@ -144,5 +146,5 @@ test "a region fills to its limit exactly, and a failed resize changes nothing" 
   expect heap.place(24) == 0 and heap.place(24) == 32
   expect heap.place(0) is none and heap.place(1 << 56) is none
   expect heap.resize_at(each(0, 32), each(25, 1 << 56)) is none
-  expect heap.recount() == Usage { payload: 48, headers: 16 }
+  expect audit.recount(heap) == Usage { payload: 48, headers: 16 }
 }

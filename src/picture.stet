@@ -1,7 +1,5 @@
 // Draws a region as text, with a character for each equal span of its bytes.
-import ./ledger { Ledger }
-import ./rows { Word }
-import ./usage { Meter, Usage }
+import ./usage { Usage }
 
 const columns = 64
 const max_rows = 4
@@ -26,41 +24,6 @@ pub fn Picture.new(region_size: Size) -> Picture {
   Picture { cell_size, cells: List.filled(region_size.ceil_div(cell_size), Usage {}) }
 }
 
-// Draws the region as it was after this many events.
-pub fn of<W: Word>(
-  ledger: Ledger<W>,
-  events_done: Size,
-  region_size: Size,
-  meter: Meter,
-) -> Picture {
-  var picture = Picture.new(region_size)
-  ledger.each_block_at(events_done, block => {
-    picture.paint_parts(meter.bytes(block.start), meter.bytes(block.size), meter.measure(block))
-  })
-
-  // The gaps between blocks only have to be measured if some may be too small to use.
-  if meter.has_unusable_holes() {
-    var spans = List<(Size, Size)>(), at = 0
-    ledger.each_block_at(
-      events_done,
-      block => spans.push((meter.bytes(block.start), meter.bytes(block.end()))),
-    )
-    spans.sort_by_int(((start, _)) => start)
-    for (start, end) in spans {
-      gap = meter.measure_hole(start - at)
-      picture.paint(edit at, gap.slivers, (edit cell, count) => { cell.slivers += count })
-      at = end
-    }
-  }
-
-  cell_size = picture.cell_size
-  for index, edit cell in picture.cells {
-    cell.holes = min(cell_size, region_size - index * cell_size) - cell.total()
-  }
-
-  picture
-}
-
 pub fn Picture.usage(self) -> Usage {
   var sum = Usage {}
   for cell in @cells { sum.add(cell) }
@@ -68,21 +31,21 @@ pub fn Picture.usage(self) -> Usage {
 }
 
 // Paints a block or a hole.
-pub inline fn Picture.paint_parts(edit self, start: Int, size: Int, parts: Usage) {
+pub inline fn Picture.paint(edit self, start: Int, size: Int, parts: Usage) {
   var at = start
   index = at / @cell_size
   if start + size <= (index + 1) * @cell_size { return @cells[index].add(parts) }
 
   // This is the order in which the parts lie in a block.
-  @paint(edit at, parts.headers, (edit cell, count) => { cell.headers += count })
-  @paint(edit at, parts.payload, (edit cell, count) => { cell.payload += count })
-  @paint(edit at, parts.rounding, (edit cell, count) => { cell.rounding += count })
-  @paint(edit at, parts.slivers, (edit cell, count) => { cell.slivers += count })
-  @paint(edit at, parts.holes, (edit cell, count) => { cell.holes += count })
+  @share_out(edit at, parts.headers, (edit cell, count) => { cell.headers += count })
+  @share_out(edit at, parts.payload, (edit cell, count) => { cell.payload += count })
+  @share_out(edit at, parts.rounding, (edit cell, count) => { cell.rounding += count })
+  @share_out(edit at, parts.slivers, (edit cell, count) => { cell.slivers += count })
+  @share_out(edit at, parts.holes, (edit cell, count) => { cell.holes += count })
 }
 
 // Shares out the next `size` bytes among the cells that they fall in.
-fn Picture.paint(edit self, edit at: Int, size: Int, add: fn(edit Usage, Int)) {
+fn Picture.share_out(edit self, edit at: Int, size: Int, add: fn(edit Usage, Int)) {
   end = at + size
   while at < end {
     index = at / @cell_size

@@ -1,6 +1,7 @@
 // Replays a trace under a policy, and samples the region after every event.
 part revisit
 
+import ./audit
 import ./batch { Batch, Event }
 import ./block { Block, no_block }
 import ./heap { Heap, Limit }
@@ -197,7 +198,7 @@ fn Replay.draw_records(edit self, edit records: Records, now: Size, least_age: S
     map = if records.drawn.first_where(moment => moment.sample == sample) is some(same) {
       copy same.picture
     } else {
-      @checked_picture(sample)
+      audit.draw_past(@heap, @ledger, sample)
     }
 
     records.drawn[Int(kind)] = WorstMoment { kind, sample, picture: map }
@@ -205,20 +206,6 @@ fn Replay.draw_records(edit self, edit records: Records, now: Size, least_age: S
 
   @ledger.forget_before(oldest?.sample.events_done)
   @heap.catch_up(oldest?.mark)
-}
-
-// The region's bytes have to be as they were at this sample.
-fn Replay.checked_picture(self, sample: Sample) -> Picture {
-  var starts = List<Int>()
-  @ledger.each_block_at(sample.events_done, block => starts.push(@heap.meter.bytes(block.start)))
-  starts.sort_by_int(start => start)
-  if @heap.recount_then(sample.region_size, starts) != sample.usage {
-    panic("the running total disagrees with the region's tags")
-  }
-
-  map = picture.of(@ledger, sample.events_done, sample.region_size, @heap.meter)
-  if map.usage() != sample.usage { panic("the running total disagrees with the live blocks") }
-  map
 }
 
 // There's always a peak and a moment of most waste, even if the region stayed empty.
@@ -300,8 +287,9 @@ fn run_with<W: Word, R: Rule>(trace: Trace, setup: Setup, rule: R) -> Outcome {
   }
 
   replay.draw_records(edit records, events_done, 0)
-  if replay.heap.recount() != replay.heap.usage {
-    panic("the running total disagrees with the region's tags")
+  replay.heap.catch_up(none)
+  if audit.recount(replay.heap) != replay.heap.usage {
+    panic("the tags that a replay ends with disagree with its running total")
   }
 
   Outcome {

@@ -94,22 +94,14 @@ fn Replay.play_one(edit self, events: Batch, first: Size, edit records: Records)
   :request(size, @heap.meter.layout.block_size(size), effect)
 }
 
-// The region's tags give its blocks in address order. Sorting the ledger's would take longer than
-// the whole replay.
 fn Replay.snapshot(edit self, slot_count: Size, step: Step, events_done: Size) -> Snapshot {
   claim result.sample.events_done == events_done
 
   @heap.catch_up(none)
   sample = @sample(events_done)
-  var map = Picture.new(sample.region_size), blocks = List<Span>()
+  var blocks = List<Span>()
   blocks.reserve(slot_count)
-  @heap.walk((start, size, parts) => {
-    map.paint_parts(start, size, parts)
-    if parts.headers > 0 { blocks.push(Span { start, size }) }
-  })
-
-  if map.usage() != sample.usage { panic("the running total disagrees with the region's tags") }
-
+  map = audit.draw_present(@heap, block => blocks.push(block))
   starts = List<Offset?>.filled_by(slot_count, slot => {
     block = @ledger.get(Slot(slot))
     if block.exists() { @heap.meter.bytes(block.start) } else { none }
