@@ -20,6 +20,14 @@ const segment_size = 1 << 25
 // Most writes miss the cache. So each is queued while its memory is fetched.
 const max_queued = 128
 
+// Writes that were held back are fetched as they're made, this many moves or stores ahead.
+const move_lookahead = 4
+const store_lookahead = 32
+
+// A move's first bytes are fetched a cache line at a time. The processor sees the rest coming.
+const fetched_move_size = 512
+const cache_line = 64
+
 data Store { at: Offset, word: u64 }
 
 // A move is made after this many of the queued stores.
@@ -66,7 +74,7 @@ pub inline fn Region.write_tag(edit self, at: Offset, size: Offset, overhead: u1
 pub inline fn Region.copy_bytes(edit self, from: Offset, to: Offset, count: Offset) {
   require max(from, to) + count <= @size
 
-  for at in 0..min(count + 63, 512) by 64 {
+  for at in 0..min(count + (cache_line - 1), fetched_move_size) by cache_line {
     @prefetch(from + min(at, count))
     @prefetch(to + min(at, count))
   }
@@ -96,7 +104,7 @@ pub fn Region.write_up_to(edit self, mark: Mark) {
 
   var done = @made.stores - @dropped.stores
   for index in @made.moves - @dropped.moves..mark.moves - @dropped.moves {
-    if @is_held and @moves.get(index + 4) is some(later) {
+    if @is_held and @moves.get(index + move_lookahead) is some(later) {
       @prefetch(later.from)
       @prefetch(later.to)
     }
@@ -118,7 +126,7 @@ pub fn Region.write_up_to(edit self, mark: Mark) {
 
 inline fn Region.store_between(edit self, from: Size, to: Size) {
   for index in from..to {
-    if @is_held and @stores.get(index + 32) is some(later) { @prefetch(later.at) }
+    if @is_held and @stores.get(index + store_lookahead) is some(later) { @prefetch(later.at) }
     store = @stores[index]
     edit segment = @segments[store.at / segment_size]
     if segment.is_empty() { make_real(edit segment) }
