@@ -11,7 +11,8 @@ import ./ledger { Ledger }
 import ./outcome { Outcome, Sample, Worst, WorstMoment }
 import ./picture { Picture }
 import ./policy { BestFit, FirstFit, NextFit, Policy, Rule, WorstFit }
-import ./region { Mark, Offset, Region, max_size }
+import ./records { Records, Request }
+import ./region { Offset, Region, max_size }
 import ./rows { Word }
 import ./setup { Setup }
 import ./survey { Span }
@@ -31,36 +32,18 @@ type Replay<W: Word, R: Rule> {
   heap: Heap<W, R>,
   // A live slot has no block if its allocation failed.
   ledger: Ledger<W>,
+  // A second replay has none, so it takes no samples and keeps none of its past.
+  records: Records?,
   many_holes: Size,
   failed_requests: Size = 0,
 }
   claim @heap.unaccounted() == 0
 
-// The worst moment of one kind so far.
-data Record { badness: Int = 0, sample: Sample, mark: Mark = Mark {} }
-
-// The samples that a replay has kept so far. The arrays have an item for each of `Worst.all`.
-data Records {
-  stops: List<Int>,
-  timeline: List<Sample> = [],
-  worst: [Record; 4],
-  // A record isn't drawn until it has stood for a while, so this may be one that it has beaten.
-  drawn: List<WorstMoment>,
-}
-
-fn Records.new(stops: List<Int>, start: Sample) -> Records {
-  record = Record { sample: start }
-  Records {
-    stops,
-    worst: [record, record, record, record],
-    drawn: Worst.all.map(kind => WorstMoment { kind, sample: start, picture: picture.blank }),
-  }
-}
-
-fn Replay.new(trace: Trace, setup: Setup, rule: R) -> Replay<W, R> {
+fn Replay.new(trace: Trace, setup: Setup, rule: R, take records: Records?) -> Replay<W, R> {
   Replay {
     heap: Heap<W, R>.new(rule, setup.meter(trace), setup.limit),
     ledger: Ledger<W>.new(trace.slot_count),
+    records,
     many_holes: setup.many_holes,
   }
 }
@@ -75,7 +58,7 @@ spec fn was_refused<W: Word, R: Rule>() -> Bool {
 }
 
 // As in C, freeing a block that was never served does nothing, and resizing one allocates it.
-inline fn Replay.apply(edit self, event: Event, events_before: Size, edit records: Records) {
+inline fn Replay.apply(edit self, event: Event, events_before: Size) {
   claim @failed_requests == old @failed_requests + Int(was_refused<W, R>())
 
   match event {
@@ -93,13 +76,17 @@ inline fn Replay.apply(edit self, event: Event, events_before: Size, edit record
       } else {
         @ledger.record(slot, @ledger.get(slot))
         @failed_requests += 1
-        @challenge(edit records, :first_failure, 1, events_before)
       }
 
-      @challenge(edit records, :most_waste, @heap.region.size - @heap.usage.payload, events_before)
-      if @heap.region.size > size_before {
-        @challenge(edit records, :peak, @heap.region.size, events_before)
-        @challenge(edit records, :worst_growth, holes_before, events_before)
+      if edit @records is some(records) {
+        request = Request {
+          events_done: events_before + 1,
+          has_failed: placed is none,
+          size_before,
+          holes_before,
+        }
+
+        records.note(request, edit @heap, edit @ledger)
       }
     }
     :free(slot) => {
@@ -110,24 +97,10 @@ inline fn Replay.apply(edit self, event: Event, events_before: Size, edit record
   }
 }
 
-// Makes this moment the worst of its kind, if it beats the record.
-inline fn Replay.challenge(
-  edit self,
-  edit records: Records,
-  kind: Worst,
-  badness: Int,
-  events_before: Size,
-) {
-  if badness <= records.worst[Int(kind)].badness { return }
-  mark = @heap.hold()
-  records.worst[Int(kind)] = Record { badness, sample: @sample(events_before + 1), mark }
-  @ledger.watch(events_before + 1)
-}
-
 // Takes the number of events in the batches before this one.
-simd fn Replay.play(edit self, events: Batch, first: Size, edit records: Records) {
+simd fn Replay.play(edit self, events: Batch, first: Size) {
   // Each of the batch's events is applied once, in order.
-  claim before Replay.apply(_, event, _, _) {
+  claim before Replay.apply(_, event, _) {
     Replay.apply.calls.size < events.size() and events.event(Replay.apply.calls.size) == event
   }
 
@@ -140,7 +113,7 @@ simd fn Replay.play(edit self, events: Batch, first: Size, edit records: Records
   while from < events.size() {
     invariant Replay.apply.calls.size == from and from <= events.size()
 
-    stop = records.stops.get(records.timeline.size) else Int.max_value()
+    stop = @records?.next_stop() else Int.max_value()
     to = from + Size(min(min(run_length, events.size() - from), stop - first - from))
     if @heap.hole_count() > @many_holes { @look_ahead(events, from, to) }
     for index in from..to {
@@ -151,10 +124,14 @@ simd fn Replay.play(edit self, events: Batch, first: Size, edit records: Records
         @ledger.prefetch(events.likely_slot(index + lookahead))
       }
 
-      @apply(events.event(index), first + index, edit records)
+      @apply(events.event(index), first + index)
     }
 
-    if first + to == stop { records.timeline.push(@sample(stop)) }
+    if first + to == stop {
+      sample = @sample(stop)
+      if edit @records is some(records) { records.add_sample(sample) }
+    }
+
     from = to
   }
 }
@@ -179,40 +156,10 @@ simd fn Replay.look_ahead(edit self, events: Batch, from: Size, to: Size) {
   }
 }
 
-// Checks and draws each record that has stood for this many events. The region's writes have been
-// held back since the oldest, so they're taken in the order in which they happened.
-fn Replay.draw_records(edit self, edit records: Records, now: Size, least_age: Size) {
+fn Replay.draw_records(edit self, now: Size, least_age: Size) {
   claim @heap.is_set_up_like(old @heap)
 
-  var oldest: Record? = none
-  for kind in Worst.all.sorted_by(other => records.worst[Int(other)].sample.events_done) {
-    record = records.worst[Int(kind)]
-    sample = record.sample
-    if records.drawn[Int(kind)].sample == sample { continue }
-    if now - sample.events_done < least_age {
-      oldest = record
-      break
-    }
-
-    @heap.catch_up(record.mark)
-    map = if records.drawn.first_where(moment => moment.sample == sample) is some(same) {
-      copy same.picture
-    } else {
-      audit.draw_past(@heap, @ledger, sample)
-    }
-
-    records.drawn[Int(kind)] = WorstMoment { kind, sample, picture: map }
-  }
-
-  @ledger.forget_before(oldest?.sample.events_done)
-  @heap.catch_up(oldest?.mark)
-}
-
-// There's always a peak and a moment of most waste, even if the region stayed empty.
-fn Records.worst_moments(self) -> List<WorstMoment> {
-  @drawn
-    .filter(moment => moment.sample.events_done > 0 or moment.kind is :peak | :most_waste)
-    .sorted_by(moment => moment.sample.events_done)
+  if edit @records is some(records) { records.draw(now, least_age, edit @heap, edit @ledger) }
 }
 
 // The largest region that addresses of 32 bits can serve.
@@ -259,51 +206,45 @@ fn run_with<W: Word, R: Rule>(trace: Trace, setup: Setup, rule: R) -> Outcome {
   claim (result.failed_requests > 0) == was_refused<W, R>()
 
   // Whatever the policy, it's given each of the trace's batches once, in order.
-  claim before Replay.play(_, events, _, _) { trace.batches.get(Replay.play.calls.size) == events }
+  claim before Replay.play(_, events, _) { trace.batches.get(Replay.play.calls.size) == events }
   claim Replay.play.calls.size == trace.batches.size
 
   // The heap has this layout and this limit throughout.
-  claim before Replay<W, R>.play(playing, _, _, _) {
+  claim before Replay<W, R>.play(playing, _, _) {
     playing.heap.meter.layout == setup.layout and playing.heap.has_limit(setup.limit)
   }
 
   // Whatever the policy, it counts slivers by the size that the report gives.
-  claim before Replay<W, R>.play(playing, _, _, _) {
+  claim before Replay<W, R>.play(playing, _, _) {
     playing.heap.meter.smallest_usable_hole
       == setup.layout.block_size(trace.smallest_request else 0)
   }
 
-  var replay = Replay<W, R>.new(trace, setup, rule)
-  stops = timeline_stops(trace.event_count, setup.timeline_size)
-  var records = Records.new(stops, replay.sample(0))
+  var replay =
+    Replay<W, R>.new(trace, setup, rule, Records.new(trace.event_count, setup.timeline_size))
 
   // A picture takes a step for each slot. So a record is drawn once it has stood for that many
   // events, which bounds both the time spent on drawing and the past that the ledger has to keep.
   var events_done: Size = 0
   for events in trace.batches {
-    replay.play(events, events_done, edit records)
+    replay.play(events, events_done)
     events_done += events.size()
-    replay.draw_records(edit records, events_done, trace.slot_count)
+    replay.draw_records(events_done, trace.slot_count)
   }
 
-  replay.draw_records(edit records, events_done, 0)
+  replay.draw_records(events_done, 0)
   replay.heap.catch_up(none)
   if audit.recount(replay.heap) != replay.heap.usage {
     panic("the tags that a replay ends with disagree with its running total")
   }
 
+  records = replay.records else panic("this replay was given records")
   Outcome {
     policy: rule.policy(),
     failed_requests: replay.failed_requests,
     holes_examined: replay.heap.holes_examined(),
     timeline: records.timeline,
-    peak: records.worst[Int(Worst.peak)].sample,
+    peak: records.peak(),
     worst_moments: records.worst_moments(),
   }
-}
-
-// Returns evenly spaced counts of events, which end with all of them.
-fn timeline_stops(event_count: Size, wanted: Size) -> List<Int> {
-  count = min(wanted, event_count)
-  List.filled_by(count, index => (index + 1) * event_count / count)
 }

@@ -163,13 +163,8 @@ test "moving a huge block takes no more memory than allocating it there" {
 
 fn memory_after(text: Str) -> Int {
   trace = parse(text)
-  var replay = Replay<Int, Policy>.new(trace, Setup {}, :first)
-  var records = Records.new([], replay.sample(0))
-  replay.play(trace.batches[0], 0, edit records)
+  var replay = Replay<Int, Policy>.new(trace, Setup {}, :first, Records.new(trace.event_count, 0))
+  replay.play(trace.batches[0], 0)
   replay.heap.catch_up(none)
   replay.heap.region.real_size()
 }
-
-expect timeline_stops(10, 4) == [2, 5, 7, 10]
-expect timeline_stops(2, 5) == [1, 2]
-expect timeline_stops(0, 5).is_empty() and timeline_stops(10, 0).is_empty()

@@ -49,38 +49,31 @@ fn revisit_with<W: Word, R: Rule>(
   rule: R,
   events_done: Size,
 ) -> Snapshot {
-  var replay = Replay<W, R>.new(trace, setup, rule), first: Size = 0
-  var records = Records.unbeatable(replay.sample(0))
+  var replay = Replay<W, R>.new(trace, setup, rule, records: none), first: Size = 0
   for events in trace.batches {
     if first + events.size() >= events_done {
       last = events_done - first - 1
-      replay.play(events.between(0, last), first, edit records)
-      step = replay.play_one(events.between(last, last + 1), first + last, edit records)
+      replay.play(events.between(0, last), first)
+      step = replay.play_one(events.between(last, last + 1), first + last)
       return replay.snapshot(trace.slot_count, step, events_done)
     }
 
-    replay.play(events, first, edit records)
+    replay.play(events, first)
     first += events.size()
   }
 
   panic("a trace has as many events as it counts")
 }
 
-// With these, a replay takes no samples and keeps none of its past.
-fn Records.unbeatable(start: Sample) -> Records {
-  record = Record { badness: Int.max_value(), sample: start }
-  Records { ..Records.new([], start), worst: [record, record, record, record] }
-}
-
 // Plays a batch of one event, and tells what it did from what it changed.
-fn Replay.play_one(edit self, events: Batch, first: Size, edit records: Records) -> Step {
+fn Replay.play_one(edit self, events: Batch, first: Size) -> Step {
   :request(slot, size) = events.event(0) else {
-    @play(events, first, edit records)
+    @play(events, first)
     return :free
   }
 
   (had, size_before, failed_before) = (@ledger.get(slot), @heap.size(), @failed_requests)
-  @play(events, first, edit records)
+  @play(events, first)
   effect: Effect = if @failed_requests > failed_before {
     :failed
   } else if @heap.size() > size_before {
