@@ -1,22 +1,23 @@
-// Replays a trace under a policy, and samples the region after every event.
+// Plays a trace's events on one policy's heap. `run` plays them all, for the report, and `revisit`
+// plays them again as far as one moment, to explain it.
 part revisit
 
 import ./audit
 import ./batch { Batch, Event }
 import ./block { Block, no_block }
-import ./heap { Heap, Limit }
+import ./heap { Heap }
 import ./ids { Slot }
-import ./layout { Layout }
 import ./ledger { Ledger }
-import ./outcome { Outcome, Sample, Worst, WorstMoment }
+import ./outcome { Outcome, Sample }
 import ./picture { Picture }
-import ./policy { BestFit, FirstFit, NextFit, Policy, Rule, WorstFit }
+import ./policy { Policy, Rule }
 import ./records { Records, Request }
-import ./region { Offset, Region, max_size }
+import ./region { Offset, Region }
 import ./rows { Word }
 import ./setup { Setup }
 import ./survey { Span }
 import ./trace { Trace }
+import ./width { Pass }
 
 // Events are played in runs. Before each, its blocks' leaves are looked up and fetched.
 const run_length = 32
@@ -162,11 +163,7 @@ fn Replay.draw_records(edit self, now: Size, least_age: Size) {
   if edit @records is some(records) { records.draw(now, least_age, edit @heap, edit @ledger) }
 }
 
-// The largest region that addresses of 32 bits can serve.
-fn narrow_reach(layout: Layout) -> Int { (Int(i32.max_value()) - 1) * layout.alignment }
-
-// Addresses of 32 bits are quicker, and reach at least 16 GiB. A limit that no request meets
-// changes nothing, so they're tried first, under the limit that they set.
+// Replays the whole trace, for the report.
 pub fn run(trace: Trace, setup: Setup, policy: Policy) -> Outcome {
   claim result.policy == policy
 
@@ -186,17 +183,17 @@ pub fn run(trace: Trace, setup: Setup, policy: Policy) -> Outcome {
   // However large its block, no event copies more than a page.
   claim before Region.copy_bytes(_, _, _, count) { count <= 4096 }
 
-  reach = narrow_reach(setup.layout)
-  near = Setup { ..setup, limit: min(setup.limit, reach) }
-  narrow = match policy {
-    :first => run_with<i32, FirstFit>(trace, near, FirstFit {})
-    :next => run_with<i32, NextFit>(trace, near, NextFit {})
-    :best => run_with<i32, BestFit>(trace, near, BestFit {})
-    :worst => run_with<i32, WorstFit>(trace, near, WorstFit {})
-  }
+  narrow = width.make(FirstPass {}, :narrow, trace, setup, policy)
+  if not width.must_widen(setup, narrow.failed_requests) { return narrow }
+  width.make(FirstPass {}, :wide, trace, setup, policy)
+}
 
-  if setup.limit <= reach or narrow.failed_requests == 0 { return narrow }
-  run_with<Int, Policy>(trace, setup, policy)
+data FirstPass {}
+
+FirstPass is Pass {
+  fn make<W: Word, R: Rule>(self, trace: Trace, setup: Setup, rule: R) -> Outcome {
+    run_with<W, R>(trace, setup, rule)
+  }
 }
 
 fn run_with<W: Word, R: Rule>(trace: Trace, setup: Setup, rule: R) -> Outcome {

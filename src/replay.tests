@@ -1,6 +1,7 @@
 import ./helpers { parse, random_trace }
-import ./layout { Header, MinBlock }
+import ./layout { Header, Layout, MinBlock }
 import ./model { Model }
+import ./region { max_size }
 
 // The model reads the trace's text for itself, so this also tests the ids and the events' order.
 fn check_against_model(text: Str, lines_per_piece: Size, setup: Setup, policy: Policy) {

@@ -28,18 +28,15 @@ pub fn revisit(trace: Trace, setup: Setup, outcome: Outcome, events_done: Size) 
   // However large its block, no event copies more than a page.
   claim before Region.copy_bytes(_, _, _, count) { count <= 4096 }
 
-  // A limit that's no lower than the peak refuses just the requests that the user's limit did.
-  reach = narrow_reach(setup.layout)
-  if outcome.peak.region_size > reach {
-    return revisit_with<Int, Policy>(trace, setup, outcome.policy, events_done)
-  }
+  needed = width.for_peak(setup.layout, outcome.peak.region_size)
+  width.make(SecondPass { events_done }, needed, trace, setup, outcome.policy)
+}
 
-  near = Setup { ..setup, limit: min(setup.limit, reach) }
-  match outcome.policy {
-    :first => revisit_with<i32, FirstFit>(trace, near, FirstFit {}, events_done)
-    :next => revisit_with<i32, NextFit>(trace, near, NextFit {}, events_done)
-    :best => revisit_with<i32, BestFit>(trace, near, BestFit {}, events_done)
-    :worst => revisit_with<i32, WorstFit>(trace, near, WorstFit {}, events_done)
+data SecondPass { events_done: Size }
+
+SecondPass is Pass {
+  fn make<W: Word, R: Rule>(self, trace: Trace, setup: Setup, rule: R) -> Snapshot {
+    revisit_with<W, R>(trace, setup, rule, @events_done)
   }
 }
 
