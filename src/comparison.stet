@@ -56,25 +56,30 @@ fn replay_together(trace: Trace, setup: Setup, group: [Policy]) -> List<Outcome>
   parallel.map(group, policy => replay.run(trace, setup, policy))
 }
 
-// Returns each outcome's explanation, if its policy has such a moment. That takes a region for each
-// once more, so these go a group at a time too.
+// A policy's explanation, which is none if it has no such moment.
+pub data Explained { policy: Policy, explanation: Explanation? }
+
+// Explains each outcome. That takes a region for each once more, so these go a group at a time too.
 pub fn explain(
   trace: Trace,
   setup: Setup,
   outcomes: [Outcome],
   when: When,
   jobs: Jobs,
-) -> List<Explanation?> {
+) -> List<Explained> {
   // However many jobs there are, each outcome gets the explanation that it would get alone.
   claim result.size == outcomes.size
   claim every index, outcome in outcomes {
-    result.get(index) == some(explanation.of(trace, setup, outcome, when))
+    result.get(index) == Explained {
+      policy: outcome.policy,
+      explanation: explanation.of(trace, setup, outcome, when),
+    }
   }
 
   // No more than `jobs` replays are started together.
   claim before explain_together(_, _, group, _) { group.size <= jobs }
 
-  var explanations = List<Explanation?>()
+  var explanations = List<Explained>()
   while explanations.size < outcomes.size {
     group = outcomes[explanations.size..].first_items(jobs)
     explanations.append(explain_together(trace, setup, group, when))
@@ -83,13 +88,11 @@ pub fn explain(
   explanations
 }
 
-fn explain_together(
-  trace: Trace,
-  setup: Setup,
-  group: [Outcome],
-  when: When,
-) -> List<Explanation?> {
-  parallel.map(group, outcome => explanation.of(trace, setup, outcome, when))
+fn explain_together(trace: Trace, setup: Setup, group: [Outcome], when: When) -> List<Explained> {
+  parallel.map(group, outcome => Explained {
+    policy: outcome.policy,
+    explanation: explanation.of(trace, setup, outcome, when),
+  })
 }
 
 fn score(outcome: Outcome) -> Score {

@@ -5,7 +5,7 @@ import ./picture { Picture }
 import ./region { Offset }
 import ./replay { Snapshot, Step }
 import ./setup { Setup }
-import ./survey { Census, Pin }
+import ./survey { Census, Cluster }
 import ./trace { Trace }
 
 pub type Line = Int where it >= 1
@@ -13,14 +13,15 @@ pub type Line = Int where it >= 1
 // A line stands for the last event that's on it or before it.
 pub type When = worst(Worst) | line(Line)
 
+// Live blocks that keep holes apart, and the index of the earliest `a` event among them.
+pub data Pin { cluster: Cluster, oldest_allocation: Size }
+
 pub data Explanation {
   step: Step,
   sample: Sample,
   picture: Picture,
   census: Census,
   pins: List<Pin>,
-  // For each pin, the index of the earliest `a` event among its blocks.
-  oldest_allocations: List<Size>,
 }
 
 spec fn agree(a: Sample, b: Sample) -> Bool { a.events_done != b.events_done or a == b }
@@ -33,7 +34,9 @@ pub fn of(trace: Trace, setup: Setup, outcome: Outcome, when: When) -> Explanati
   // Freeing a listed pin's blocks would leave just what it shows, among the blocks that were live.
   claim if result is some(found) {
     any replay.revisit(_, _, _, _) returned seen {
-      every pin in found.pins { pin.frees_as_shown(seen.blocks, found.sample.region_size) }
+      every pin in found.pins {
+        pin.cluster.frees_as_shown(seen.blocks, found.sample.region_size)
+      }
     }
   }
 
@@ -59,35 +62,38 @@ pub fn of(trace: Trace, setup: Setup, outcome: Outcome, when: When) -> Explanati
   }
 
   if events_done == 0 { return none }
-  Snapshot { step, sample, picture, blocks, starts } =
+  Snapshot { step, sample, picture, blocks, start_by_slot } =
     replay.revisit(trace, setup, outcome, events_done)
   if contradicts(outcome, sample) { panic("the second replay disagrees with the first") }
   if not survey.is_region(blocks, sample.region_size) {
     panic("the blocks don't make up the region")
   }
 
-  pins = survey.heaviest_pins(blocks)
-  Explanation {
-    step,
-    sample,
-    picture,
-    census: survey.census(blocks),
-    oldest_allocations: oldest_allocations(pins, starts, trace.allocations_at(events_done)),
-    pins,
-  }
+  pins = pins_of(survey.heaviest_clusters(blocks), start_by_slot, trace.allocations_at(events_done))
+  Explanation { step, sample, picture, census: survey.census(blocks), pins }
 }
 
-// Takes the start and the allocation of each slot's block.
-fn oldest_allocations(pins: [Pin], starts: [Offset?], allocations: [Size?]) -> List<Size> {
-  var oldest = List<Size?>.filled(pins.size, none)
-  for slot, start in starts {
+// A pin whose blocks are still being looked through.
+data Draft { cluster: Cluster, oldest_allocation: Size? = none }
+
+// Finds each cluster's oldest block, in one pass over the slots.
+fn pins_of(
+  clusters: [Cluster],
+  start_by_slot: [Offset?],
+  allocation_by_slot: [Size?],
+) -> List<Pin> {
+  var drafts = clusters.map(cluster => Draft { cluster })
+  for slot, start in start_by_slot {
     address = start else continue
-    index = pins.find_where(pin => pin.address <= address < pin.address + pin.bytes) else continue
-    allocation = allocations[slot] else panic("a block was allocated")
-    oldest[index] = min(allocation, oldest[index] else allocation)
+    edit draft = drafts.first_where(other => other.cluster.covers(address)) else continue
+    allocation = allocation_by_slot[slot] else panic("a block was allocated")
+    draft.oldest_allocation = min(allocation, draft.oldest_allocation else allocation)
   }
 
-  oldest.map(found => found else panic("a pin has a block"))
+  drafts.map(draft => Pin {
+    cluster: draft.cluster,
+    oldest_allocation: draft.oldest_allocation else panic("a pin has a block"),
+  })
 }
 
 // Whether the usual report has other numbers for this sample's moment.

@@ -100,19 +100,22 @@ fn check_pins(explained: Explanation, model: Model, trace: Trace) {
   listed = runs.sorted_by(((weight, from, _)) => (-weight, from))
   expect pins.size == min(listed.size, 5)
   for index, pin in pins {
+    Pin { cluster, oldest_allocation } = pin
     (_, from, to) = listed[index]
     owners = pieces[from..to].filter_map(piece => piece.owner)
-    expect trace.line_of(explained.oldest_allocations[index]) == owners.min()
-    expect pin.address == model.start_of(owners[0]) and pin.block_count == owners.size
-    expect pin.bytes == pieces[from..to].sum(piece => piece.size)
-    expect pin.hole_before == pieces[from - 1].size and pin.hole_after == pieces.get(to)?.size
+    expect trace.line_of(oldest_allocation) == owners.min()
+    expect cluster.address == model.start_of(owners[0]) and cluster.block_count == owners.size
+    expect cluster.bytes == pieces[from..to].sum(piece => piece.size)
+    expect cluster.hole_before == pieces[from - 1].size
+      and cluster.hole_after == pieces.get(to)?.size
 
     var freed = copy model
     for owner in owners { freed.free(owner) }
-    if pin.hole_after is none {
-      expect model.size() - freed.size() == pin.if_freed()
+    if cluster.hole_after is none {
+      expect model.size() - freed.size() == cluster.if_freed()
     } else {
-      expect freed.pieces[from - 1].owner is none and freed.pieces[from - 1].size == pin.if_freed()
+      expect freed.pieces[from - 1].owner is none
+        and freed.pieces[from - 1].size == cluster.if_freed()
       expect freed.size() == model.size()
     }
   }

@@ -56,7 +56,7 @@ fn main() -> u8 {
   var output = report.write(recorded, setup, compared)
   if options.explain?.when is some(when) {
     explanations = comparison.explain(recorded, setup, compared.outcomes, when, jobs)
-    output.add(report.write_explanations(recorded, compared.outcomes, explanations))
+    output.add(report.write_explanations(recorded, explanations))
   }
 
   io.with_stdout(add => add(output)) catch e { return io.report(3, "fits: output was lost: {e}") }

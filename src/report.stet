@@ -1,7 +1,7 @@
 // Writes a comparison as text.
 import unicode { Align }
-import ./comparison { Comparison }
-import ./explanation { Explanation }
+import ./comparison { Comparison, Explained }
+import ./explanation { Explanation, Pin }
 import ./outcome { Outcome, Sample }
 import ./picture { Picture }
 import ./ranking { Score, Spare, Standing }
@@ -155,13 +155,13 @@ fn leaders(scores: [Score], cost: fn(Score) -> Int) -> Text {
   scores.filter(score => cost(score) == least).map(score => score.policy.title).join(", ")
 }
 
-// Returns what follows the usual report, which is a section for each outcome.
-pub fn write_explanations(trace: Trace, outcomes: [Outcome], explanations: [Explanation?]) -> Text {
+// Returns what follows the usual report, which is a section for each policy.
+pub fn write_explanations(trace: Trace, sections: [Explained]) -> Text {
   var text = ""
-  for index, outcome in outcomes {
-    text.add("\n== {outcome.policy.title}, explained ==\n")
+  for section in sections {
+    text.add("\n== {section.policy.title}, explained ==\n")
     text.add(
-      explanations[index].map(found => explanation_text(trace, found)) else "No such moment.\n"
+      section.explanation.map(found => explanation_text(trace, found)) else "No such moment.\n"
     )
   }
 
@@ -177,7 +177,7 @@ fn explanation_text(trace: Trace, explained: Explanation) -> Text {
   }
 
   parts.push(census_table(explained.census))
-  if not explained.pins.is_empty() { parts.push(pin_table(trace, explained)) }
+  if not explained.pins.is_empty() { parts.push(pin_table(trace, explained.pins)) }
   parts.join("\n")
 }
 
@@ -199,20 +199,21 @@ fn tally_row(label: Str, tally: Tally) -> List<Text> {
   [label, tally.count.with_commas(), tally.bytes.with_commas(), tally.largest.with_commas()]
 }
 
-fn pin_table(trace: Trace, explained: Explanation) -> Text {
+fn pin_table(trace: Trace, pins: [Pin]) -> Text {
   var cells: List<List<Text>> = [
     ["pin", "oldest line", "address", "blocks", "bytes", "hole before", "hole after", "if freed"],
   ]
-  for index, pin in explained.pins {
+  for index, pin in pins {
+    cluster = pin.cluster
     cells.push([
       "{index + 1}.",
-      "{trace.line_of(explained.oldest_allocations[index])}",
-      pin.address.with_commas(),
-      pin.block_count.with_commas(),
-      pin.bytes.with_commas(),
-      pin.hole_before.with_commas(),
-      pin.hole_after.map(size => size.with_commas()) else "end",
-      pin.if_freed().with_commas(),
+      "{trace.line_of(pin.oldest_allocation)}",
+      cluster.address.with_commas(),
+      cluster.block_count.with_commas(),
+      cluster.bytes.with_commas(),
+      cluster.hole_before.with_commas(),
+      cluster.hole_after.map(size => size.with_commas()) else "end",
+      cluster.if_freed().with_commas(),
     ])
   }
 

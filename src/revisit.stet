@@ -16,8 +16,11 @@ pub data Snapshot {
   step: Step,
   sample: Sample,
   picture: Picture,
-  blocks: List<Span>,     // the live ones, in address order
-  starts: List<Offset?>,  // where each slot's block is, if it has one
+  // The live blocks are here twice, since joining the two lists would take a sort, which can cost
+  // more than the replay. The tags give them in address order, which is what a survey needs.
+  blocks: List<Span>,
+  // But a tag has no slot, and only its slot leads back to the line that allocated a block.
+  start_by_slot: List<Offset?>,
 }
 
 // Takes the outcome of a replay of this trace with this setup.
@@ -92,10 +95,10 @@ fn Replay.snapshot(edit self, slot_count: Size, step: Step, events_done: Size) -
   var blocks = List<Span>()
   blocks.reserve(slot_count)
   map = audit.draw_present(@heap, block => blocks.push(block))
-  starts = List<Offset?>.filled_by(slot_count, slot => {
+  start_by_slot = List<Offset?>.filled_by(slot_count, slot => {
     block = @ledger.get(Slot(slot))
     if block.exists() { @heap.meter.bytes(block.start) } else { none }
   })
 
-  Snapshot { step, sample, picture: map, blocks, starts }
+  Snapshot { step, sample, picture: map, blocks, start_by_slot }
 }

@@ -66,27 +66,32 @@ pub fn census(blocks: [Span]) -> Census {
   Census { live, holes }
 }
 
-const most_pins = 5
+const most_clusters = 5
 
-// All the live blocks from the end of one hole to the next hole, or to the region's end.
-pub data Pin {
+// All the live blocks from the end of one hole to the next hole, or to the region's end. This is
+// as much of a pin as the blocks alone can tell.
+pub data Cluster {
   address: Int,
   block_count: Int,
   bytes: Int,
   hole_before: Int,
-  hole_after: Int?,  // This is none if the pin ends the region.
+  hole_after: Int?,  // This is none if the cluster ends the region.
 }
 
-fn Pin.weight(self) -> Int { min(@hole_before, @hole_after else @hole_before) }
+fn Cluster.weight(self) -> Int { min(@hole_before, @hole_after else @hole_before) }
 
 // The hole that freeing its blocks would leave, or the bytes that the region would give back.
-pub fn Pin.if_freed(self) -> Int { @hole_before + @bytes + (@hole_after else 0) }
+pub fn Cluster.if_freed(self) -> Int { @hole_before + @bytes + (@hole_after else 0) }
 
-spec fn Pin.holds(self, block: Span) -> Bool { @address <= block.start < @address + @bytes }
+pub fn Cluster.covers(self, address: Int) -> Bool { @address <= address < @address + @bytes }
 
-// Whether freeing the pin's blocks would leave a free span of just the size that it shows. No other
-// block is in that span, and one lies at each end of it, unless the region begins or ends there.
-pub spec fn Pin.frees_as_shown(self, blocks: [Span], region_size: Int) -> Bool {
+// This is kept apart from `covers`, so that the claims share nothing with the code.
+spec fn Cluster.holds(self, block: Span) -> Bool { @address <= block.start < @address + @bytes }
+
+// Whether freeing the cluster's blocks would leave a free span of just the size that it shows. No
+// other block is in that span, and one lies at each end of it, unless the region begins or ends
+// there.
+pub spec fn Cluster.frees_as_shown(self, blocks: [Span], region_size: Int) -> Bool {
   from = @address - @hole_before
   to = from + @if_freed()
   (every block in blocks {
@@ -100,33 +105,33 @@ pub spec fn Pin.frees_as_shown(self, blocks: [Span], region_size: Int) -> Bool {
     }
 }
 
-// Returns the heaviest pins, in order. Of equals, the lowest comes first.
-pub fn heaviest_pins(blocks: [Span]) -> List<Pin> {
+// Returns the heaviest clusters, in order. Of equals, the lowest comes first.
+pub fn heaviest_clusters(blocks: [Span]) -> List<Cluster> {
   claim every region_size: Int {
     if make_up(blocks, region_size) {
-      every pin in result { pin.frees_as_shown(blocks, region_size) }
+      every cluster in result { cluster.frees_as_shown(blocks, region_size) }
     }
   }
 
-  var pins = List<Pin>(), from: Size = 0
+  var clusters = List<Cluster>(), from: Size = 0
   while from < blocks.size {
-    to = run_end(blocks, from)
-    if hole_before(blocks, from) > 0 { offer(edit pins, pin_of(blocks, from, to)) }
+    to = cluster_end(blocks, from)
+    if hole_before(blocks, from) > 0 { offer(edit clusters, cluster_of(blocks, from, to)) }
     from = to
   }
 
-  pins
+  clusters
 }
 
 // Returns the index of the next block that has a hole before it, or else the number of blocks.
-fn run_end(blocks: [Span], from: Size) -> Size {
+fn cluster_end(blocks: [Span], from: Size) -> Size {
   var to = from + 1
   while to < blocks.size and hole_before(blocks, to) == 0 { to += 1 }
   to
 }
 
-fn pin_of(blocks: [Span], from: Size, to: Size) -> Pin {
-  Pin {
+fn cluster_of(blocks: [Span], from: Size, to: Size) -> Cluster {
+  Cluster {
     address: blocks[from].start,
     block_count: to - from,
     bytes: end_of(blocks, to) - blocks[from].start,
@@ -135,9 +140,10 @@ fn pin_of(blocks: [Span], from: Size, to: Size) -> Pin {
   }
 }
 
-// There may be millions of pins, so only the heaviest so far are kept. They come in address order.
-fn offer(edit pins: List<Pin>, pin: Pin) {
-  place = pins.find_where(other => other.weight() < pin.weight()) else pins.size
-  pins.insert(place, pin)
-  pins.truncate(most_pins)
+// There may be millions of clusters, so only the heaviest so far are kept. They come in address
+// order.
+fn offer(edit clusters: List<Cluster>, cluster: Cluster) {
+  place = clusters.find_where(other => other.weight() < cluster.weight()) else clusters.size
+  clusters.insert(place, cluster)
+  clusters.truncate(most_clusters)
 }

@@ -21,16 +21,24 @@ expect is_region([], 0) and is_region(lay_out([(16, 32), (0, 32)]), 80)
 expect not is_region([], 16) and not is_region(lay_out([(0, 32)]), 48)
 expect not is_region(lay_out([(0, 32), (-16, 32)]), 48)
 
-test "the blocks below the first hole are no pin, and the last pin weighs what's before it" {
-  expect heaviest_pins([]).is_empty() and heaviest_pins(lay_out([(0, 32), (0, 32)])).is_empty()
+test "the blocks below the first hole are no cluster, and the last cluster weighs what's before it" {
+  expect heaviest_clusters([]).is_empty()
+    and heaviest_clusters(lay_out([(0, 32), (0, 32)])).is_empty()
 
-  pins = heaviest_pins(lay_out([(0, 32), (64, 32), (0, 48), (160, 32)]))
-  expect pins.map(pin => (pin.address, pin.block_count, pin.bytes, pin.weight(), pin.if_freed()))
-    == [(336, 1, 32, 160, 192), (96, 2, 80, 64, 304)]
+  clusters = heaviest_clusters(lay_out([(0, 32), (64, 32), (0, 48), (160, 32)]))
+  expect clusters.map(
+    cluster => (
+      cluster.address,
+      cluster.block_count,
+      cluster.bytes,
+      cluster.weight(),
+      cluster.if_freed(),
+    )
+  ) == [(336, 1, 32, 160, 192), (96, 2, 80, 64, 304)]
 }
 
-test "five pins are listed at most, and the lowest of equals" {
+test "five clusters are listed at most, and the lowest of equals" {
   holes = [32, 32, 32, 32, 32, 32, 32, 64]
-  pins = heaviest_pins(lay_out(holes.map(hole => (hole, 32))))
-  expect pins.map(pin => pin.address) == [512, 32, 96, 160, 224]
+  clusters = heaviest_clusters(lay_out(holes.map(hole => (hole, 32))))
+  expect clusters.map(cluster => cluster.address) == [512, 32, 96, 160, 224]
 }
