@@ -7,11 +7,11 @@ test "however many policies run side by side, they do what they would do alone" 
   for jobs in 1..=5 { expect compare(trace, setup, jobs).outcomes == alone }
 }
 
-// This leaves holes of 208 and 112 bytes. Only best fit keeps the larger one for the last request.
-const two_holes = "a 1 200\na 2 8\na 3 100\na 4 8\nf 1\nf 3\na 5 100\na 6 200"
-
 test "the policy that served everything comes first, though the others searched no more" {
-  standings = compare(parse(two_holes), Setup { limit: 384 }, each(1..=4)).standings
+  // This leaves holes of 208 and 112 bytes. Only best fit keeps the larger one for the last
+  // request.
+  trace = parse("a 1 200\na 2 8\na 3 100\na 4 8\nf 1\nf 3\na 5 100\na 6 200")
+  standings = compare(trace, Setup { limit: 384 }, each(1..=4)).standings
   expect standings.map(
     standing => (standing.place, standing.score.policy, standing.score.failed_requests)
   ) == [(1, :best, 0), (2, :first, 1), (2, :next, 1), (4, :worst, 1)]

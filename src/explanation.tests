@@ -1,42 +1,41 @@
 import random
 import sim
-import ./helpers { parse, random_trace }
-import ./layout { Header, Layout, MinBlock }
-import ./model { Model }
+import ./helpers { check_map, drawn_layout, parse, random_trace }
+import ./layout { Header, MinBlock }
+import ./model { Model, read_events, smallest_request }
 import ./policy { Policy }
 import ./region { max_size }
 import ./replay { Effect }
 import ./survey { Tally }
 
-// Explains every line. The model reads the text for itself, and knows a block by its `a` line.
+// Explains every line.
 fn check_against_model(text: Str, lines_per_piece: Size, setup: Setup, policy: Policy) {
   trace = parse(text, lines_per_piece)
   outcome = replay.run(trace, setup, policy)
-  rows = text.lines().map(line => line.words().list())
-  smallest_request = rows.filter_map(row => (try row.get(2)).to_int()).min() else 0
+  events = read_events(text)
+  smallest = smallest_request(events)
   var model = Model { policy, layout: setup.layout, limit: setup.limit }
-  var owners = Map<Text, Int>(), latest: Explanation? = none
-  for index, row in rows {
+  var latest: Explanation? = none
+  for index, on_line in events {
     found = of(trace, setup, outcome, :line(index + 1))
-    if row.is_empty() {
+    event = on_line else {
       expect found == latest
       continue
     }
 
     explained = found else panic("an event has happened")
-    owner = owners.swap_remove(row[1]) else (index + 1)
-    if row[0] == "f" {
-      model.free(owner)
-      expect explained.step == :free
-    } else {
-      owners[row.get(3) else row[1]] = owner
-      size = row[2].to_int() else panic("sizes are decimal")
-      effect = serve(edit model, owner, size)
+    if event.size is some(size) {
+      effect = serve(edit model, event.owner, size)
       expect explained.step == :request(size, model.need(size), effect)
+    } else {
+      model.free(event.owner)
+      expect explained.step == :free
     }
 
     expect trace.line_of(explained.sample.events_done - 1) == index + 1
-    check_region(explained, model, smallest_request)
+    expect explained.sample.region_size == model.size()
+    expect explained.sample.usage == model.usage(smallest)
+    check_map(explained.picture, model, smallest)
     check_census(explained.census, model)
     check_pins(explained, model, trace)
     for moment in outcome.worst_moments {
@@ -58,17 +57,6 @@ fn serve(edit model: Model, owner: Int, size: Int) -> Effect {
   start = model.start_of(owner) else panic("it was served")
   if start + model.need(size) > before.size() { return :grew_region }
   if before.start_of(owner) == start { :stayed_in_place } else { :took_hole }
-}
-
-fn check_region(explained: Explanation, model: Model, smallest_request: Int) {
-  expect explained.sample.region_size == model.size()
-  expect explained.sample.usage == model.usage(smallest_request)
-
-  width = explained.picture.cell_size
-  expect explained.picture.cells.size == model.size().ceil_div(width)
-  for at, cell in explained.picture.cells {
-    expect cell == model.usage_between(at * width, (at + 1) * width, smallest_request)
-  }
 }
 
 fn check_census(census: Census, model: Model) {
@@ -142,7 +130,7 @@ test "an explanation agrees with the model in any layout" (
   is_tight: Bool,
 ) {
   set_time_limit(120s)
-  layout = Layout { header, alignment: 8 << (doublings % 10), min_block }
+  layout = drawn_layout(header, min_block, doublings)
   limit = if is_tight { 6 * layout.block_size(150) + seed % 100 } else { max_size }
   text = random_trace(seed, 30, least_size: seed % 3 * 30, id_count: 10, frees_all: true)
   check_against_model(text, 1 + seed % 31, Setup { layout, limit }, policy)

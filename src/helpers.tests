@@ -1,7 +1,13 @@
 import random
 import ./batch { Event }
+import ./layout { Header, Layout, MinBlock }
 import ./lines
+import ./model { Model }
+import ./picture { Picture }
 import ./trace { Parser, Trace }
+
+// Only best fit keeps the larger of its two holes for the request that needs it.
+pub const two_holes: [u8] = embed "../examples/two_holes.trace"
 
 pub fn parse(text: [u8], lines_per_piece: Size = 1000) -> Trace {
   var parser = Parser.new()
@@ -44,4 +50,18 @@ pub fn random_trace(
   }
 
   text
+}
+
+// Makes a layout of a test's generated values. Few generated numbers would be powers of two.
+pub fn drawn_layout(header: Header, min_block: MinBlock, doublings: u8) -> Layout {
+  Layout { header, alignment: 8 << (doublings % 10), min_block }
+}
+
+// Checks that each of a map's cells has the bytes that the model has there.
+pub fn check_map(map: Picture, model: Model, smallest_request: Int) {
+  width = map.cell_size
+  expect map.cells.size == model.size().ceil_div(width)
+  for at, cell in map.cells {
+    expect cell == model.usage_between(at * width, (at + 1) * width, smallest_request)
+  }
 }

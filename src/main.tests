@@ -1,14 +1,12 @@
 // These tests run the real main on a simulated machine.
 import server/scenarios { CommandResult, run_command, start_command, write_file }
-import ./helpers { random_trace }
-import ./layout { Layout }
-import ./model { Model }
+import ./helpers { drawn_layout, random_trace, two_holes }
+import ./model { Model, read_events }
 import ./policy { Policy }
 import ./ranking { Spare }
 import ./region { max_size }
 
 const small_trace = "a 1 100\na 2 20\nf 1\n"
-const two_holes: [u8] = embed "../examples/two_holes.trace"
 
 fn with_tool(scene: fn()) {
   scenarios.run(main, autostart: false, files: [("small.trace", small_trace)], scene)
@@ -221,15 +219,10 @@ test "every policy's samples are counted as the top of the report says" (
   is_tight: Bool,
 ) with scenarios {
   set_time_limit(120s)
-  layout = Layout {
-    header: 8 + header % 32,
-    alignment: 8 << (doublings % 4),
-    min_block: 16 + min_block % 64,
-  }
-
+  layout = drawn_layout(8 + header % 32, 16 + min_block % 64, doublings % 4)
   limit = if is_tight { 2000 } else { max_size }
   input = random_trace(seed, 60, least_size: seed % 3 * 50)
-  events = input.lines().map(line => line.words().list())
+  events = read_events(input).filter_map(event => event)
   options = "--header {layout.header} --align {layout.alignment} --min-block {layout.min_block}"
   with_tool(() => {
     output = run_command("{options} --limit {limit} --samples 60", input: input).stdout
@@ -240,13 +233,10 @@ test "every policy's samples are counted as the top of the report says" (
       var model = Model { policy, layout, limit }, needs = List<Int>(), wastes = List<Int>()
       for index, sample in numbers_after("sample ", output)[60 * at..][..60] {
         [_, region, payload, _, _, slivers, holes] = sample else panic("a column is missing")
-        id = events[index][1].to_int() else panic("ids are decimal")
-        if events[index].get(2)?.to_int() is some(size) {
-          _ = model.request(id, size)
+        _ = model.play(events[index])
+        if events[index].size is some(size) {
           needs.push(model.need(size))
           wastes.push(region - payload)
-        } else {
-          model.free(id)
         }
 
         free = model.pieces.filter(piece => piece.owner is none).map(piece => piece.size)

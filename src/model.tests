@@ -4,6 +4,36 @@ import ./layout { Layout }
 import ./policy { Policy }
 import ./usage { Usage }
 
+// A block's owner is the number of its `a` line, whatever its ids are. A free has no size.
+pub data Event { owner: Int, size: Int? }
+
+// Returns each line's event, or none for a blank line. The model reads a trace's text for itself,
+// so comparing with it also tests the program's ids and the order of its events.
+pub fn read_events(text: Str) -> List<Event?> {
+  var owners = Map<Text, Int>(), events = List<Event?>()
+  for index, line in text.lines() {
+    words = line.words().list()
+    if words.is_empty() {
+      events.push(none)
+      continue
+    }
+
+    owner = owners.swap_remove(words[1]) else (index + 1)
+    if words[0] == "f" {
+      events.push(Event { owner, size: none })
+    } else {
+      owners[words.get(3) else words[1]] = owner
+      events.push(Event { owner, size: words[2].to_int() else panic("sizes are decimal") })
+    }
+  }
+
+  events
+}
+
+pub fn smallest_request(events: [Event?]) -> Int {
+  events.filter_map(event => event?.size).min() else 0
+}
+
 pub data Piece { size: Int, owner: Int? = none, payload: Int = 0 }
 
 pub data Model {
@@ -25,6 +55,13 @@ fn Model.offset(self, index: Int) -> Int { @pieces[..index].sum(piece => piece.s
 
 pub fn Model.need(self, payload: Int) -> Int {
   max(payload + @layout.header, @layout.min_block).round_up(@layout.alignment)
+}
+
+// Returns false if the event is a request that failed.
+pub fn Model.play(edit self, event: Event) -> Bool {
+  if event.size is some(size) { return @request(event.owner, size) }
+  @free(event.owner)
+  true
 }
 
 // An allocation is a resize of nothing. Returns whether the request was served.

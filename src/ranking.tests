@@ -52,7 +52,7 @@ test "if every policy failed, only those that failed least can be close" {
     == [(1, :next), (2, :first), (3, :best), (4, :worst)]
 }
 
-// The ranking as the ticket and NOTES.md word it.
+// The ranking as README.md words it.
 fn plain_rank(scores: [Score], spare: Spare) -> List<Standing> {
   counts = scores.map(score => (score.failed_requests, score.peak_size, score.holes_examined))
   usual = List.filled_by(scores.size, index => index).sorted_by(index => counts[index])

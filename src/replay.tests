@@ -1,9 +1,8 @@
-import ./helpers { parse, random_trace }
-import ./layout { Header, Layout, MinBlock }
-import ./model { Model }
+import ./helpers { check_map, drawn_layout, parse, random_trace }
+import ./layout { Header, MinBlock }
+import ./model { Model, read_events, smallest_request }
 import ./region { max_size }
 
-// The model reads the trace's text for itself, so this also tests the ids and the events' order.
 fn check_against_model(text: Str, lines_per_piece: Size, setup: Setup, policy: Policy) {
   trace = parse(text, lines_per_piece)
   outcome = run(trace, Setup { ..setup, timeline_size: trace.event_count }, policy)
@@ -17,34 +16,23 @@ fn check_against_model(text: Str, lines_per_piece: Size, setup: Setup, policy: P
   // Leaves are usually only looked up ahead among more holes than the model could walk.
   expect run(trace, Setup { ..setup, many_holes: 0 }, policy) == Outcome { ..outcome, timeline }
 
-  rows = text.lines().map(line => line.words().list())
-  smallest_request = rows.filter_map(row => (try row.get(2)).to_int()).min() else 0
+  events = read_events(text)
+  smallest = smallest_request(events)
   var model = Model { policy, layout: setup.layout, limit: setup.limit }
-  var owners = Map<Text, Int>(), requests = List<Sample>(), failures = List<Sample>()
+  var requests = List<Sample>(), failures = List<Sample>()
   var growths = List<(Int, Sample)>()  // Each has the bytes that were in holes before it.
-  for index, row in rows {
+  for index, event in events.filter_map(event => event) {
     sample = outcome.timeline[index]
-    id = owners.swap_remove(row[1]) else index
-    if row[0] == "f" {
-      model.free(id)
-    } else {
-      owners[row.get(3) else row[1]] = id
-      requests.push(sample)
-      size = row[2].to_int() else panic("sizes are decimal")
-      (size_before, holes_before) = (model.size(), model.usage(smallest_request).holes)
-      if not model.request(id, size) { failures.push(sample) }
-      if model.size() > size_before and holes_before > 0 { growths.push((holes_before, sample)) }
-    }
+    (size_before, holes_before) = (model.size(), model.usage(smallest).holes)
+    if event.size is not none { requests.push(sample) }
+    if not model.play(event) { failures.push(sample) }
+    if model.size() > size_before and holes_before > 0 { growths.push((holes_before, sample)) }
 
     expect sample.events_done == index + 1 and sample.region_size == model.size()
-    expect sample.usage == model.usage(smallest_request)
+    expect sample.usage == model.usage(smallest)
     expect sample.usage.total() == sample.region_size
     for moment in outcome.worst_moments.filter(moment => moment.sample == sample) {
-      width = moment.picture.cell_size
-      expect moment.picture.cells.size == model.size().ceil_div(width)
-      for at, cell in moment.picture.cells {
-        expect cell == model.usage_between(at * width, (at + 1) * width, smallest_request)
-      }
+      check_map(moment.picture, model, smallest)
     }
   }
 
@@ -78,7 +66,7 @@ test "a replay agrees with the model in any layout" (
   is_tight: Bool,
 ) {
   set_time_limit(120s)
-  layout = Layout { header, alignment: 8 << (doublings % 10), min_block }
+  layout = drawn_layout(header, min_block, doublings)
   limit = if is_tight { 8 * layout.block_size(150) + seed % 100 } else { max_size }
   text = random_trace(seed, 100, least_size: seed % 3 * 30)
   check_against_model(
