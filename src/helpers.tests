@@ -6,9 +6,6 @@ import ./model { Model }
 import ./picture { Picture }
 import ./trace { Parser, Trace }
 
-// Only best fit keeps the larger of its two holes for the request that needs it.
-pub const two_holes: [u8] = embed "../examples/two_holes.trace"
-
 pub fn parse(text: [u8], lines_per_piece: Size = 1000) -> Trace {
   var parser = Parser.new()
   for some_lines in text.lines().chunks(lines_per_piece) {

@@ -8,7 +8,7 @@ import ./options { Options }
 import ./report
 import ./trace { BadLine }
 
-fn main() -> u8 {
+pub fn main() -> u8 {
   // Nothing is replayed or reported unless the trace was read without a failure.
   claim before comparison.compare(given, _, _, _) {
     any input.read_trace(_, _) returned whole { identical(given, whole) }
