@@ -22,9 +22,6 @@ pub type Records {
   drawn: List<WorstMoment>,
 }
 
-// A request that has just been played, and the region's size and bytes in holes before it.
-pub data Request { events_done: Size, has_failed: Bool, size_before: Size, holes_before: Int }
-
 pub fn Records.new(event_count: Size, timeline_size: Size) -> Records {
   start = Sample.new(0, 0, Usage {})
   record = Record { sample: start }
@@ -50,25 +47,39 @@ pub inline fn Records.next_stop(self) -> Int? { @stops.get(@timeline.size) }
 
 pub inline fn Records.add_sample(edit self, sample: Sample) { @timeline.push(sample) }
 
-// Makes this moment the worst of each kind whose record it beats. The heap and the ledger then keep
-// their past, until `draw` has used it.
-pub inline fn Records.note<W: Word, R: Rule>(
+// Call this just after a request has failed, with the count of events so far.
+pub inline fn Records.note_failure<W: Word, R: Rule>(
   edit self,
-  request: Request,
+  now: Size,
   edit heap: Heap<W, R>,
   edit ledger: Ledger<W>,
 ) {
   proved require heap.unaccounted() == 0
 
-  (now, size) = (request.events_done, heap.region.size)
-  if request.has_failed { @challenge(:first_failure, 1, now, edit heap, edit ledger) }
+  @challenge(:first_failure, 1, now, edit heap, edit ledger)
+}
+
+// Call this just after every request, with the region's size and its bytes in holes before it.
+pub inline fn Records.note_request<W: Word, R: Rule>(
+  edit self,
+  now: Size,
+  size_before: Size,
+  holes_before: Int,
+  edit heap: Heap<W, R>,
+  edit ledger: Ledger<W>,
+) {
+  proved require heap.unaccounted() == 0
+
+  size = heap.region.size
   @challenge(:most_waste, size - heap.usage.payload, now, edit heap, edit ledger)
-  if size > request.size_before {
+  if size > size_before {
     @challenge(:peak, size, now, edit heap, edit ledger)
-    @challenge(:worst_growth, request.holes_before, now, edit heap, edit ledger)
+    @challenge(:worst_growth, holes_before, now, edit heap, edit ledger)
   }
 }
 
+// Makes this moment the worst of its kind, if it beats the record. The heap and the ledger then
+// keep their past, until `draw` has used it.
 inline fn Records.challenge<W: Word, R: Rule>(
   edit self,
   kind: Worst,

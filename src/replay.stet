@@ -11,7 +11,7 @@ import ./ledger { Ledger }
 import ./outcome { Outcome, Sample }
 import ./picture { Picture }
 import ./policy { Policy, Rule }
-import ./records { Records, Request }
+import ./records { Records }
 import ./region { Offset, Region }
 import ./rows { Word }
 import ./setup { Setup }
@@ -65,6 +65,7 @@ inline fn Replay.apply(edit self, event: Event, events_before: Size) {
   match event {
     :request(slot, size) => {
       (size_before, holes_before) = (@heap.region.size, @heap.usage.holes)
+      now = events_before + 1
       had = @ledger.get(slot)
       placed = if had.exists() {
         @heap.resize(had, size, filled_size)
@@ -77,17 +78,11 @@ inline fn Replay.apply(edit self, event: Event, events_before: Size) {
       } else {
         @ledger.record(slot, @ledger.get(slot))
         @failed_requests += 1
+        if edit @records is some(records) { records.note_failure(now, edit @heap, edit @ledger) }
       }
 
       if edit @records is some(records) {
-        request = Request {
-          events_done: events_before + 1,
-          has_failed: placed is none,
-          size_before,
-          holes_before,
-        }
-
-        records.note(request, edit @heap, edit @ledger)
+        records.note_request(now, size_before, holes_before, edit @heap, edit @ledger)
       }
     }
     :free(slot) => {
