@@ -25,7 +25,7 @@ pub fn Usage.waste(self) -> Int { @headers + @rounding + @slivers + @holes }
 
 pub fn Usage.total(self) -> Int { @payload + @waste() }
 
-pub fn Usage.add(edit self, other: Usage) {
+pub inline fn Usage.add(edit self, other: Usage) {
   @payload += other.payload
   @headers += other.headers
   @rounding += other.rounding
@@ -33,7 +33,7 @@ pub fn Usage.add(edit self, other: Usage) {
   @holes += other.holes
 }
 
-pub fn Usage.subtract(edit self, other: Usage) {
+pub inline fn Usage.subtract(edit self, other: Usage) {
   @payload -= other.payload
   @headers -= other.headers
   @rounding -= other.rounding
