@@ -6,8 +6,7 @@ import ./model { Model, read_events }
 import ./policy { Policy }
 
 // First and worst fit peak at 7.5% above best fit, and next fit at 10% above.
-const close_peaks = "a 1 200\na 2 408\na 3 56\na 4 24\na 5 56\na 6 200\na 7 248\na 8 24\n"
-  + "f 1\nf 3\nf 5\nf 7\na 9 88\na 10 120\na 11 24\na 12 120\na 13 88\n"
+const close_peaks: [u8] = embed "../examples/close_peaks.trace"
 
 // Returns the numbers on each line that begins with these words.
 fn numbers_after(label: Str, text: Str) -> List<List<Int>> {

@@ -4,6 +4,7 @@ set -eu
 
 here=$(dirname "$0")
 two_holes=$here/../examples/two_holes.trace
+close_peaks=$here/../examples/close_peaks.trace
 
 fail() {
   echo "$1"
@@ -169,14 +170,12 @@ lines 'a 1 8' 'r 1 9' 'f 1' | expect_report explain_no_peak --samples 1 --limit 
 
 # First and worst fit peak at 7.5% above best fit, and next fit at 10% above. So these three runs
 # are won by next, first and best fit.
-lines 'a 1 200' 'a 2 408' 'a 3 56' 'a 4 24' 'a 5 56' 'a 6 200' 'a 7 248' 'a 8 24' \
-  'f 1' 'f 3' 'f 5' 'f 7' 'a 9 88' 'a 10 120' 'a 11 24' 'a 12 120' 'a 13 88' > close_peaks
-expect_report spare_10 --samples 0 --spare 10 close_peaks
-expect_report spare_7.5 --samples 0 --spare 7.5 < close_peaks
-expect_report spare_7.4 --samples 0 --spare 7.4 < close_peaks
+expect_report spare_10 --samples 0 --spare 10 "$close_peaks"
+expect_report spare_7.5 --samples 0 --spare 7.5 < "$close_peaks"
+expect_report spare_7.4 --samples 0 --spare 7.4 < "$close_peaks"
 
 # If every policy failed, only those that failed least are close.
-{ cat close_peaks; lines 'a 14 5000'; } |
+{ cat "$close_peaks"; lines 'a 14 5000'; } |
   expect_report spare_all_failed --samples 0 --limit 1400 --spare 10
 
 # A peak whose extra space is shown as 4.4% is a little more than that, so it isn't close.
